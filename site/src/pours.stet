@@ -1,0 +1,20 @@
+// The cups of water that are poured into the vents during one hour.
+import ./plumbing { Site }
+
+pub const hour = 60
+pub const cup_units = 3
+
+// Minute 0 is the dry start, and minute 1 is the first in which anything happens.
+pub type Minute = Int where 1 <= it <= hour
+
+pub table Cup | degrees: Int {
+  hot         | 30
+  cold        | -30
+}
+
+pub data Pour { minute: Minute, vent: Site, cup: Cup } where vent.has_vent
+
+// A vent takes one cup a minute.
+pub fn cup_at(pours: [Pour], minute: Int, vent: Site) -> Cup? {
+  pours.first_where(pour => pour.minute == minute and pour.vent == vent)?.cup
+}

@@ -1,0 +1,107 @@
+// How water moves through a geyser, one minute at a time.
+import ./plumbing { Chamber, Plumbing, Site, site_count }
+import ./pours { Cup, Pour, cup_at, cup_units, hour }
+
+pub const cold = 10
+pub const boiling = 100
+
+// One site at the end of a minute: what it holds, and what left it during that minute.
+pub data Pool { water: Int = 0, degrees: Int = cold, spilled: Int = 0, boiled: Int = 0 }
+
+// The units that have come and gone since the start.
+pub data Totals { sprung: Int = 0, poured: Int = 0, drained: Int = 0, erupted: Int = 0 }
+
+// A whole geyser at the end of a minute. `runoff` is what reached the drain during that minute.
+pub type Frame { pools: List<Pool>, pub readonly runoff: Int, pub readonly totals: Totals }
+  claim @pools.size == site_count
+  // Every unit is stored, drained or erupted.
+  claim @totals.sprung + @totals.poured
+    == @pools.sum(pool => pool.water) + @totals.drained + @totals.erupted
+  // The books are never balanced by owing water.
+  claim every pool in @pools { pool.water >= 0 and pool.spilled >= 0 and pool.boiled >= 0 }
+  claim @runoff >= 0 and @totals.drained >= 0 and @totals.erupted >= 0
+
+pub fn Frame.dry() -> Frame {
+  Frame { pools: List.filled(site_count, Pool {}), runoff: 0, totals: Totals {} }
+}
+
+pub fn Frame.pool(self, site: Site) -> Pool { @pools[Int(site)] }
+
+pub fn Frame.stored(self) -> Int { @pools.sum(pool => pool.water) }
+
+// One minute of one chamber. It warms only if it began the minute full.
+fn settled(before: Pool, chamber: Chamber, inflow: Int, cup: Cup?) -> Pool {
+  claim result.water + result.spilled + result.boiled == before.water + inflow
+  claim result.water <= chamber.capacity
+  claim result.boiled == 0 or result.boiled == chamber.capacity
+
+  warming = if before.water == chamber.capacity { chamber.flame.degrees_a_minute } else { 0 }
+  degrees = (before.degrees + warming + (cup?.degrees else 0)).clamp(cold, boiling)
+  water = min(before.water + inflow, chamber.capacity)
+  spilled = before.water + inflow - water
+  if water == chamber.capacity and degrees == boiling {
+    Pool { spilled, boiled: water }
+  } else {
+    Pool { water, degrees, spilled }
+  }
+}
+
+// The next minute, given the cup for each site. Water runs the whole way down within the minute.
+fn step(before: Frame, geyser: Plumbing, cups: [Cup?]) -> Frame {
+  var pools = before.pools, totals = before.totals, runoff = 0
+  var arriving = List.filled(site_count, 0)
+  for at, site in Site.all {
+    invariant pools.size == site_count and arriving.size == site_count
+    invariant totals.sprung + totals.poured
+      == pools.sum(pool => pool.water) + arriving.sum() + runoff + totals.drained + totals.erupted
+    invariant every done in 0..at { arriving[done] == 0 }
+
+    chamber = geyser.at(site)
+    sprung = chamber?.spring else 0
+    poured = if cups[at] is none { 0 } else { cup_units }
+    inflow = replace(edit arriving[at], 0) + sprung + poured
+    pool = match chamber {
+      some(dug) => settled(pools[at], dug, inflow, cups[at])
+      none => Pool { spilled: pools[at].water + inflow }
+    }
+
+    // A pocket has no vent, so what it boils is forced down its channel.
+    erupted = if site.has_vent { pool.boiled } else { 0 }
+    onward = pool.spilled + pool.boiled - erupted
+    if chamber?.outlet is some(target) { arriving[Int(target)] += onward } else { runoff += onward }
+
+    pools[at] = pool
+    totals.sprung += sprung
+    totals.poured += poured
+    totals.erupted += erupted
+  }
+
+  totals.drained += runoff
+  Frame { pools, runoff, totals }
+}
+
+fn cups_during(pours: [Pour], minute: Int) -> List<Cup?> {
+  Site.all.map(site => cup_at(pours, minute, site))
+}
+
+// A whole hour from a dry start, with a frame for each minute from 0 to 60.
+pub fn run(geyser: Plumbing, pours: [Pour]) -> List<Frame> {
+  claim result.size == hour + 1
+
+  var frames: List<Frame> = [Frame.dry()]
+  for minute in 1..=hour {
+    frames.push(step(frames[minute - 1], geyser, cups_during(pours, minute)))
+  }
+
+  frames
+}
+
+// The minutes at which a site boiled over.
+pub fn boil_times(frames: [Frame], site: Site) -> List<Int> {
+  var times = List<Int>()
+  for minute, frame in frames {
+    if frame.pool(site).boiled > 0 { times.push(minute) }
+  }
+
+  times
+}
