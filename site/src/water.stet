@@ -48,6 +48,13 @@ fn settled(before: Pool, chamber: Chamber, inflow: Int, cup: Cup?) -> Pool {
 
 // The next minute, given the cup for each site. Water runs the whole way down within the minute.
 fn step(before: Frame, geyser: Plumbing, cups: [Cup?]) -> Frame {
+  // What counts as erupted or drained is just what could be seen leaving.
+  claim result.totals.erupted - before.totals.erupted
+    == result.pool(:pipsqueak).boiled
+      + result.pool(:sputter).boiled
+      + result.pool(:old_tardy).boiled
+  claim result.totals.drained - before.totals.drained == result.runoff
+
   var pools = before.pools, totals = before.totals, runoff = 0
   var arriving = List.filled(site_count, 0)
   for at, site in Site.all {
@@ -55,6 +62,9 @@ fn step(before: Frame, geyser: Plumbing, cups: [Cup?]) -> Frame {
     invariant totals.sprung + totals.poured
       == pools.sum(pool => pool.water) + arriving.sum() + runoff + totals.drained + totals.erupted
     invariant every done in 0..at { arriving[done] == 0 }
+    invariant every pool in pools { pool.water >= 0 and pool.spilled >= 0 and pool.boiled >= 0 }
+    invariant totals.erupted - before.totals.erupted
+      == vented(pools, :pipsqueak, at) + vented(pools, :sputter, at) + vented(pools, :old_tardy, at)
 
     chamber = geyser.at(site)
     sprung = chamber?.spring else 0
@@ -80,20 +90,58 @@ fn step(before: Frame, geyser: Plumbing, cups: [Cup?]) -> Frame {
   Frame { pools, runoff, totals }
 }
 
+// What has come out of a vent this minute, once the first `done` sites have had their turn.
+spec fn vented(pools: [Pool], vent: Site, done: Int) -> Int {
+  if Int(vent) < done { pools[Int(vent)].boiled } else { 0 }
+}
+
 fn cups_during(pours: [Pour], minute: Int) -> List<Cup?> {
   Site.all.map(site => cup_at(pours, minute, site))
 }
 
 // A whole hour from a dry start, with a frame for each minute from 0 to 60.
 pub fn run(geyser: Plumbing, pours: [Pour]) -> List<Frame> {
-  claim result.size == hour + 1
+  claim is_run(result, geyser, pours)
 
   var frames: List<Frame> = [Frame.dry()]
   for minute in 1..=hour {
+    invariant frames.size == minute and frames[0] == Frame.dry()
+    invariant every done in 1..minute {
+      frames[done] == step(frames[done - 1], geyser, cups_during(pours, done))
+    }
+
     frames.push(step(frames[minute - 1], geyser, cups_during(pours, minute)))
   }
 
   frames
+}
+
+spec fn is_run(frames: [Frame], geyser: Plumbing, pours: [Pour]) -> Bool {
+  frames.size == hour + 1 and frames[0] == Frame.dry() and every minute in 1..=hour {
+    frames[minute] == step(frames[minute - 1], geyser, cups_during(pours, minute))
+  }
+}
+
+// Two runs that have had the same cups so far are in the same state, whatever is poured later.
+pub proof fn rewinding_repeats(
+  geyser: Plumbing,
+  first: [Frame],
+  first_pours: [Pour],
+  again: [Frame],
+  again_pours: [Pour],
+  now: Int,
+) {
+  require is_run(first, geyser, first_pours) and is_run(again, geyser, again_pours)
+  require 0 <= now <= hour
+  require every minute in 1..=now {
+    cups_during(first_pours, minute) == cups_during(again_pours, minute)
+  }
+
+  claim first[now] == again[now]
+
+  if now > 0 {
+    rewinding_repeats(geyser, first, first_pours, again, again_pours, now - 1)
+  }
 }
 
 // The minutes at which a site boiled over.
