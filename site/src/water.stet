@@ -99,8 +99,11 @@ fn cups_during(pours: [Pour], minute: Int) -> List<Cup?> {
   Site.all.map(site => cup_at(pours, minute, site))
 }
 
-// A whole hour from a dry start, with a frame for each minute from 0 to 60.
-pub fn run(geyser: Plumbing, pours: [Pour]) -> List<Frame> {
+// A frame for each minute from 0 to 60.
+pub type Hour = List<Frame> where it.size == hour + 1
+
+// Every hour starts dry, so this depends on nothing but the chambers and the cups.
+pub fn run(geyser: Plumbing, pours: [Pour]) -> Hour {
   claim is_run(result, geyser, pours)
 
   var frames: List<Frame> = [Frame.dry()]
@@ -142,14 +145,4 @@ pub proof fn rewinding_repeats(
   if now > 0 {
     rewinding_repeats(geyser, first, first_pours, again, again_pours, now - 1)
   }
-}
-
-// The minutes at which a site boiled over.
-pub fn boil_times(frames: [Frame], site: Site) -> List<Int> {
-  var times = List<Int>()
-  for minute, frame in frames {
-    if frame.pool(site).boiled > 0 { times.push(minute) }
-  }
-
-  times
 }

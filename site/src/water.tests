@@ -1,15 +1,14 @@
 import ./plumbing { Flame }
+import ./readings { times }
 import ./samples { built, thief }
 
 fn alone(flame: Flame) -> Plumbing { built([(:sputter, Chamber { capacity: 4, flame })]) }
 
-fn first_eruption(geyser: Plumbing, pours: [Pour]) -> Int {
-  boil_times(run(geyser, pours), :sputter)[0]
-}
+fn first_eruption(geyser: Plumbing, pours: [Pour]) -> Int { times(run(geyser, pours), :sputter)[0] }
 
 test "a chamber fills, and then boils in 9, 6 or 3 minutes" {
-  expect boil_times(run(alone(:low), []), :sputter) == [13, 26, 39, 52]
-  expect boil_times(run(alone(:medium), []), :sputter) == [10, 20, 30, 40, 50, 60]
+  expect times(run(alone(:low), []), :sputter) == [13, 26, 39, 52]
+  expect times(run(alone(:medium), []), :sputter) == [10, 20, 30, 40, 50, 60]
   expect first_eruption(alone(:high), []) == 7
 }
 
@@ -27,12 +26,12 @@ test "a chamber that isn't full doesn't erupt, however hot it is" {
 
 test "a small eruption steals the water meant for a large one" {
   // Old Tardy gets a unit in minutes 5, 6, 7, 12 and 13, and then takes 3 minutes to boil.
-  expect boil_times(run(thief(), []), :old_tardy) == [16, 30, 44, 58]
+  expect times(run(thief(), []), :old_tardy) == [16, 30, 44, 58]
 
   // With Pipsqueak's flame turned down, it spills from minute 5 to 13 without a break.
   var patient = thief()
   patient.dig(:pipsqueak, Chamber { capacity: 4, flame: :low, outlet: :old_tardy })
-  expect boil_times(run(patient, []), :old_tardy)[0] == 12
+  expect times(run(patient, []), :old_tardy)[0] == 12
 }
 
 test "a pocket that boils sends its water down its channel, and none into the air" {
