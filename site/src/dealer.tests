@@ -1,0 +1,43 @@
+import ./samples { built, thief }
+
+// All that shows from outside, worked out without the dealer's own comparison.
+fn outside(geyser: Plumbing) -> List<List<Int>> {
+  run(geyser, []).map(frame => {
+    rumbles = Site.all.count(site => not site.has_vent and frame.pool(site).boiled > 0)
+    plumbing.vents.map(vent => frame.pool(vent).boiled) + [rumbles, frame.runoff]
+  })
+}
+
+test "a dealt model erupts repeatedly, and each of its chambers shows" (
+  rank: Rank,
+  serial: Serial,
+) {
+  geyser = deal(rank, serial).geyser
+  expect geyser.sites().size == rank.chambers
+  expect times(run(geyser, []), :old_tardy).size >= 4
+  for site in geyser.sites() { expect outside(geyser.without(site)) != outside(geyser) }
+  expect deal(rank, serial).geyser == geyser
+}
+
+test "every number of every rank can be dealt" {
+  set_time_limit(120s)
+  for rank in Rank.all {
+    for serial in 1..=999 { expect deal(rank, serial).serial == serial }
+  }
+}
+
+test "a chamber that no water reaches isn't noticeable" {
+  var geyser = thief()
+  geyser.dig(:sputter, Chamber { spring: 0, outlet: :old_tardy })
+  expect geyser.sites().filter(site => is_noticeable(geyser, site)) == [:pipsqueak, :old_tardy]
+}
+
+test "three eruptions in the hour aren't enough" {
+  expect not erupts_repeatedly(built([(:old_tardy, Chamber { capacity: 7, flame: :low })]))
+  expect erupts_repeatedly(built([(:old_tardy, Chamber { capacity: 6, flame: :low })]))
+}
+
+test "a geyser that keeps its schedule is no puzzle" {
+  expect rangers_schedule(run(thief(), [])) == [16, 30, 44]
+  expect not is_good_puzzle(thief())
+}
