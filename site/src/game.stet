@@ -1,0 +1,100 @@
+// One puzzle from start to finish: study the model, call the crowd, and post the times.
+import ./dealer { Model }
+import ./notebook { Notebook }
+import ./plumbing { Chamber, Plumbing, Site }
+import ./pours { Pour }
+import ./show { Schedule, mischief, next_three }
+
+pub type Stage = studying | waiting(pours: List<Pour>) | posted(pours: List<Pour>, times: Schedule)
+
+pub type Game {
+  pub readonly model: Model,
+  pub readonly cutaway: Plumbing = Plumbing(),
+  pub readonly notebook: Notebook = Notebook(),
+  pub readonly stage: Stage = :studying,
+  pub readonly hints: Int = 0,
+  pub readonly misses: Int = 0,
+  crowds: Int = 0,
+}
+  // A crowd is only ever there for a cutaway that matches every trial.
+  claim @stage is :studying or is_proven(@model.geyser, @cutaway, @notebook)
+
+fn is_proven(geyser: Plumbing, cutaway: Plumbing, book: Notebook) -> Bool {
+  book.has_pours() and book.trials.all(trial => trial.is_matched(geyser, cutaway))
+}
+
+pub fn Game.new(model: Model) -> Game { Game { model } }
+
+// Returns the number of the trial that the cup went into.
+pub fn Game.pour(edit self, trial: Int, pour: Pour) -> Int {
+  if @stage is :studying { @notebook.pour(trial, pour) } else { trial }
+}
+
+pub fn Game.take_back(edit self, trial: Int, pour: Pour) {
+  if @stage is :studying { @notebook.take_back(trial, pour.minute, pour.vent) }
+}
+
+pub fn Game.tear_out(edit self, trial: Int) {
+  if @stage is :studying { @notebook.tear_out(trial) }
+}
+
+pub fn Game.redraw(edit self, cutaway: Plumbing) {
+  if @stage is :studying { @cutaway = cutaway }
+}
+
+// The highest site at which the cutaway is wrong.
+pub fn Game.site_to_drill(self) -> Site? {
+  Site.all.first_where(site => @cutaway.at(site) != @model.geyser.at(site))
+}
+
+// The hint, which copies one site from the model.
+pub fn Game.drill(edit self) {
+  if @stage is not :studying { return }
+  site = @site_to_drill() else return
+  @cutaway = corrected(@cutaway, site, @model.geyser.at(site))
+  @hints += 1
+}
+
+fn corrected(take cutaway: Plumbing, site: Site, truth: Chamber?) -> Plumbing {
+  chamber = truth else return cutaway.without(site)
+
+  // The channel needs a chamber to end in, though the player still has to work that one out.
+  if chamber.outlet is some(target) and not cutaway.has(target) { cutaway.dig(target, Chamber {}) }
+  cutaway.dig(site, chamber)
+  cutaway
+}
+
+pub fn Game.can_call_crowd(self) -> Bool {
+  @stage is :studying and is_proven(@model.geyser, @cutaway, @notebook)
+}
+
+// Each crowd pours its own cups, so a show can't be rehearsed by sending the last one away.
+pub fn Game.call_crowd(edit self) {
+  claim if (old self).can_call_crowd() { @stage is :waiting(_) } else { identical(self, old self) }
+
+  if not @can_call_crowd() { return }
+  @stage = :waiting(mischief(@model, @cutaway, @crowds))
+  @crowds += 1
+}
+
+pub fn Game.post(edit self, times: Schedule) {
+  // Times that have been posted can't be changed.
+  claim old @stage is :waiting(_) or identical(self, old self)
+
+  :waiting(pours) = copy @stage else return
+  @stage = :posted(pours, times)
+}
+
+pub fn Game.is_won(self) -> Bool {
+  @stage is :posted(pours, times) and times == next_three(@model.geyser, pours)
+}
+
+// Sends the crowd home. A show that went wrong goes in the notebook, and this returns its number.
+pub fn Game.return_to_bench(edit self) -> Int? {
+  if @is_won() { return none }
+  :posted(pours, _) = replace(edit @stage, :studying) else return none
+  @misses += 1
+  @notebook.begin(pours)
+}
+
+pub fn Game.stars(self) -> Int { max(3 - @hints - @misses, 1) }

@@ -1,0 +1,81 @@
+import ./dealer { Rank, Serial, deal }
+
+const splash = Pour { minute: 5, vent: :pipsqueak, cup: :cold }
+
+fn ready() -> Game {
+  var game = Game(deal(:junior, 1))
+  game.redraw(deal(:junior, 1).geyser)
+  _ = game.pour(0, splash)
+  game
+}
+
+fn answer(game: Game) -> Schedule {
+  :waiting(pours) = game.stage else panic("no crowd is waiting")
+  next_three(game.cutaway, pours)
+}
+
+test "the crowd comes only once a trial has been poured, and the cutaway matches" {
+  var game = ready()
+  expect game.can_call_crowd()
+  if each(true, false) { game.tear_out(1) } else { game.redraw(game.cutaway.without(:old_tardy)) }
+  game.call_crowd()
+  expect game.stage is :studying
+}
+
+test "the true cutaway's forecast wins three stars, and a win can't be walked away from" {
+  var game = ready()
+  game.call_crowd()
+  game.post(answer(game))
+  expect game.return_to_bench() is none
+  expect game.is_won() and game.stars() == 3
+}
+
+test "one time that's a minute out loses a star, and the show goes in the notebook" {
+  var game = ready()
+  game.call_crowd()
+  :waiting(pours) = copy game.stage else panic("no crowd is waiting")
+  var times: List<Int> = answer(game)
+  times[each(0..3)] += 1
+  game.post(times)
+  expect not game.is_won()
+  expect game.return_to_bench() == 2
+  expect game.notebook.trial(2).pours == pours and game.stars() == 2
+}
+
+test "a crowd can be sent away for nothing, but the next one pours other cups" {
+  var game = ready()
+  game.call_crowd()
+  first = copy game.stage
+  expect game.return_to_bench() is none
+  game.call_crowd()
+  expect game.stage is :waiting(_) and game.stage != first and game.stars() == 3
+}
+
+test "nothing can be poured, redrawn or torn out in front of the crowd" {
+  var game = ready()
+  game.call_crowd()
+  before = copy game
+  _ = game.pour(1, Pour { ..splash, minute: 9 })
+  game.take_back(1, splash)
+  game.tear_out(1)
+  game.redraw(Plumbing())
+  game.call_crowd()
+  expect game == before
+}
+
+test "five core samples mend any cutaway, so every game can be won" (
+  rank: Rank,
+  serial: Serial,
+  guesses: List<(Site, Chamber)>,
+) {
+  var game = Game(deal(rank, serial)), guess = Plumbing()
+  for (site, chamber) in guesses { guess.dig(site, chamber) }
+  game.redraw(guess)
+  for _ in 0..9 { game.drill() }
+  expect game.cutaway == game.model.geyser and game.hints <= 5
+
+  _ = game.pour(0, splash)
+  game.call_crowd()
+  game.post(answer(game))
+  expect game.is_won() and game.stars() >= 1
+}
