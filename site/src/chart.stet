@@ -1,0 +1,106 @@
+// Paints the timeline, in CSS pixels. The model's readings are solid, and the cutaway's are
+// outlines.
+import browser
+import ./pen {
+  Pen, Point, box, chalk, faint_chalk, line, outline, slate, water_blue, write, yellow_chalk,
+}
+import ./pours { hour }
+import ./readings { Burst, Lane, bursts }
+import ./water { Hour }
+import ./words { clock }
+
+const margin = 12.0
+pub const ruler_height = 22.0
+
+pub table lane_height(lane: Lane) -> F64 {
+  :rumbles => 24.0
+  :drain   => 32.0
+  else     => 38.0
+}
+
+pub data Chart { real: Hour, drawn: Hour, untouched: Hour }
+
+pub fn minute_at(x: F64, width: F64) -> Int {
+  ((x - margin) / (width - 2.0 * margin) * F64(hour)).round().to_int_clamped(0, hour)
+}
+
+// The part of the canvas that one lane has.
+data Strip { lane: Lane, top: F64, width: F64 }
+
+fn x_of(minute: F64, width: F64) -> F64 { margin + minute / F64(hour) * (width - 2.0 * margin) }
+
+fn Strip.x(self, minute: Int) -> F64 { x_of(F64(minute), @width) }
+fn Strip.floor(self) -> F64 { @top + lane_height(@lane) - 4.0 }
+fn Strip.bar_width(self) -> F64 { (@x(1) - @x(0)) * 0.5 }
+fn Strip.is_roomy(self) -> Bool { @width >= 600.0 }
+
+fn Strip.bar_height(self, amount: Int) -> F64 {
+  match @lane {
+    :rumbles => 8.0 * F64(amount)
+    // The drain usually takes a unit or two, but a pocket can flush twenty down it at once.
+    :drain => 32.0 * F64(amount) / F64(amount + 5)
+    else => 3.3 * F64(amount)
+  }
+}
+
+pub fn paint(pen: Pen, width: F64, chart: Chart, now: F64) {
+  height = ruler_height + Lane.all.sum(lane_height)
+  box(pen, Point(0.0, 0.0), width, height, slate)
+  paint_ruler(pen, width, height)
+
+  var top = ruler_height
+  for lane in Lane.all {
+    paint_lane(pen, Strip { lane, top, width }, chart)
+    top += lane_height(lane)
+  }
+
+  x = x_of(now, width)
+  line(pen, [Point(x, ruler_height), Point(x, height)], "#ffffff99", 1.0)
+}
+
+fn paint_ruler(pen: Pen, width: F64, height: F64) {
+  minutes_between_labels = if width < 600.0 { 15 } else { 5 }
+  for minute in 0..=hour {
+    x = x_of(F64(minute), width)
+    color = if minute % 5 == 0 { "#ffffff22" } else { "#ffffff0a" }
+    line(pen, [Point(x, ruler_height), Point(x, height)], color, 1.0)
+    if minute % minutes_between_labels == 0 {
+      write(pen, clock(minute), Point(x.clamp(17.0, width - 17.0), 12.0), 11.0, faint_chalk)
+    }
+  }
+}
+
+fn paint_lane(pen: Pen, strip: Strip, chart: Chart) {
+  line(pen, [Point(0.0, strip.top), Point(strip.width, strip.top)], "#ffffff22", 1.0)
+  for burst in bursts(chart.real, chart.untouched, strip.lane) { paint_real(pen, strip, burst) }
+  for burst in bursts(chart.drawn, chart.untouched, strip.lane) { paint_drawn(pen, strip, burst) }
+}
+
+table bar_color(lane: Lane) -> Str {
+  :rumbles => "#c9a0f0"
+  :drain   => "#5a93a8"
+  else     => water_blue
+}
+
+fn paint_real(pen: Pen, strip: Strip, burst: Burst) {
+  (width, height) = (strip.bar_width(), strip.bar_height(burst.amount))
+  corner = Point(strip.x(burst.minute) - width / 2.0, strip.floor() - height)
+  box(pen, corner, width, height, bar_color(strip.lane), radius: 1.5)
+  if strip.lane.vent is not none {
+    write(pen, "{burst.amount}", Point(corner.x - 4.0, corner.y + 2.0), 11.0, chalk, align: :right)
+  }
+}
+
+fn paint_drawn(pen: Pen, strip: Strip, burst: Burst) {
+  gap = if strip.is_roomy() { 2.0 } else { 1.0 }
+  (width, height) = (strip.bar_width() + 2.0 * gap, strip.bar_height(burst.amount) + 2.0 * gap)
+  pen.begin_path()
+  pen.round_rect(
+    strip.x(burst.minute) - width / 2.0,
+    strip.floor() + gap - height,
+    width,
+    height,
+    3,
+  )
+  outline(pen, yellow_chalk, gap * 0.75)
+}

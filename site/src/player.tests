@@ -1,0 +1,38 @@
+// Steps that the page tests share. They all play Junior ranger No. 1, which is this:
+//
+// - Pipsqueak holds 3, has a medium flame and a spring of 2, and spills into Old Tardy.
+// - Old Tardy holds 8, has a medium flame and no spring.
+//
+// So Pipsqueak fills in 2 minutes and erupts every 8. It spills 1 unit in minute 2, and then 2 a
+// minute, which fills Old Tardy in minute 6. That erupts in minutes 12, 22, 34, 44 and 54.
+import test_tabs { BrowserTab, TestColor, css, open_tab, role }
+
+// The page with its clock stopped at 10:00.
+pub fn open_game() -> BrowserTab {
+  tab = open_tab("/")
+  tab.set_frame_rate(5)
+  tab.click("Rewind")
+  tab
+}
+
+pub fn time_shown(tab: BrowserTab) -> Text { tab.texts(role(:timer)).join("") }
+
+pub fn timeline_x(tab: BrowserTab, minute: Int) -> F64 {
+  12.0 + F64(minute) * (tab.bounding_box(css("#timeline")).width - 24.0) / 60.0
+}
+
+// The minutes at which the timeline has a certain color, `y` pixels down.
+pub fn minutes_painted(tab: BrowserTab, y: F64, is_wanted: fn(TestColor) -> Bool) -> List<Int> {
+  (start, step) = (timeline_x(tab, 0), timeline_x(tab, 1) - timeline_x(tab, 0))
+  var found = List<Int>()
+  for minute in 0..=60 {
+    // This looks just beside the minute's own line, where the playhead may be.
+    if is_wanted(tab.color_at(css("#timeline"), start + F64(minute) * step + 2.0, y)) {
+      found.push(minute)
+    }
+  }
+
+  found
+}
+
+pub fn is_water(color: TestColor) -> Bool { color.r < 120 and color.b > 200 }

@@ -1,0 +1,86 @@
+// The timeline, with the controls that move through it.
+import browser
+import icons { Icon }
+import ./chart { Chart }
+import ./pen { fitted }
+import ./playback
+import ./pours { hour }
+import ./readings { Lane }
+import ./session
+import ./words { clock }
+
+pub view Timeline() {
+  <div class="timeline">
+    <Transport/>
+    <input
+      type="range"
+      aria-label="Time"
+      aria-valuetext={clock(playback.minute)}
+      min="0"
+      max={hour}
+      value={playback.minute}
+      on.input={playback.seek(value)}
+    />
+    <ul class="lanes" style.padding-top="{chart.ruler_height}px">
+      for lane in Lane.all { <LaneName lane={lane}/> }
+    </ul>
+    <Plot/>
+  </div>
+}
+
+view Transport() {
+  <div class="transport">
+    <button class="plain" aria-label="Rewind" on.click={playback.seek(0)}>
+      <Icon name={icons.skip_back}/>
+    </button>
+    <button
+      class="plain"
+      aria-label={if playback.is_playing { "Pause" } else { "Play" }}
+      on.click={playback.toggle()}
+    >
+      <Icon name={if playback.is_playing { icons.pause } else { icons.play }}/>
+    </button>
+    <span role="timer">{clock(playback.minute)}</span>
+  </div>
+}
+
+view LaneName(lane: Lane) {
+  <li style.height="{chart.lane_height(lane)}px">{lane.label}</li>
+}
+
+view Plot() {
+  var is_scrubbing = false
+
+  live shown = Chart {
+    real: session.real_hour,
+    drawn: session.drawn_hour,
+    untouched: session.untouched_hour,
+  }
+
+  fn scrub(event: PointerEvent) { playback.seek(chart.minute_at(event.x, event.width)) }
+
+  task repaint {
+    restart on @shown, playback.now
+
+    await next_draw()
+    loop {
+      canvas = document.element("canvas#timeline")
+      width = F64(canvas.client_width)
+      if fitted(canvas, width) is some(pen) { chart.paint(pen, width, @shown, playback.now) }
+      await Window.wait_for(["resize"])
+    }
+  }
+
+  <canvas
+    id="timeline"
+    role="img"
+    aria-label="The timeline"
+    on.pointerdown={
+      @is_scrubbing = event.button == 0
+      if @is_scrubbing { scrub(event) }
+    }
+    on.pointermove={if @is_scrubbing { scrub(event) }}
+    on.pointerup={@is_scrubbing = false}
+    on.pointercancel={@is_scrubbing = false}
+  ></canvas>
+}

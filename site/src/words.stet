@@ -1,0 +1,6 @@
+// How the page says things.
+
+// The hour runs from 10:00 to 11:00.
+pub fn clock(minute: Int) -> Text { "{10 + minute / 60}:{(minute % 60).zero_pad(2)}" }
+
+expect [0, 7, 59, 60].map(clock) == ["10:00", "10:07", "10:59", "11:00"]
