@@ -1,4 +1,5 @@
 // A puzzle about the plumbing under a park ranger's tabletop geyser.
+import ./tabletop { Tabletop }
 import ./timeline { Timeline }
 
 view Page() {
@@ -7,6 +8,7 @@ view Page() {
       <h1>"Why the Geyser Is Late"</h1>
     </header>
     <div class="bench">
+      <Tabletop/>
       <Timeline/>
     </div>
   </main>

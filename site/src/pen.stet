@@ -104,3 +104,9 @@ pub fn write(
   pen.fill_style = color
   pen.fill_text(text, at.x, at.y)
 }
+
+// A number from 0 to 1 that looks random, but is the same in every frame.
+pub fn scatter(nth: Int, salt: Int) -> F64 {
+  wave = (F64(nth) * 12.9898 + F64(salt) * 78.233).sin() * 43758.5453
+  wave - wave.floor()
+}

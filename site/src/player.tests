@@ -36,3 +36,9 @@ pub fn minutes_painted(tab: BrowserTab, y: F64, is_wanted: fn(TestColor) -> Bool
 }
 
 pub fn is_water(color: TestColor) -> Bool { color.r < 120 and color.b > 200 }
+
+// The color at a point of the tabletop's picture, which is 960 across whatever its size on screen.
+pub fn tabletop_color(tab: BrowserTab, x: F64, y: F64) -> TestColor {
+  scale = tab.bounding_box(css("#tabletop")).width / 960.0
+  tab.color_at(css("#tabletop"), x * scale, y * scale)
+}

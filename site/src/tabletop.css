@@ -1,0 +1,2 @@
+.tabletop { position: relative; }
+canvas { display: block; width: 100%; height: auto; aspect-ratio: 2; border-radius: var(--radius); }

@@ -1,0 +1,32 @@
+// The picture of the ranger's model.
+import browser
+import ./landscape
+import ./layout
+import ./pen { Pen, fitted, shape, slate }
+import ./playback
+import ./plumes
+import ./session
+
+fn paint(pen: Pen) {
+  landscape.paint_backdrop(pen)
+  plumes.paint(pen, session.real_hour, session.drawn_hour, playback.now)
+  landscape.paint_ground(pen)
+  shape(pen, layout.below_ground(layout.crust), slate)
+  landscape.paint_table(pen)
+}
+
+pub view Tabletop() {
+  task repaint {
+    restart on session.real_hour, session.drawn_hour, playback.now
+
+    await next_draw()
+    loop {
+      if fitted(document.element("canvas#tabletop"), layout.width) is some(pen) { paint(pen) }
+      await Window.wait_for(["resize"])
+    }
+  }
+
+  <div class="tabletop">
+    <canvas id="tabletop" role="img" aria-label="The model geyser"></canvas>
+  </div>
+}
