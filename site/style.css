@@ -34,6 +34,25 @@ main > header { grid-column: 1 / -1; display: flex; flex-wrap: wrap; align-items
 h1 { margin: 0; color: var(--pine); font-size: 1.55rem; }
 .bench { display: grid; grid-template-columns: minmax(0, 1fr); gap: 0.4rem; }
 
+[role="tabpanel"] { margin: 0; padding: 0; }
+
+aside { display: grid; grid-template-columns: minmax(0, 1fr); gap: 0.5rem; }
+
+.step {
+  display: grid;
+  grid-template-columns: minmax(0, 1fr);
+  gap: 0.5rem;
+  padding: 0.75rem 0.9rem;
+  border: 1px solid #dccdab;
+  border-radius: var(--radius);
+  background: #fffbf1;
+}
+
+.step h2 { margin: 0; color: var(--pine); font-size: 1.1rem; }
+.step p { margin: 0; font-size: 0.92rem; line-height: 1.4; }
+.hot { --cup: #ffc2ad; }
+.cold { --cup: #c4e2ff; }
+
 @media (max-width: 980px) {
   main { grid-template-columns: minmax(0, 1fr); padding-inline: 0.5rem; }
 }

@@ -1,4 +1,6 @@
 // A puzzle about the plumbing under a park ranger's tabletop geyser.
+import widgets/tabs
+import ./experiments { Experiment, TrialTabs }
 import ./tabletop { Tabletop }
 import ./timeline { Timeline }
 
@@ -9,7 +11,11 @@ view Page() {
     </header>
     <div class="bench">
       <Tabletop/>
-      <Timeline/>
+      <TrialTabs/>
+      <tabs.Panel id="trials"><Timeline/></tabs.Panel>
     </div>
+    <aside>
+      <Experiment/>
+    </aside>
   </main>
 }

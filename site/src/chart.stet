@@ -2,13 +2,15 @@
 // outlines.
 import browser
 import ./pen {
-  Pen, Point, box, chalk, faint_chalk, line, outline, slate, water_blue, write, yellow_chalk,
+  Pen, Point, box, chalk, cup_color, faint_chalk, line, outline, slate, teardrop, water_blue, write,
+  yellow_chalk,
 }
-import ./pours { hour }
+import ./pours { Pour, hour }
 import ./readings { Burst, Lane, bursts }
 import ./water { Hour }
 import ./words { clock }
 
+const delay_color = "#ffa9c0"
 const margin = 12.0
 pub const ruler_height = 22.0
 
@@ -18,7 +20,7 @@ pub table lane_height(lane: Lane) -> F64 {
   else     => 38.0
 }
 
-pub data Chart { real: Hour, drawn: Hour, untouched: Hour }
+pub data Chart { real: Hour, drawn: Hour, untouched: Hour, cups: List<Pour> }
 
 pub fn minute_at(x: F64, width: F64) -> Int {
   ((x - margin) / (width - 2.0 * margin) * F64(hour)).round().to_int_clamped(0, hour)
@@ -74,6 +76,11 @@ fn paint_lane(pen: Pen, strip: Strip, chart: Chart) {
   line(pen, [Point(0.0, strip.top), Point(strip.width, strip.top)], "#ffffff22", 1.0)
   for burst in bursts(chart.real, chart.untouched, strip.lane) { paint_real(pen, strip, burst) }
   for burst in bursts(chart.drawn, chart.untouched, strip.lane) { paint_drawn(pen, strip, burst) }
+  for pour in chart.cups {
+    if pour.vent == strip.lane.vent {
+      teardrop(pen, Point(strip.x(pour.minute), strip.top + 12.0), 5.0, cup_color(pour.cup))
+    }
+  }
 }
 
 table bar_color(lane: Lane) -> Str {
@@ -88,6 +95,19 @@ fn paint_real(pen: Pen, strip: Strip, burst: Burst) {
   box(pen, corner, width, height, bar_color(strip.lane), radius: 1.5)
   if strip.lane.vent is not none {
     write(pen, "{burst.amount}", Point(corner.x - 4.0, corner.y + 2.0), 11.0, chalk, align: :right)
+    paint_delay(pen, strip, burst)
+  }
+}
+
+// A line from where the eruption would have been, had nothing been poured.
+fn paint_delay(pen: Pen, strip: Strip, burst: Burst) {
+  delay = burst.delay else return
+  if delay == 0 { return }
+
+  (usual, x, y) = (strip.x(burst.minute - delay), strip.x(burst.minute), strip.floor() + 1.0)
+  line(pen, [Point(usual, y - 7.0), Point(usual, y), Point(x, y)], delay_color, 2.0)
+  if strip.is_roomy() {
+    write(pen, words.delay(delay), Point(x + 8.0, y - 22.0), 10.0, delay_color, align: :left)
   }
 }
 

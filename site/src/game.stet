@@ -25,6 +25,10 @@ fn is_proven(geyser: Plumbing, cutaway: Plumbing, book: Notebook) -> Bool {
 
 pub fn Game.new(model: Model) -> Game { Game { model } }
 
+pub fn Game.begin_trial(edit self) -> Int? {
+  if @stage is :studying { @notebook.begin([]) } else { none }
+}
+
 // Returns the number of the trial that the cup went into.
 pub fn Game.pour(edit self, trial: Int, pour: Pour) -> Int {
   if @stage is :studying { @notebook.pour(trial, pour) } else { trial }

@@ -56,6 +56,7 @@ test "nothing can be poured, redrawn or torn out in front of the crowd" {
   game.call_crowd()
   before = copy game
   _ = game.pour(1, Pour { ..splash, minute: 9 })
+  expect game.begin_trial() is none
   game.take_back(1, splash)
   game.tear_out(1)
   game.redraw(Plumbing())

@@ -1,6 +1,7 @@
 // A few strokes that both canvases are drawn with.
 import browser
 import math { tau }
+import ./pours { Cup }
 
 pub type Pen = CanvasRenderingContext2D
 
@@ -14,8 +15,11 @@ pub const chalk = "#f4efe2"
 pub const faint_chalk = "#9fb2b4"
 pub const yellow_chalk = "#ffd95e"
 pub const water_blue = "#5cc8ec"
-pub const hot_red = "#ff7a55"
-pub const ice_blue = "#b9dcff"
+
+pub table cup_color(cup: Cup) -> Str {
+  :hot  => "#ff7a55"
+  :cold => "#b9dcff"
+}
 
 pub fn mix(from: F64, to: F64, share: F64) -> F64 { from + (to - from) * share }
 

@@ -42,3 +42,8 @@ pub fn tabletop_color(tab: BrowserTab, x: F64, y: F64) -> TestColor {
   scale = tab.bounding_box(css("#tabletop")).width / 960.0
   tab.color_at(css("#tabletop"), x * scale, y * scale)
 }
+
+pub fn pour(tab: BrowserTab, cup: Str, vent: Str, minute: Int) {
+  tab.type("Time", "{minute}")
+  tab.click("Pour {cup} water into {vent}")
+}

@@ -1,9 +1,10 @@
 // Paints what comes out of the vents. It all follows from the clock, so it rewinds with it.
 import browser
+import math { pi }
 import ./layout { mouth }
-import ./pen { Pen, Point, disc, outline, progress, scatter, yellow_chalk }
+import ./pen { Pen, Point, box, cup_color, disc, line, outline, progress, scatter, yellow_chalk }
 import ./plumbing { Site }
-import ./pours { hour }
+import ./pours { Pour, hour }
 import ./water { Hour }
 
 // A boil that's under way. Its age is in minutes, and is 0 at its own minute, when it's tallest.
@@ -93,4 +94,26 @@ fn paint_steam(pen: Pen, base: Point, boil: Boil) {
       "rgb(255 255 255 / {opacity})",
     )
   }
+}
+
+// A mug that tips over its vent, around the minute at which it's poured.
+pub fn paint_cup(pen: Pen, pour: Pour, now: F64) {
+  nearness = progress((now - F64(pour.minute)).abs(), 1.2, 0.4)
+  if nearness == 0.0 { return }
+
+  (vent, color) = (mouth(pour.vent), cup_color(pour.cup))
+  if nearness > 0.6 {
+    line(pen, [vent - Point(2.0, 38.0), vent - Point(0.0, 28.0), vent], color, 4.0)
+  }
+
+  pen.save()
+  pen.global_alpha = min(2.0 * nearness, 1.0)
+  pen.translate(vent.x - 3.0, vent.y - 38.0)
+  pen.rotate(1.3 * nearness)
+  pen.begin_path()
+  pen.arc(-22, 13, 7, pi / 2.0, -pi / 2.0)
+  outline(pen, "white", 3.5)
+  box(pen, Point(-22.0, 0.0), 22.0, 26.0, "white", radius: 4.0)
+  box(pen, Point(-22.0, 6.0), 22.0, 12.0, color)
+  pen.restore()
 }

@@ -2,6 +2,7 @@
 import ./dealer { deal }
 import ./game { Game }
 import ./notebook
+import ./pours { Pour }
 import ./water { run }
 
 pub var current = Game(deal(:junior, 1))
@@ -9,6 +10,29 @@ pub var current = Game(deal(:junior, 1))
 var chosen_trial = notebook.untouched
 pub live trial = @current.notebook.trial(@chosen_trial)
 
-pub live real_hour = run(@current.model.geyser, @trial.pours)
-pub live drawn_hour = run(@current.cutaway, @trial.pours)
+pub live cups = @trial.pours
+pub live real_hour = run(@current.model.geyser, @cups)
+pub live drawn_hour = run(@current.cutaway, @cups)
 pub live untouched_hour = run(@current.model.geyser, [])
+
+pub fn choose_trial(number: Int) { @chosen_trial = number }
+
+pub fn begin_trial() {
+  if @current.begin_trial() is some(number) { @chosen_trial = number }
+}
+
+pub fn pour(cup: Pour) {
+  number = @trial.number
+  @chosen_trial = @current.pour(number, cup)
+}
+
+pub fn take_back(cup: Pour) {
+  number = @trial.number
+  @current.take_back(number, cup)
+}
+
+pub fn tear_out_trial() {
+  number = @trial.number
+  @current.tear_out(number)
+  @chosen_trial = notebook.untouched
+}

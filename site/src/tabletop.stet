@@ -1,5 +1,6 @@
 // The picture of the ranger's model.
 import browser
+import ./experiments { VentPlates }
 import ./landscape
 import ./layout
 import ./pen { Pen, fitted, shape, slate }
@@ -10,6 +11,7 @@ import ./session
 fn paint(pen: Pen) {
   landscape.paint_backdrop(pen)
   plumes.paint(pen, session.real_hour, session.drawn_hour, playback.now)
+  for cup in session.cups { plumes.paint_cup(pen, cup, playback.now) }
   landscape.paint_ground(pen)
   shape(pen, layout.below_ground(layout.crust), slate)
   landscape.paint_table(pen)
@@ -17,7 +19,7 @@ fn paint(pen: Pen) {
 
 pub view Tabletop() {
   task repaint {
-    restart on session.real_hour, session.drawn_hour, playback.now
+    restart on session.cups, session.real_hour, session.drawn_hour, playback.now
 
     await next_draw()
     loop {
@@ -28,5 +30,6 @@ pub view Tabletop() {
 
   <div class="tabletop">
     <canvas id="tabletop" role="img" aria-label="The model geyser"></canvas>
+    <VentPlates/>
   </div>
 }

@@ -55,6 +55,7 @@ view Plot() {
     real: session.real_hour,
     drawn: session.drawn_hour,
     untouched: session.untouched_hour,
+    cups: session.cups,
   }
 
   fn scrub(event: PointerEvent) { playback.seek(chart.minute_at(event.x, event.width)) }

@@ -1,0 +1,51 @@
+.plate {
+  position: absolute;
+  display: flex;
+  align-items: center;
+  gap: 3px;
+  padding: 3px 3px 3px 8px;
+  border-radius: 7px;
+  background: #4a2e1c;
+  color: var(--chalk);
+  font-size: 0.8rem;
+  font-weight: 700;
+  white-space: nowrap;
+  translate: -50% -50%;
+}
+
+.plate button {
+  padding: 0 7px;
+  border-radius: 5px;
+  background: var(--cup);
+  color: #33200f;
+  line-height: 24px;
+  text-align: center;
+}
+
+.plate button:hover { background: white; }
+
+.trials { display: flex; align-items: center; gap: 0.5rem; }
+.trials :global([role="tablist"]) { min-width: 0; margin: 0; overflow-x: auto; }
+.trials > button { flex: none; }
+
+.cups { display: flex; flex-wrap: wrap; gap: 4px; margin: 0; padding: 0; list-style: none; }
+
+.cups li {
+  display: flex;
+  align-items: center;
+  margin: 0;
+  padding-left: 0.6rem;
+  border-radius: 1rem;
+  background: var(--cup);
+  font-size: 0.85rem;
+}
+
+.cups button { display: grid; place-items: center; width: 26px; height: 26px; }
+
+/* The picture is too small to carry the plates, so they go in a row below it. */
+@media (max-width: 780px) {
+  .plates { display: grid; grid-template-columns: repeat(3, 1fr); gap: 4px; margin-top: 4px; }
+  .plate { position: static; flex-wrap: wrap; padding: 4px; translate: none; }
+  .plate span { width: 100%; text-align: center; }
+  .plate button { flex: 1; line-height: 34px; }
+}

@@ -1,0 +1,93 @@
+// The controls for pouring water, and for turning the notebook's pages.
+import icons { Icon }
+import widgets/tabs
+import ./layout
+import ./notebook { trial_name }
+import ./playback
+import ./plumbing { Site }
+import ./pours { Cup, Pour }
+import ./session
+import ./words { cup_name }
+
+pub view VentPlates() {
+  <div class="plates">
+    for vent in plumbing.vents { <VentPlate vent={vent}/> }
+  </div>
+}
+
+view VentPlate(vent: Site) {
+  live x = layout.center_x(vent)
+  live y = layout.ground_at(@x) + layout.crust / 2.0
+
+  // Nothing happens before 10:01, so that's when a cup that's poured at the start goes in.
+  fn pour(cup: Cup) {
+    session.pour(Pour { minute: max(playback.minute, 1), vent, cup })
+  }
+
+  <div
+    class="plate"
+    style.left="{100.0 * @x / layout.width}%"
+    style.top="{100.0 * @y / layout.height}%"
+  >
+    <span>{vent.label}</span>
+    for cup in Cup.all {
+      <button
+        class="plain {cup.name}"
+        aria-label="Pour {cup.name} water into {vent.label}"
+        on.click={pour(cup)}
+      >
+        {cup.name}
+      </button>
+    }
+  </div>
+}
+
+pub view TrialTabs() {
+  <div class="trials">
+    <tabs.Tabs
+      id="trials"
+      aria-label="Trials"
+      items={session.current.notebook.trials.map(trial => trial.number)}
+      selected={session.trial.number}
+      on.select={session.choose_trial(value)}
+    >
+      view label(number) { {trial_name(number)} }
+    </tabs.Tabs>
+    <button class="ghost small" on.click={session.begin_trial()}>
+      <Icon name={icons.plus}/>"New trial"
+    </button>
+  </div>
+}
+
+pub view Experiment() {
+  <section class="step" tabindex="-1">
+    <div class="row">
+      <h2>"1. Experiment"</h2>
+      if session.trial.number != notebook.untouched {
+        <button class="link end" on.click={session.tear_out_trial()}>"Discard trial"</button>
+      }
+    </div>
+    if session.cups.is_empty() {
+      <p>
+        "Pick a minute on the timeline, then pour " <b>"hot"</b> " or " <b>"cold"</b>
+        " into a vent. Any other geyser that shifts is fed by that one."
+      </p>
+    } else {
+      <ul class="cups" aria-label="Cups in this trial">
+        for pour in session.cups key cup_name(pour) {
+          <li class={pour.cup.name}>
+            {cup_name(pour)}
+            <button
+              class="plain"
+              aria-label="Take back {cup_name(pour)}"
+              on.click={session.take_back(pour)}
+            >
+              <Icon name={icons.x}/>
+            </button>
+          </li>
+        }
+      </ul>
+      <p class="muted">"Pink lines show how far each eruption moved."</p>
+    }
+  </section>
+}
