@@ -1,5 +1,6 @@
 // A puzzle about the plumbing under a park ranger's tabletop geyser.
 import widgets/tabs
+import ./editor { Editor }
 import ./experiments { Experiment, TrialTabs }
 import ./tabletop { Tabletop }
 import ./timeline { Timeline }
@@ -16,6 +17,7 @@ view Page() {
     </div>
     <aside>
       <Experiment/>
+      <Editor/>
     </aside>
   </main>
 }

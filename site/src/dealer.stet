@@ -11,6 +11,11 @@ pub table Rank | title: Str      | chambers: Int | clue: Str {
   geologist    | "Geologist"     | 5             | "Five chambers. Two are pockets with no vent."
 }
 
+// The sites that are worth digging at this rank.
+pub fn Rank.sites(self) -> List<Site> {
+  if self is :junior | :ranger { plumbing.vents } else { Site.all }
+}
+
 pub type Serial = Int where 1 <= it <= 999, "Choose a number from 1 to 999."
 
 pub type Model {

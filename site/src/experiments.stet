@@ -7,6 +7,7 @@ import ./playback
 import ./plumbing { Site }
 import ./pours { Cup, Pour }
 import ./session
+import ./tick { Tick }
 import ./words { cup_name }
 
 pub view VentPlates() {
@@ -51,7 +52,10 @@ pub view TrialTabs() {
       selected={session.trial.number}
       on.select={session.choose_trial(value)}
     >
-      view label(number) { {trial_name(number)} }
+      view label(number) {
+        {trial_name(number)}
+        <Tick is_matched={not session.unmatched_trials.has(number)}/>
+      }
     </tabs.Tabs>
     <button class="ghost small" on.click={session.begin_trial()}>
       <Icon name={icons.plus}/>"New trial"

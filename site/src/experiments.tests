@@ -1,12 +1,11 @@
 import test_tabs { BrowserTab, css }
-import ./player { is_water, minutes_painted, open_game, pour }
+import ./player { choose_tab, is_water, minutes_painted, open_game, pour }
 
 with test_tabs
 
 fn cups(tab: BrowserTab) -> List<Text> { tab.texts(css(".cups li")) }
 fn trials(tab: BrowserTab) -> List<Text> { tab.texts(css(".trials [role=tab]")) }
 fn pipsqueak(tab: BrowserTab) -> List<Int> { minutes_painted(tab, 52.0, is_water) }
-fn open_trial(tab: BrowserTab, name: Str) { tab.click(css("[role=tab]", text: name)) }
 
 test "a cup moves the eruptions in a new trial, and leaves the untouched hour alone" {
   tab = open_game()
@@ -18,7 +17,7 @@ test "a cup moves the eruptions in a new trial, and leaves the untouched hour al
   // The pink lines run from each usual minute to the new one.
   expect minutes_painted(tab, 57.0, color => color.r > 240)[..4] == [16, 17, 24, 25]
 
-  open_trial(tab, "Untouched")
+  choose_tab(tab, "Untouched")
   expect cups(tab) == [] and pipsqueak(tab) == [8, 16, 24, 32, 40, 48, 56]
 }
 

@@ -61,10 +61,7 @@ pub fn Game.drill(edit self) {
 
 fn corrected(take cutaway: Plumbing, site: Site, truth: Chamber?) -> Plumbing {
   chamber = truth else return cutaway.without(site)
-
-  // The channel needs a chamber to end in, though the player still has to work that one out.
-  if chamber.outlet is some(target) and not cutaway.has(target) { cutaway.dig(target, Chamber {}) }
-  cutaway.dig(site, chamber)
+  cutaway.dig_through(site, chamber)
   cutaway
 }
 

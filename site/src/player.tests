@@ -47,3 +47,19 @@ pub fn pour(tab: BrowserTab, cup: Str, vent: Str, minute: Int) {
   tab.type("Time", "{minute}")
   tab.click("Pour {cup} water into {vent}")
 }
+
+pub fn choose_tab(tab: BrowserTab, name: Str) { tab.click(css("[role=tab]", text: name)) }
+
+pub fn dig(tab: BrowserTab, site: Str, settings: [Str]) {
+  choose_tab(tab, site)
+  tab.click("Dig a chamber here")
+  for setting in settings { tab.click(setting) }
+}
+
+pub fn draw_true_cutaway(tab: BrowserTab) {
+  dig(tab, "Old Tardy", ["Holds 8", "Spring none"])
+  dig(tab, "Pipsqueak", ["Holds 3", "Spring 2 a min"])
+  tab.type("Spills into", "Old Tardy")
+}
+
+pub fn matched_lanes(tab: BrowserTab) -> List<Text> { tab.texts(css(".lanes li:has(.matched)")) }

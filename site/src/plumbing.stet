@@ -15,10 +15,10 @@ pub const vents: List<Site> = [:pipsqueak, :sputter, :old_tardy]
 
 pub fn Site.is_above(self, other: Site) -> Bool { Int(self) < Int(other) }
 
-pub table Flame | label: Str | degrees_a_minute: Int {
-  low           | "Low"      | 10
-  medium        | "Medium"   | 15
-  high          | "High"     | 30
+pub table Flame | degrees_a_minute: Int {
+  low           | 10
+  medium        | 15
+  high          | 30
 }
 
 pub type Capacity = Int where 2 <= it <= 9
@@ -65,6 +65,15 @@ pub fn Plumbing.dig(edit self, site: Site, chamber: Chamber) {
 
   outlet = if @can_spill(site, chamber.outlet) { chamber.outlet } else { none }
   @chambers[Int(site)] = Chamber { ..chamber, outlet }
+}
+
+// Like `dig`, but a channel into solid rock gets a plain chamber to end in.
+pub fn Plumbing.dig_through(edit self, site: Site, chamber: Chamber) {
+  if chamber.outlet is some(target) and site.is_above(target) and not @has(target) {
+    @dig(target, Chamber {})
+  }
+
+  @dig(site, chamber)
 }
 
 // The same plumbing with one chamber filled in. The channels that led to it go where its own did.

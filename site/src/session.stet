@@ -2,6 +2,7 @@
 import ./dealer { deal }
 import ./game { Game }
 import ./notebook
+import ./plumbing { Plumbing }
 import ./pours { Pour }
 import ./water { run }
 
@@ -14,6 +15,11 @@ pub live cups = @trial.pours
 pub live real_hour = run(@current.model.geyser, @cups)
 pub live drawn_hour = run(@current.cutaway, @cups)
 pub live untouched_hour = run(@current.model.geyser, [])
+
+// The numbers of the trials that the cutaway gets wrong.
+pub live unmatched_trials = @current.notebook.trials
+  .filter(trial => not trial.is_matched(@current.model.geyser, @current.cutaway))
+  .map(trial => trial.number)
 
 pub fn choose_trial(number: Int) { @chosen_trial = number }
 
@@ -36,3 +42,5 @@ pub fn tear_out_trial() {
   @current.tear_out(number)
   @chosen_trial = notebook.untouched
 }
+
+pub fn redraw(cutaway: Plumbing) { @current.redraw(cutaway) }

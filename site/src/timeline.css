@@ -5,6 +5,8 @@
   border-radius: var(--radius);
   background: var(--slate);
   color: var(--chalk);
+  --matched: #8fe0a0;
+  --unmatched: #ff9d85;
 }
 
 .transport { display: flex; align-items: center; }

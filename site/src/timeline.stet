@@ -5,8 +5,9 @@ import ./chart { Chart }
 import ./pen { fitted }
 import ./playback
 import ./pours { hour }
-import ./readings { Lane }
+import ./readings { Lane, first_difference }
 import ./session
+import ./tick { Tick }
 import ./words { clock }
 
 pub view Timeline() {
@@ -45,7 +46,10 @@ view Transport() {
 }
 
 view LaneName(lane: Lane) {
-  <li style.height="{chart.lane_height(lane)}px">{lane.label}</li>
+  <li style.height="{chart.lane_height(lane)}px">
+    {lane.label}
+    <Tick is_matched={first_difference(session.real_hour, session.drawn_hour, lane) is none}/>
+  </li>
 }
 
 view Plot() {

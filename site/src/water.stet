@@ -1,9 +1,11 @@
 // How water moves through a geyser, one minute at a time.
-import ./plumbing { Chamber, Plumbing, Site, site_count }
+import ./plumbing { Chamber, Flame, Plumbing, Site, site_count }
 import ./pours { Cup, Pour, cup_at, cup_units, hour }
 
 pub const cold = 10
 pub const boiling = 100
+
+pub fn minutes_to_boil(flame: Flame) -> Int { (boiling - cold) / flame.degrees_a_minute }
 
 // One site at the end of a minute: what it holds, and what left it during that minute.
 pub data Pool { water: Int = 0, degrees: Int = cold, spilled: Int = 0, boiled: Int = 0 }

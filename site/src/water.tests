@@ -1,4 +1,3 @@
-import ./plumbing { Flame }
 import ./readings { times }
 import ./samples { built, thief }
 

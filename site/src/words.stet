@@ -1,5 +1,6 @@
 // How the page says things.
 import ./pours { Pour }
+import ./readings { Lane, Mismatch }
 
 // The hour runs from 10:00 to 11:00.
 pub fn clock(minute: Int) -> Text { "{10 + minute / 60}:{(minute % 60).zero_pad(2)}" }
@@ -15,3 +16,26 @@ pub fn delay(minutes: Int) -> Text {
 }
 
 expect [-2, 3].map(delay) == ["2 early", "3 late"]
+
+pub fn amount(lane: Lane, reading: Int) -> Text {
+  if reading == 0 { return "nothing" }
+  if lane == :rumbles {
+    reading.with_noun("rumble", "rumbles")
+  } else {
+    reading.with_noun("unit", "units")
+  }
+}
+
+table deed(lane: Lane) -> Text {
+  :rumbles => "you hear"
+  :drain   => "the drain takes"
+  else     => "{lane.label} throws"
+}
+
+pub fn difference(found: Mismatch) -> Text {
+  (real, drawn) = (amount(found.lane, found.real), amount(found.lane, found.drawn))
+  "At {clock(found.minute)} {deed(found.lane)} {real}, but your cutaway has {drawn}."
+}
+
+expect difference(Mismatch { minute: 9, lane: :rumbles, real: 1, drawn: 2 })
+  == "At 10:09 you hear 1 rumble, but your cutaway has 2 rumbles."

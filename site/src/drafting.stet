@@ -1,0 +1,38 @@
+// Changes to the cutaway, and the site that's being worked on.
+import extra/undo
+import ./plumbing { Chamber, Plumbing, Site }
+import ./session
+
+var chosen_site = Site.pipsqueak
+var history = undo.History<Plumbing>.new()
+
+pub live sites = session.current.model.rank.sites()
+pub live site = if @sites.has(@chosen_site) { @chosen_site } else { Site.pipsqueak }
+pub live can_undo = @history.can_undo()
+pub live can_redo = @history.can_redo()
+
+pub fn choose(place: Site) { @chosen_site = place }
+
+fn redraw(cutaway: Plumbing) {
+  before = copy session.current.cutaway
+  session.redraw(cutaway)
+  if session.current.cutaway != before { @history.record(before) }
+}
+
+pub fn dig(place: Site, chamber: Chamber) {
+  var cutaway = copy session.current.cutaway
+  cutaway.dig_through(place, chamber)
+  redraw(cutaway)
+}
+
+pub fn fill_in(place: Site) { redraw(session.current.cutaway.without(place)) }
+
+pub fn step_back() {
+  var cutaway = copy session.current.cutaway
+  if @history.undo(edit cutaway) { session.redraw(cutaway) }
+}
+
+pub fn step_forward() {
+  var cutaway = copy session.current.cutaway
+  if @history.redo(edit cutaway) { session.redraw(cutaway) }
+}

@@ -1,0 +1,141 @@
+// The panel in which the cutaway's chambers are set.
+import icons { Icon }
+import widgets/tabs
+import ./drafting
+import ./notebook { trial_name }
+import ./playback
+import ./plumbing { Chamber, Flame, Site }
+import ./readings { first_mismatch }
+import ./session
+import ./water
+import ./words
+
+pub view Editor() {
+  <section class="step">
+    <div class="heading">
+      <h2>"2. Build the cutaway"</h2>
+      <button
+        class="ghost icon small"
+        aria-label="Undo"
+        disabled={not drafting.can_undo}
+        on.click={drafting.step_back()}
+      >
+        <Icon name={icons.undo_2}/>
+      </button>
+      <button
+        class="ghost icon small"
+        aria-label="Redo"
+        disabled={not drafting.can_redo}
+        on.click={drafting.step_forward()}
+      >
+        <Icon name={icons.redo_2}/>
+      </button>
+    </div>
+    <tabs.Tabs
+      id="sites"
+      aria-label="Sites"
+      items={drafting.sites}
+      selected={drafting.site}
+      on.select={drafting.choose(value)}
+    >
+      view label(site) { {site.label} }
+    </tabs.Tabs>
+    <tabs.Panel id="sites" class="site">
+      match session.current.cutaway.at(drafting.site) {
+        some(chamber) => <Settings site={drafting.site} chamber={chamber}/>
+        none => <SolidRock site={drafting.site}/>
+      }
+    </tabs.Panel>
+    <Comparison/>
+  </section>
+}
+
+view SolidRock(site: Site) {
+  <div class="rock">
+    <p>
+      if site.has_vent {
+        "If {site.label} erupts, there's a chamber under it, which holds just as much as it throws."
+      } else {
+        "A pocket has no vent. When it boils, it rumbles, and all its water shoots down its channel."
+      }
+    </p>
+    <button on.click={drafting.dig(site, Chamber {})}>
+      <Icon name={icons.shovel}/>"Dig a chamber here"
+    </button>
+  </div>
+}
+
+view Settings(site: Site, chamber: Chamber) {
+  <Setting name="Holds">
+    for capacity in 2..=9 {
+      <Choice
+        setting="Holds"
+        label="{capacity}"
+        is_chosen={capacity == chamber.capacity}
+        on.choose={drafting.dig(site, Chamber { ..chamber, capacity })}
+      />
+    }
+  </Setting>
+  <Setting name="Spring">
+    for spring in 0..=2 {
+      <Choice
+        setting="Spring"
+        label={if spring == 0 { "none" } else { "{spring} a min" }}
+        is_chosen={spring == chamber.spring}
+        on.choose={drafting.dig(site, Chamber { ..chamber, spring })}
+      />
+    }
+  </Setting>
+  <Setting name="Boils in">
+    for flame in Flame.all {
+      <Choice
+        setting="Boils in"
+        label="{water.minutes_to_boil(flame)} min"
+        is_chosen={flame == chamber.flame}
+        on.choose={drafting.dig(site, Chamber { ..chamber, flame })}
+      />
+    }
+  </Setting>
+  <div class="setting">
+    <label for="outlet">"Spills into"</label>
+    <select
+      id="outlet"
+      key={site}
+      value={chamber.outlet?.name else "drain"}
+      on.change={drafting.dig(site, Chamber { ..chamber, outlet: Site.from_name(value) })}
+    >
+      <option value="drain">"The drain"</option>
+      for target in drafting.sites if site.is_above(target) {
+        <option value={target.name}>{target.label}</option>
+      }
+    </select>
+    <button class="ghost small" on.click={drafting.fill_in(site)}>"Fill in"</button>
+  </div>
+}
+
+view Setting(name: Str, children: view()) {
+  <div class="setting">
+    <span>{name}</span>
+    <div class="segmented" role="group" aria-label={name}>children()</div>
+  </div>
+}
+
+view Choice(setting: Str, label: Str, is_chosen: Bool, on.choose) {
+  <button aria-label="{setting} {label}" aria-pressed={is_chosen} on.click={on.choose()}>
+    {label}
+  </button>
+}
+
+view Comparison() {
+  <p role="status" class="comparison" class.agreed={session.unmatched_trials.is_empty()}>
+    if first_mismatch(session.real_hour, session.drawn_hour) is some(found) {
+      "{words.difference(found)} "
+      <button class="link" on.click={playback.seek(found.minute)}>"Show me"</button>
+    } else if session.unmatched_trials.first() is some(number) {
+      "This hour matches, but “{trial_name(number)}” doesn't. "
+      <button class="link" on.click={session.choose_trial(number)}>"Show me"</button>
+    } else {
+      "Your cutaway behaves just like the model, in every trial so far."
+    }
+  </p>
+}

@@ -1,0 +1,72 @@
+import test_tabs { BrowserTab, css }
+import ./player {
+  choose_tab, dig, draw_true_cutaway, matched_lanes, minutes_painted, open_game, pour, time_shown,
+}
+
+with test_tabs
+
+fn comparison(tab: BrowserTab) -> Text { tab.texts(css(".comparison")).join("") }
+fn settings(tab: BrowserTab) -> List<Text> { tab.texts(css(".setting [aria-pressed=true]")) }
+
+test "the page names the first difference, until there is none" {
+  tab = open_game()
+  expect comparison(tab)
+    == "At 10:08 Pipsqueak throws 3 units, but your cutaway has nothing. Show me"
+  expect matched_lanes(tab) == ["Sputter", "Rumbles"]
+
+  dig(tab, "Pipsqueak", ["Holds 3", "Boils in 3 min"])
+  expect comparison(tab)
+    == "At 10:06 Pipsqueak throws nothing, but your cutaway has 3 units. Show me"
+  tab.click("Show me")
+  expect time_shown(tab) == "10:06"
+
+  tab.click("Fill in")
+  draw_true_cutaway(tab)
+  expect matched_lanes(tab).size == 5
+  expect comparison(tab) == "Your cutaway behaves just like the model, in every trial so far."
+}
+
+test "the cutaway's own eruptions are outlined on the timeline" {
+  tab = open_game()
+  dig(tab, "Sputter", ["Holds 5", "Boils in 9 min"])
+  expect minutes_painted(tab, 75.0, color => color.r > 180 and color.b < 120) == [14, 28, 42, 56]
+}
+
+test "a cutaway that matches the untouched hour can still be caught out by a trial" {
+  tab = open_game()
+  draw_true_cutaway(tab)
+  dig(tab, "Sputter", ["Spring none"])
+  pour(tab, "hot", "Sputter", 3)
+  expect comparison(tab)
+    == "At 10:03 the drain takes 3 units, but your cutaway has nothing. Show me"
+  expect tab.texts(css(".trials [role=tab]:has(.matched)")) == ["Untouched"]
+
+  choose_tab(tab, "Untouched")
+  expect comparison(tab) == "This hour matches, but “Trial 1” doesn't. Show me"
+  tab.click("Show me")
+  expect tab.texts(css(".trials [aria-selected=true]")) == ["Trial 1"]
+}
+
+test "a channel is offered only downhill, and digs the chamber that it ends in" {
+  tab = open_game()
+  dig(tab, "Sputter", [])
+  expect tab.count(css("#outlet option")) == 2
+  tab.type("Spills into", "Old Tardy")
+  choose_tab(tab, "Old Tardy")
+  expect settings(tab) == ["4", "1 a min", "6 min"] and tab.value("Spills into") == "drain"
+}
+
+test "undo brings back a chamber with its channel, and skips a choice that changed nothing" {
+  tab = open_game()
+  expect tab.is_disabled("Undo")
+  draw_true_cutaway(tab)
+  choose_tab(tab, "Old Tardy")
+  tab.click("Fill in")
+  choose_tab(tab, "Pipsqueak")
+  tab.click("Holds 3")
+  expect tab.value("Spills into") == "drain"
+  tab.click("Undo")
+  expect tab.value("Spills into") == "old_tardy" and matched_lanes(tab).size == 5
+  tab.click("Redo")
+  expect matched_lanes(tab) == ["Pipsqueak", "Sputter", "Rumbles"]
+}
