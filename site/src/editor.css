@@ -16,7 +16,7 @@ section :global([role="tab"]) {
 .rock { display: grid; justify-items: center; gap: 0.75rem; text-align: center; }
 
 .setting { display: flex; align-items: center; gap: 0.25rem; }
-.setting > :first-child { flex: 0 0 4.1rem; font-size: 0.85rem; font-weight: 600; }
+.setting > :first-child { flex: 0 0 4.6rem; font-size: 0.85rem; font-weight: 600; }
 .setting select { flex: 1; min-width: 0; }
 .segmented { flex: 1; display: flex; flex-wrap: nowrap; min-width: 0; }
 .segmented button { flex: 1; min-width: 0; padding-inline: 0; }

@@ -1,6 +1,6 @@
 // Where things are in the picture of the tabletop, which is scaled to fit its canvas.
 import ./pen { Point, mix, progress }
-import ./plumbing { Site }
+import ./plumbing { Capacity, Site }
 
 pub const width = 960.0
 pub const height = 480.0
@@ -31,4 +31,44 @@ pub fn cone_height(vent: Site) -> F64 {
 
 pub fn mouth(vent: Site) -> Point {
   Point(center_x(vent), ground_at(center_x(vent)) - cone_height(vent))
+}
+
+pub const gutter_y = 455.0
+
+// The space that a chamber takes up.
+pub data Cavity { left: F64, top: F64, width: F64, height: F64 }
+
+pub fn Cavity.right(self) -> F64 { @left + @width }
+pub fn Cavity.bottom(self) -> F64 { @top + @height }
+pub fn Cavity.center(self) -> Point { Point(@left + @width / 2.0, @top + @height / 2.0) }
+
+pub fn cavity(site: Site, capacity: Capacity = 4) -> Cavity {
+  across = 48.0 + 5.0 * F64(capacity)
+  Cavity {
+    left: center_x(site) - across / 2.0,
+    top: 204.0 + 28.0 * F64(Int(site)),
+    width: across,
+    height: 22.0 + 7.0 * F64(capacity),
+  }
+}
+
+// A channel leaves from a chamber's brim, slopes over those in between, and drops into its target.
+// Those from further uphill drop further along, so that two into the same chamber don't cross.
+pub fn channel(site: Site, capacity: Capacity, outlet: Site?) -> List<Point> {
+  from = cavity(site, capacity: capacity)
+  brim = Point(from.right() - 3.0, from.top + 10.0)
+  end = match outlet {
+    some(target) =>
+      Point(center_x(target) + drop_offset(Int(target) - Int(site)), cavity(target).top + 5.0)
+    none => Point(brim.x + 17.0, gutter_y)
+  }
+
+  [brim, Point(end.x, brim.y + 0.07 * (end.x - brim.x)), end]
+}
+
+table drop_offset(sites_apart: Int) -> F64 {
+  1    => -23.0
+  2    => -13.0
+  3    => 13.0
+  else => 23.0
 }

@@ -1,11 +1,14 @@
 // The picture of the ranger's model.
 import browser
+import ./chalkboard
+import ./drafting
 import ./experiments { VentPlates }
 import ./landscape
 import ./layout
-import ./pen { Pen, fitted, shape, slate }
+import ./pen { Pen, fitted }
 import ./playback
 import ./plumes
+import ./section { Section }
 import ./session
 
 fn paint(pen: Pen) {
@@ -13,13 +16,16 @@ fn paint(pen: Pen) {
   plumes.paint(pen, session.real_hour, session.drawn_hour, playback.now)
   for cup in session.cups { plumes.paint_cup(pen, cup, playback.now) }
   landscape.paint_ground(pen)
-  shape(pen, layout.below_ground(layout.crust), slate)
+  chalkboard.paint(pen, session.current.cutaway, drafting.sites, drafting.site)
+  Section { geyser: session.current.cutaway, frames: session.drawn_hour, now: playback.now }.paint(
+    pen
+  )
   landscape.paint_table(pen)
 }
 
 pub view Tabletop() {
   task repaint {
-    restart on session.cups, session.real_hour, session.drawn_hour, playback.now
+    restart on session.current, session.cups, drafting.site, playback.now
 
     await next_draw()
     loop {
