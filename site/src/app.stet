@@ -1,5 +1,6 @@
 // A puzzle about the plumbing under a park ranger's tabletop geyser.
 import widgets/tabs
+import widgets/toasts
 import ./editor { Editor }
 import ./experiments { Experiment, TrialTabs }
 import ./tabletop { Tabletop }
@@ -19,5 +20,6 @@ view Page() {
       <Experiment/>
       <Editor/>
     </aside>
+    <toasts.ToastList/>
   </main>
 }

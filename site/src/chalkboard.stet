@@ -2,7 +2,8 @@
 import browser
 import ./layout { cavity }
 import ./pen {
-  Pen, Point, chalk, disc, faint_chalk, line, outline, scatter, shape, slate, write, yellow_chalk,
+  Pen, Point, box, chalk, disc, faint_chalk, line, outline, scatter, shape, slate, write,
+  yellow_chalk,
 }
 import ./plumbing { Plumbing, Site }
 import ./section
@@ -28,14 +29,30 @@ fn paint_undug(pen: Pen, site: Site) {
   write(pen, "?", cavity(site).center(), 24.0, faint_chalk)
 }
 
-fn paint_ring(pen: Pen, cutaway: Plumbing, site: Site) {
-  space = match cutaway.at(site) {
-    some(chamber) => cavity(site, capacity: chamber.capacity)
-    none => cavity(site)
+pub fn paint_ring(pen: Pen, cutaway: Plumbing, site: Site) {
+  section.follow_walls(pen, layout.cavity_in(cutaway, site))
+  outline(pen, "#ffd95e55", 13.0)
+}
+
+// The channel that the pointer is pulling out of a chamber.
+pub fn paint_pull(pen: Pen, cutaway: Plumbing, from: Site, to: Point) {
+  line(pen, [layout.cavity_in(cutaway, from).center(), to], yellow_chalk, 3.0, dashes: [8.0, 8.0])
+  disc(pen, to, 7.0, yellow_chalk)
+}
+
+pub fn paint_advice(pen: Pen, cutaway: Plumbing) {
+  advice = if cutaway.sites().is_empty() {
+    ["The real chambers are hidden behind this board.", "Click a ? to chalk in your first guess."]
+  } else if cutaway.sites().all(site => cutaway.at(site)?.outlet is none) {
+    ["To cut an overflow channel,", "drag from one chamber to a lower one."]
+  } else {
+    return
   }
 
-  section.follow_walls(pen, space)
-  outline(pen, "#ffd95e44", 13.0)
+  box(pen, Point(160.0, 396.0), 340.0, 44.0, "#22333be0", radius: 8.0)
+  for nth, words in advice {
+    write(pen, words, Point(330.0, 408.0 + 20.0 * F64(nth)), 15.0, chalk)
+  }
 }
 
 fn paint_key(pen: Pen) {

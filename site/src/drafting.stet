@@ -36,3 +36,11 @@ pub fn step_forward() {
   var cutaway = copy session.current.cutaway
   if @history.redo(edit cutaway) { session.redraw(cutaway) }
 }
+
+// Leads a chamber's channel to another site or to the drain. Returns false if that's uphill.
+pub fn connect(from: Site, outlet: Site?) -> Bool {
+  if outlet is some(target) and not from.is_above(target) { return false }
+  chamber = session.current.cutaway.at(from) else Chamber {}
+  dig(from, Chamber { ..chamber, outlet })
+  true
+}

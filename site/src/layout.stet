@@ -1,6 +1,6 @@
 // Where things are in the picture of the tabletop, which is scaled to fit its canvas.
 import ./pen { Point, mix, progress }
-import ./plumbing { Capacity, Site }
+import ./plumbing { Capacity, Plumbing, Site }
 
 pub const width = 960.0
 pub const height = 480.0
@@ -50,6 +50,23 @@ pub fn cavity(site: Site, capacity: Capacity = 4) -> Cavity {
     width: across,
     height: 22.0 + 7.0 * F64(capacity),
   }
+}
+
+// The same for a site that may not have been dug.
+pub fn cavity_in(geyser: Plumbing, site: Site) -> Cavity {
+  chamber = geyser.at(site) else return cavity(site)
+  cavity(site, capacity: chamber.capacity)
+}
+
+// A site answers to the pointer well beyond its walls, so that a finger can hit it.
+pub fn site_at(point: Point, sites: [Site]) -> Site? {
+  sites.first_where(
+    site => (point.x - center_x(site)).abs() < 62.0 and -18.0 < point.y - cavity(site).top < 100.0
+  )
+}
+
+pub fn is_on_gutter(point: Point) -> Bool {
+  (point.y - gutter_y).abs() < 25.0 and 0.0 < point.x < width
 }
 
 // A channel leaves from a chamber's brim, slopes over those in between, and drops into its target.

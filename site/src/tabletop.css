@@ -1,2 +1,3 @@
 .tabletop { position: relative; }
-canvas { display: block; width: 100%; height: auto; aspect-ratio: 2; border-radius: var(--radius); }
+canvas { display: block; width: 100%; height: auto; aspect-ratio: 2; touch-action: pan-y pinch-zoom; border-radius: var(--radius); }
+canvas.pointing { cursor: pointer; }

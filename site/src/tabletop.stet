@@ -1,15 +1,60 @@
 // The picture of the ranger's model.
 import browser
+import widgets/toasts
 import ./chalkboard
 import ./drafting
 import ./experiments { VentPlates }
 import ./landscape
 import ./layout
-import ./pen { Pen, fitted }
+import ./pen { Pen, Point, fitted }
 import ./playback
+import ./plumbing { Chamber, Site }
 import ./plumes
 import ./section { Section }
 import ./session
+
+// A press that began on a site. Letting go there digs it, and elsewhere cuts a channel.
+data Pull { pointer: Int, from: Site, to: Point }
+
+var pull: Pull? = none
+var hovered: Site? = none
+
+fn point_of(event: PointerEvent) -> Point { Point(event.x, event.y) * (layout.width / event.width) }
+
+fn site_under(event: PointerEvent) -> Site? { layout.site_at(point_of(event), drafting.sites) }
+
+fn press(event: PointerEvent) {
+  if event.button != 0 { return }
+  from = site_under(event) else return
+  drafting.choose(from)
+  @hovered = from
+  @pull = Pull { pointer: event.id, from, to: point_of(event) }
+}
+
+fn move(event: PointerEvent) {
+  @hovered = site_under(event)
+  if edit @pull is some(held) and held.pointer == event.id { held.to = point_of(event) }
+}
+
+fn let_go(event: PointerEvent) {
+  if @pull?.pointer != event.id { return }
+  from = @pull.take()?.from else return
+  target = site_under(event)
+  if target == from {
+    if not session.current.cutaway.has(from) { drafting.dig(from, Chamber {}) }
+  } else if target is not none or layout.is_on_gutter(point_of(event)) {
+    if not drafting.connect(from, target) {
+      toasts.show("Water only spills downhill, to the right.")
+    }
+  }
+}
+
+fn paint_pointer(pen: Pen) {
+  if @hovered is some(site) { chalkboard.paint_ring(pen, session.current.cutaway, site) }
+  if @pull is some(held) and held.from != @hovered {
+    chalkboard.paint_pull(pen, session.current.cutaway, held.from, held.to)
+  }
+}
 
 fn paint(pen: Pen) {
   landscape.paint_backdrop(pen)
@@ -20,12 +65,14 @@ fn paint(pen: Pen) {
   Section { geyser: session.current.cutaway, frames: session.drawn_hour, now: playback.now }.paint(
     pen
   )
+  chalkboard.paint_advice(pen, session.current.cutaway)
+  paint_pointer(pen)
   landscape.paint_table(pen)
 }
 
 pub view Tabletop() {
   task repaint {
-    restart on session.current, session.cups, drafting.site, playback.now
+    restart on session.current, session.cups, drafting.site, playback.now, @pull, @hovered
 
     await next_draw()
     loop {
@@ -35,7 +82,17 @@ pub view Tabletop() {
   }
 
   <div class="tabletop">
-    <canvas id="tabletop" role="img" aria-label="The model geyser"></canvas>
+    <canvas
+      id="tabletop"
+      role="img"
+      aria-label="The model geyser"
+      class.pointing={@hovered is not none}
+      on.pointerdown={press(event)}
+      on.pointermove={move(event)}
+      on.pointerup={let_go(event)}
+      on.pointercancel={@pull = none}
+      on.pointerleave={@hovered = none}
+    ></canvas>
     <VentPlates/>
   </div>
 }

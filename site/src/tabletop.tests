@@ -1,4 +1,4 @@
-import test_tabs { BrowserTab }
+import test_tabs { BrowserTab, css }
 import ./player { draw_true_cutaway, open_game, tabletop_color }
 
 with test_tabs
@@ -46,4 +46,50 @@ test "a channel is drawn to the chamber that it feeds, and is wet only while it 
   expect is_wet(tab, 500.0, 240.0) and not is_wet(tab, 145.5, 400.0)
   tab.type("Spills into", "The drain")
   expect not is_wet(tab, 500.0, 240.0) and is_wet(tab, 145.5, 400.0)
+}
+
+fn scale(tab: BrowserTab) -> F64 { tab.bounding_box(css("#tabletop")).width / 960.0 }
+
+fn pull_between(tab: BrowserTab, from: (F64, F64), to: (F64, F64)) {
+  tab.point_at(css("#tabletop"), from.0 * scale(tab), from.1 * scale(tab))
+  tab.pointer_down()
+  tab.point_at(css("#tabletop"), to.0 * scale(tab), to.1 * scale(tab))
+  tab.pointer_up()
+}
+
+const pipsqueak_spot = (100.0, 230.0)
+const sputter_spot = (380.0, 285.0)
+
+test "a click digs a chamber, and a second click leaves it as it was set" {
+  tab = open_game()
+  pull_between(tab, sputter_spot, sputter_spot)
+  expect tab.texts(css("aside [aria-selected=true]")) == ["Sputter"]
+  tab.click("Holds 7")
+  pull_between(tab, sputter_spot, sputter_spot)
+  expect tab.attribute("Holds 7", "aria-pressed") == "true"
+}
+
+test "a drag cuts a channel to a chamber or the drain, and one that ends nowhere does nothing" {
+  tab = open_game()
+  pull_between(tab, pipsqueak_spot, sputter_spot)
+  pull_between(tab, pipsqueak_spot, (500.0, 60.0))
+  pull_between(tab, pipsqueak_spot, (300.0, 600.0))
+  expect tab.value("Spills into") == "sputter"
+  pull_between(tab, pipsqueak_spot, (300.0, 455.0))
+  expect tab.value("Spills into") == "drain"
+}
+
+test "a drag uphill changes nothing, and says why" {
+  tab = open_game()
+  pull_between(tab, sputter_spot, pipsqueak_spot)
+  expect tab.is_visible("Water only spills downhill, to the right.") and tab.is_disabled("Undo")
+}
+
+test "a touch that's interrupted digs nothing, then or later" {
+  tab = open_game()
+  tab.finger_down(css("#tabletop"), 100.0 * scale(tab), 230.0 * scale(tab))
+  tab.cancel_touch()
+  tab.finger_down(css("#tabletop"), 300.0 * scale(tab), 455.0 * scale(tab))
+  tab.finger_up()
+  expect tab.is_disabled("Undo")
 }
