@@ -63,3 +63,7 @@ pub fn draw_true_cutaway(tab: BrowserTab) {
 }
 
 pub fn matched_lanes(tab: BrowserTab) -> List<Text> { tab.texts(css(".lanes li:has(.matched)")) }
+
+pub fn sign(tab: BrowserTab) -> Text {
+  tab.name_of(css("#tabletop")).cut_text("The sign says: ").1 else panic("the picture has no sign")
+}

@@ -117,3 +117,8 @@ pub fn paint_cup(pen: Pen, pour: Pour, now: F64) {
   box(pen, Point(-22.0, 6.0), 22.0, 12.0, color)
   pen.restore()
 }
+
+// How hard a site is boiling, from 0 to 1.
+pub fn strength_at(frames: Hour, site: Site, now: F64) -> F64 {
+  boil_at(frames, site, now)?.strength() else 0.0
+}

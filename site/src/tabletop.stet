@@ -4,13 +4,11 @@ import widgets/toasts
 import ./chalkboard
 import ./drafting
 import ./experiments { VentPlates }
-import ./landscape
 import ./layout
 import ./pen { Pen, Point, fitted }
 import ./playback
 import ./plumbing { Chamber, Site }
-import ./plumes
-import ./section { Section }
+import ./scene
 import ./session
 
 // A press that began on a site. Letting go there digs it, and elsewhere cuts a channel.
@@ -56,27 +54,17 @@ fn paint_pointer(pen: Pen) {
   }
 }
 
-fn paint(pen: Pen) {
-  landscape.paint_backdrop(pen)
-  plumes.paint(pen, session.real_hour, session.drawn_hour, playback.now)
-  for cup in session.cups { plumes.paint_cup(pen, cup, playback.now) }
-  landscape.paint_ground(pen)
-  chalkboard.paint(pen, session.current.cutaway, drafting.sites, drafting.site)
-  Section { geyser: session.current.cutaway, frames: session.drawn_hour, now: playback.now }.paint(
-    pen
-  )
-  chalkboard.paint_advice(pen, session.current.cutaway)
-  paint_pointer(pen)
-  landscape.paint_table(pen)
-}
-
 pub view Tabletop() {
   task repaint {
     restart on session.current, session.cups, drafting.site, playback.now, @pull, @hovered
 
     await next_draw()
     loop {
-      if fitted(document.element("canvas#tabletop"), layout.width) is some(pen) { paint(pen) }
+      if fitted(document.element("canvas#tabletop"), layout.width) is some(pen) {
+        scene.paint(pen)
+        paint_pointer(pen)
+      }
+
       await Window.wait_for(["resize"])
     }
   }
@@ -85,7 +73,7 @@ pub view Tabletop() {
     <canvas
       id="tabletop"
       role="img"
-      aria-label="The model geyser"
+      aria-label={scene.description}
       class.pointing={@hovered is not none}
       on.pointerdown={press(event)}
       on.pointermove={move(event)}

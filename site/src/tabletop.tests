@@ -1,5 +1,5 @@
 import test_tabs { BrowserTab, css }
-import ./player { draw_true_cutaway, open_game, tabletop_color }
+import ./player { draw_true_cutaway, open_game, sign, tabletop_color }
 
 with test_tabs
 
@@ -92,4 +92,13 @@ test "a touch that's interrupted digs nothing, then or later" {
   tab.finger_down(css("#tabletop"), 300.0 * scale(tab), 455.0 * scale(tab))
   tab.finger_up()
   expect tab.is_disabled("Undo")
+}
+
+test "Old Tardy embarrasses the ranger's schedule" {
+  tab = open_game()
+  expect sign(tab) == "10:12, 10:22, 10:32"
+  tab.type("Time", "33")
+  expect sign(tab) == "10:12 on time, 10:22 on time, 10:32 overdue"
+  tab.type("Time", "34")
+  expect sign(tab) == "10:12 on time, 10:22 on time, 10:32 2 min late"
 }

@@ -1,6 +1,7 @@
 // How the page says things.
 import ./pours { Pour }
 import ./readings { Lane, Mismatch }
+import ./show { Outcome, Posting }
 
 // The hour runs from 10:00 to 11:00.
 pub fn clock(minute: Int) -> Text { "{10 + minute / 60}:{(minute % 60).zero_pad(2)}" }
@@ -39,3 +40,35 @@ pub fn difference(found: Mismatch) -> Text {
 
 expect difference(Mismatch { minute: 9, lane: :rumbles, real: 1, drawn: 2 })
   == "At 10:09 you hear 1 rumble, but your cutaway has 2 rumbles."
+
+pub fn outcome(fate: Outcome) -> Text {
+  match fate {
+    :awaited => ""
+    :overdue => "overdue"
+    :on_time => "on time"
+    :early(minutes) => "{minutes} min early"
+    :late(minutes) => "{minutes} min late"
+  }
+}
+
+pub fn posting(row: Posting) -> Text { "{clock(row.minute)} {outcome(row.outcome)}".trim() }
+
+// What the ranger says, in two lines, while an eruption is overdue or has only just come.
+pub fn remark(schedule: [Posting], now: Int) -> List<Text> {
+  for row in schedule {
+    since = now - row.minute
+    match row.outcome {
+      :overdue => return ["Any minute", "now, folks…"]
+      :on_time if since < 3 => return ["Right on", "schedule!"]
+      :late(minutes) if since - minutes < 3 => return ["Well. Better", "late, eh?"]
+      :early(minutes) if since + minutes < 3 => return ["No, wait!", "Not yet!"]
+      else => continue
+    }
+  }
+
+  []
+}
+
+expect remark([Posting { minute: 20, outcome: :early(4) }], 18) == ["No, wait!", "Not yet!"]
+expect remark([Posting { minute: 20, outcome: :early(4) }], 19).is_empty()
+expect remark([Posting { minute: 20, outcome: :late(4) }], 26) == ["Well. Better", "late, eh?"]

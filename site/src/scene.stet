@@ -1,0 +1,61 @@
+// Puts the tabletop's picture together, from the back to the front.
+import browser
+import ./chalkboard
+import ./dealer { rangers_schedule }
+import ./drafting
+import ./landscape
+import ./onlookers
+import ./pen { Pen, Point, write }
+import ./playback
+import ./plumbing { Site }
+import ./plumes
+import ./readings { times }
+import ./section { Section }
+import ./session
+import ./show { judge }
+import ./words
+
+live posted_times = rangers_schedule(session.untouched_hour)
+live schedule = judge(@posted_times, times(session.real_hour, :old_tardy), playback.minute)
+
+pub live description = "The model geyser. The sign says: {@schedule.map(words.posting).join(", ")}"
+
+fn strength(site: Site) -> F64 { plumes.strength_at(session.real_hour, site, playback.now) }
+
+pub fn paint(pen: Pen) {
+  paint_surface(pen)
+  paint_cutaway(pen)
+  landscape.paint_table(pen)
+}
+
+fn paint_surface(pen: Pen) {
+  landscape.paint_backdrop(pen)
+  plumes.paint(pen, session.real_hour, session.drawn_hour, playback.now)
+  for cup in session.cups { plumes.paint_cup(pen, cup, playback.now) }
+  landscape.paint_ground(pen)
+  onlookers.paint(pen, @schedule, 3, strength(:old_tardy), playback.now)
+  onlookers.paint_remark(pen, words.remark(@schedule, playback.minute))
+  paint_rumble(pen)
+}
+
+// It shows in the same place for both pockets, so as not to give away which one boiled.
+fn paint_rumble(pen: Pen) {
+  loudness = max(strength(:upper_pocket), strength(:lower_pocket))
+  for nth, letter in ["R", "U", "M", "B", "L", "E"] {
+    shake = 4.0 * (14.0 * playback.now + 2.2 * F64(nth)).sin()
+    write(
+      pen,
+      letter,
+      Point(190.0 + 20.0 * F64(nth), 44.0 + shake),
+      22.0,
+      "rgb(58 30 94 / {loudness})",
+    )
+  }
+}
+
+fn paint_cutaway(pen: Pen) {
+  cutaway = session.current.cutaway
+  chalkboard.paint(pen, cutaway, drafting.sites, drafting.site)
+  Section { geyser: cutaway, frames: session.drawn_hour, now: playback.now }.paint(pen)
+  chalkboard.paint_advice(pen, cutaway)
+}
