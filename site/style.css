@@ -36,7 +36,14 @@ h1 { margin: 0; color: var(--pine); font-size: 1.55rem; }
 
 [role="tabpanel"] { margin: 0; padding: 0; }
 
-aside { display: grid; grid-template-columns: minmax(0, 1fr); gap: 0.5rem; }
+.caption { display: flex; align-items: center; justify-content: space-between; gap: 1rem; min-height: 2.4rem; }
+.legend { display: flex; flex: none; gap: 1rem; margin: 0; font-size: 0.85rem; }
+.legend span { display: flex; align-items: center; gap: 0.5rem; }
+.legend span::before { content: ""; width: 9px; height: 15px; border-radius: 2px; box-shadow: 0 0 0 3px var(--slate); }
+.legend .real::before { background: var(--water-blue); }
+.legend .drawn::before { border: 2px solid var(--yellow-chalk); background: var(--slate); }
+
+aside { outline: none; display: grid; grid-template-columns: minmax(0, 1fr); gap: 0.5rem; }
 
 .step {
   display: grid;
@@ -55,4 +62,8 @@ aside { display: grid; grid-template-columns: minmax(0, 1fr); gap: 0.5rem; }
 
 @media (max-width: 980px) {
   main { grid-template-columns: minmax(0, 1fr); padding-inline: 0.5rem; }
+}
+
+@media (max-width: 640px) {
+  .legend { display: none; }
 }

@@ -2,15 +2,16 @@
 // outlines.
 import browser
 import ./pen {
-  Pen, Point, box, chalk, cup_color, faint_chalk, line, outline, slate, teardrop, water_blue, write,
-  yellow_chalk,
+  Pen, Point, box, chalk, cup_color, faint_chalk, line, outline, shape, slate, teardrop, water_blue,
+  write, yellow_chalk,
 }
 import ./pours { Pour, hour }
-import ./readings { Burst, Lane, bursts }
+import ./readings { Burst, Lane, bursts, times }
 import ./water { Hour }
 import ./words { clock }
 
 const delay_color = "#ffa9c0"
+const flag_color = "#8fe0a0"
 const margin = 12.0
 pub const ruler_height = 22.0
 
@@ -20,7 +21,15 @@ pub table lane_height(lane: Lane) -> F64 {
   else     => 38.0
 }
 
-pub data Chart { real: Hour, drawn: Hour, untouched: Hour, cups: List<Pour> }
+pub data Chart {
+  real: Hour,
+  drawn: Hour,
+  untouched: Hour,
+  cups: List<Pour>,
+  // In a show, the model's readings after this minute are still a secret.
+  known_until: Int,
+  posted: List<Int>,
+}
 
 pub fn minute_at(x: F64, width: F64) -> Int {
   ((x - margin) / (width - 2.0 * margin) * F64(hour)).round().to_int_clamped(0, hour)
@@ -48,6 +57,16 @@ fn Strip.bar_height(self, amount: Int) -> F64 {
 pub fn paint(pen: Pen, width: F64, chart: Chart, now: F64) {
   height = ruler_height + Lane.all.sum(lane_height)
   box(pen, Point(0.0, 0.0), width, height, slate)
+  if chart.known_until < hour {
+    box(
+      pen,
+      Point(x_of(F64(chart.known_until) + 0.5, width), ruler_height),
+      width,
+      height,
+      "#0d1519aa",
+    )
+  }
+
   paint_ruler(pen, width, height)
 
   var top = ruler_height
@@ -74,12 +93,31 @@ fn paint_ruler(pen: Pen, width: F64, height: F64) {
 
 fn paint_lane(pen: Pen, strip: Strip, chart: Chart) {
   line(pen, [Point(0.0, strip.top), Point(strip.width, strip.top)], "#ffffff22", 1.0)
-  for burst in bursts(chart.real, chart.untouched, strip.lane) { paint_real(pen, strip, burst) }
+  for burst in bursts(chart.real, chart.untouched, strip.lane) {
+    if burst.minute <= chart.known_until { paint_real(pen, strip, burst) }
+  }
+
   for burst in bursts(chart.drawn, chart.untouched, strip.lane) { paint_drawn(pen, strip, burst) }
+  if strip.lane == :old_tardy { paint_forecast(pen, strip, chart) }
   for pour in chart.cups {
     if pour.vent == strip.lane.vent {
       teardrop(pen, Point(strip.x(pour.minute), strip.top + 12.0), 5.0, cup_color(pour.cup))
     }
+  }
+}
+
+// A flag marks each posted time, and each eruption that the cutaway still expects has its time.
+fn paint_forecast(pen: Pen, strip: Strip, chart: Chart) {
+  for minute in chart.posted {
+    tip = Point(strip.x(minute), ruler_height + 2.0)
+    line(pen, [tip, Point(tip.x, strip.floor())], flag_color, 2.0)
+    shape(pen, [tip, tip + Point(14.0, 6.0), tip + Point(0.0, 12.0)], flag_color)
+  }
+
+  for minute in times(chart.drawn, :old_tardy).filter(it => it > chart.known_until) {
+    label = if strip.is_roomy() { clock(minute) } else { ":{(minute % 60).zero_pad(2)}" }
+    at = Point(strip.x(minute) - strip.bar_width() - 2.0, strip.top + 20.0)
+    write(pen, label, at, 11.0, yellow_chalk, align: :right)
   }
 }
 
@@ -107,7 +145,7 @@ fn paint_delay(pen: Pen, strip: Strip, burst: Burst) {
   (usual, x, y) = (strip.x(burst.minute - delay), strip.x(burst.minute), strip.floor() + 1.0)
   line(pen, [Point(usual, y - 7.0), Point(usual, y), Point(x, y)], delay_color, 2.0)
   if strip.is_roomy() {
-    write(pen, words.delay(delay), Point(x + 8.0, y - 22.0), 10.0, delay_color, align: :left)
+    write(pen, words.delay(delay), Point(x + 8.0, y - 14.0), 10.0, delay_color, align: :left)
   }
 }
 

@@ -22,9 +22,9 @@
   text-align: center;
 }
 
-.plate button:hover { background: white; }
+.plate button:enabled:hover { background: white; }
 
-.trials { display: flex; align-items: center; gap: 0.5rem; }
+.trials { min-width: 0; display: flex; align-items: center; gap: 0.5rem; }
 .trials :global([role="tablist"]) { min-width: 0; margin: 0; overflow-x: auto; }
 .trials > button { flex: none; }
 

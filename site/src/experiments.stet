@@ -35,6 +35,7 @@ view VentPlate(vent: Site) {
       <button
         class="plain {cup.name}"
         aria-label="Pour {cup.name} water into {vent.label}"
+        disabled={not session.is_studying}
         on.click={pour(cup)}
       >
         {cup.name}

@@ -1,19 +1,23 @@
 // The clock. The whole hour is worked out in advance, so this only chooses which moment is shown.
 import ./pours { hour }
+import ./session
+import ./show { posting_minute }
 
-const minutes_a_second = 1.5
-
-pub var now = 0.0
+var position = 0.0
 pub var is_playing = not prefers_stillness()
 
+// The clock can't go past 10:15 until the crowd has been given its times.
+live last_minute = if session.is_crowd_waiting { posting_minute } else { hour }
+live minutes_a_second = if session.is_studying { 1.5 } else { 2.5 }
+
+pub live now = min(@position, F64(@last_minute))
 pub live minute = @now.round().to_int_clamped(0, hour)
-pub live last_minute = hour
 
 pub fn prefers_stillness() -> Bool { Window.matches_media("(prefers-reduced-motion: reduce)") }
 
 // Stops the clock at a whole minute.
 pub fn seek(to: Int) {
-  @now = F64(to.clamp(0, @last_minute))
+  @position = F64(to.clamp(0, @last_minute))
   @is_playing = false
 }
 
@@ -39,7 +43,7 @@ task tick {
 
     // A hidden tab gets no frames, so a long gap counts as a short one.
     seconds = min(frame - last_frame, 250.0) / 1000.0
-    @now = min(@now + seconds * minutes_a_second, F64(@last_minute))
+    @position = @now + seconds * @minutes_a_second
     last_frame = frame
   }
 

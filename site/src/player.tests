@@ -67,3 +67,17 @@ pub fn matched_lanes(tab: BrowserTab) -> List<Text> { tab.texts(css(".lanes li:h
 pub fn sign(tab: BrowserTab) -> Text {
   tab.name_of(css("#tabletop")).cut_text("The sign says: ").1 else panic("the picture has no sign")
 }
+
+// The page with the true cutaway drawn, and a crowd waiting.
+pub fn open_show() -> BrowserTab {
+  tab = open_game()
+  draw_true_cutaway(tab)
+  pour(tab, "cold", "Pipsqueak", 5)
+  tab.click("Call the crowd")
+  tab
+}
+
+pub fn post(tab: BrowserTab, times: [Str]) {
+  for nth, field in ["First", "Second", "Third"] { tab.type(field, times[nth]) }
+  tab.click("Post these times")
+}

@@ -13,10 +13,21 @@ import ./readings { times }
 import ./section { Section }
 import ./session
 import ./show { judge }
+import ./showtime
 import ./words
 
-live posted_times = rangers_schedule(session.untouched_hour)
-live schedule = judge(@posted_times, times(session.real_hour, :old_tardy), playback.minute)
+live posted_times: List<Int> = match session.current.stage {
+  :studying => rangers_schedule(session.untouched_hour)
+  :waiting(_) | :posted(_, _) => showtime.times
+}
+
+live eruptions = if session.is_studying {
+  times(session.real_hour, :old_tardy)
+} else {
+  showtime.eruptions
+}
+
+live schedule = judge(@posted_times, @eruptions, playback.minute)
 
 pub live description = "The model geyser. The sign says: {@schedule.map(words.posting).join(", ")}"
 
@@ -33,7 +44,8 @@ fn paint_surface(pen: Pen) {
   plumes.paint(pen, session.real_hour, session.drawn_hour, playback.now)
   for cup in session.cups { plumes.paint_cup(pen, cup, playback.now) }
   landscape.paint_ground(pen)
-  onlookers.paint(pen, @schedule, 3, strength(:old_tardy), playback.now)
+  visitors = if session.is_studying { 3 } else { 18 }
+  onlookers.paint(pen, @schedule, visitors, strength(:old_tardy), playback.now)
   onlookers.paint_remark(pen, words.remark(@schedule, playback.minute))
   paint_rumble(pen)
 }
@@ -55,7 +67,12 @@ fn paint_rumble(pen: Pen) {
 
 fn paint_cutaway(pen: Pen) {
   cutaway = session.current.cutaway
-  chalkboard.paint(pen, cutaway, drafting.sites, drafting.site)
+  chalkboard.paint(
+    pen,
+    cutaway,
+    drafting.sites,
+    if session.is_studying { drafting.site } else { none },
+  )
   Section { geyser: cutaway, frames: session.drawn_hour, now: playback.now }.paint(pen)
-  chalkboard.paint_advice(pen, cutaway)
+  if session.is_studying { chalkboard.paint_advice(pen, cutaway) }
 }

@@ -4,6 +4,7 @@ import ./game { Game }
 import ./notebook
 import ./plumbing { Plumbing }
 import ./pours { Pour }
+import ./show { Schedule }
 import ./water { run }
 
 pub var current = Game(deal(:junior, 1))
@@ -11,7 +12,14 @@ pub var current = Game(deal(:junior, 1))
 var chosen_trial = notebook.untouched
 pub live trial = @current.notebook.trial(@chosen_trial)
 
-pub live cups = @trial.pours
+pub live is_studying = @current.stage is :studying
+pub live is_crowd_waiting = @current.stage is :waiting(_)
+
+pub live cups = match @current.stage {
+  :studying => @trial.pours
+  :waiting(pours) | :posted(pours, _) => pours
+}
+
 pub live real_hour = run(@current.model.geyser, @cups)
 pub live drawn_hour = run(@current.cutaway, @cups)
 pub live untouched_hour = run(@current.model.geyser, [])
@@ -44,3 +52,11 @@ pub fn tear_out_trial() {
 }
 
 pub fn redraw(cutaway: Plumbing) { @current.redraw(cutaway) }
+
+pub fn call_crowd() { @current.call_crowd() }
+
+pub fn post(times: Schedule) { @current.post(times) }
+
+pub fn return_to_bench() {
+  if @current.return_to_bench() is some(number) { @chosen_trial = number }
+}

@@ -19,7 +19,9 @@ var hovered: Site? = none
 
 fn point_of(event: PointerEvent) -> Point { Point(event.x, event.y) * (layout.width / event.width) }
 
-fn site_under(event: PointerEvent) -> Site? { layout.site_at(point_of(event), drafting.sites) }
+fn site_under(event: PointerEvent) -> Site? {
+  if session.is_studying { layout.site_at(point_of(event), drafting.sites) } else { none }
+}
 
 fn press(event: PointerEvent) {
   if event.button != 0 { return }
@@ -56,7 +58,13 @@ fn paint_pointer(pen: Pen) {
 
 pub view Tabletop() {
   task repaint {
-    restart on session.current, session.cups, drafting.site, playback.now, @pull, @hovered
+    restart on scene.description,
+      session.current,
+      session.cups,
+      drafting.site,
+      playback.now,
+      @pull,
+      @hovered
 
     await next_draw()
     loop {

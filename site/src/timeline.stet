@@ -7,6 +7,7 @@ import ./playback
 import ./pours { hour }
 import ./readings { Lane, first_difference }
 import ./session
+import ./showtime
 import ./tick { Tick }
 import ./words { clock }
 
@@ -48,21 +49,36 @@ view Transport() {
 view LaneName(lane: Lane) {
   <li style.height="{chart.lane_height(lane)}px">
     {lane.label}
-    <Tick is_matched={first_difference(session.real_hour, session.drawn_hour, lane) is none}/>
+    // A tick would give away whether the forecast is right.
+    if showtime.known_until == hour {
+      <Tick is_matched={first_difference(session.real_hour, session.drawn_hour, lane) is none}/>
+    }
   </li>
 }
 
+fn minute_under(event: PointerEvent) -> Int { chart.minute_at(event.x, event.width) }
+
 view Plot() {
-  var is_scrubbing = false
+  // The minute at which the pointer went down, for as long as it's held.
+  var pressed_at: Int? = none
 
   live shown = Chart {
     real: session.real_hour,
     drawn: session.drawn_hour,
     untouched: session.untouched_hour,
     cups: session.cups,
+    known_until: showtime.known_until,
+    posted: showtime.times,
   }
 
-  fn scrub(event: PointerEvent) { playback.seek(chart.minute_at(event.x, event.width)) }
+  fn press(minute: Int) {
+    @pressed_at = minute
+    playback.seek(minute)
+  }
+
+  fn let_go(minute: Int) {
+    if @pressed_at.take() == minute { showtime.pin(minute) }
+  }
 
   task repaint {
     restart on @shown, playback.now
@@ -80,12 +96,9 @@ view Plot() {
     id="timeline"
     role="img"
     aria-label="The timeline"
-    on.pointerdown={
-      @is_scrubbing = event.button == 0
-      if @is_scrubbing { scrub(event) }
-    }
-    on.pointermove={if @is_scrubbing { scrub(event) }}
-    on.pointerup={@is_scrubbing = false}
-    on.pointercancel={@is_scrubbing = false}
+    on.pointerdown={if event.button == 0 { press(minute_under(event)) }}
+    on.pointermove={if @pressed_at is not none { playback.seek(minute_under(event)) }}
+    on.pointerup={let_go(minute_under(event))}
+    on.pointercancel={@pressed_at = none}
   ></canvas>
 }

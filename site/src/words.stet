@@ -72,3 +72,5 @@ pub fn remark(schedule: [Posting], now: Int) -> List<Text> {
 expect remark([Posting { minute: 20, outcome: :early(4) }], 18) == ["No, wait!", "Not yet!"]
 expect remark([Posting { minute: 20, outcome: :early(4) }], 19).is_empty()
 expect remark([Posting { minute: 20, outcome: :late(4) }], 26) == ["Well. Better", "late, eh?"]
+
+pub fn stars(count: Int) -> Text { "★".repeat(count) + "☆".repeat(3 - count) }

@@ -1,0 +1,108 @@
+// The panels for calling the crowd, posting the times and hearing how it went.
+import icons { Icon }
+import ./playback
+import ./pours { hour }
+import ./session
+import ./show { judge, posting_minute }
+import ./showtime
+import ./words { clock, cup_name }
+
+pub view CallCrowd() {
+  <section class="step">
+    <h2>"3. Post the schedule"</h2>
+    <ul class="needs">
+      <Need is_met={session.current.notebook.has_pours()}>"Pour a cup in at least one trial"</Need>
+      <Need is_met={session.unmatched_trials.is_empty()}>"Match the model in every trial"</Need>
+    </ul>
+    <button
+      class="primary"
+      disabled={not session.current.can_call_crowd()}
+      on.click={showtime.begin()}
+    >
+      <Icon name={icons.megaphone}/>"Call the crowd"
+    </button>
+  </section>
+}
+
+view Need(is_met: Bool, children: view()) {
+  <li class.met={is_met}>
+    <span role="img" aria-label={if is_met { "done" } else { "to do" }}>
+      <Icon name={if is_met { icons.circle_check } else { icons.circle }}/>
+    </span>
+    children()
+  </li>
+}
+
+pub view Show() {
+  <section class="step show">
+    if session.is_crowd_waiting {
+      <ScheduleForm/>
+    } else if showtime.is_in_suspense {
+      <h2>"All eyes on Old Tardy"</h2>
+      <Outcomes now={playback.minute}/>
+      <button on.click={showtime.skip_to_result()}>"Skip to the result"</button>
+    } else if session.current.is_won() {
+      <Triumph/>
+    } else {
+      <h2 tabindex="-1" autofocus>"The crowd is not impressed"</h2>
+      <Outcomes now={hour}/>
+      <p>
+        "That costs a star, though never your last. The visitors' cups will go in your notebook "
+        "as a new trial, so you can see what went wrong."
+      </p>
+      <button class="primary" on.click={showtime.end()}>"Back to the bench"</button>
+    }
+  </section>
+}
+
+view ScheduleForm() {
+  <h2 tabindex="-1" autofocus>"The crowd is waiting"</h2>
+  <p>"And some of them have been emptying their drinks down the vents:"</p>
+  <ul class="pranks">
+    for pour in session.cups key pour.minute { <li class={pour.cup.name}>{cup_name(pour)}</li> }
+  </ul>
+  <p>
+    "Post " <b>"Old Tardy's next three eruptions after {clock(posting_minute)}"</b>
+    ". Your cutaway's forecast is outlined on the timeline. Click there to plant a flag, "
+    "or choose the times here."
+  </p>
+  <form on.submit={showtime.post()}>
+    for nth, name in ["First", "Second", "Third"] key nth {
+      <label>
+        {name}
+        <select
+          value={showtime.picks[nth].map(minute => "{minute}") else ""}
+          on.change={showtime.pick(nth, value.to_int())}
+        >
+          <option value="">"–"</option>
+          for minute in posting_minute + 1..=hour {
+            <option value="{minute}">{clock(minute)}</option>
+          }
+        </select>
+      </label>
+    }
+    if showtime.times.size == 3 and showtime.schedule is none {
+      <p role="alert" class="danger">"Choose three different times."</p>
+    }
+    <button class="primary" disabled={showtime.schedule is none}>"Post these times"</button>
+  </form>
+  <button class="ghost" on.click={showtime.end()}>"Send them away for now"</button>
+}
+
+view Outcomes(now: Int) {
+  <ol class="outcomes" aria-live="polite">
+    for row in judge(showtime.times, showtime.eruptions, now) key row.minute {
+      <li class.met={row.outcome is :on_time}>
+        <b>{clock(row.minute)}</b> " {words.outcome(row.outcome)}"
+      </li>
+    }
+  </ol>
+}
+
+view Triumph() {
+  live stars = session.current.stars()
+
+  <h2 tabindex="-1" autofocus>"Right on time!"</h2>
+  <div class="stars" role="img" aria-label="{@stars} of 3 stars">{words.stars(@stars)}</div>
+  <Outcomes now={hour}/>
+}

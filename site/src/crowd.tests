@@ -1,0 +1,88 @@
+// The first crowd pours cold into Old Tardy at 10:01, and hot and then cold into Pipsqueak at 10:10
+// and 10:15. Old Tardy then erupts at 10:10, 10:20, 10:32, 10:42 and 10:54.
+import test_tabs { BrowserTab, css, role, wait }
+import ./player {
+  draw_true_cutaway, is_water, matched_lanes, minutes_painted, open_game, open_show, post, pour,
+  sign, time_shown, timeline_x,
+}
+
+with test_tabs
+
+fn outcomes(tab: BrowserTab) -> List<Text> { tab.texts(css(".outcomes li")) }
+
+fn click_minute(tab: BrowserTab, minute: Int) {
+  tab.point_at(css("#timeline"), timeline_x(tab, minute), 120.0)
+  tab.pointer_down()
+  tab.pointer_up()
+}
+
+test "the crowd can be called only with a cup poured and every trial matched" {
+  tab = open_game()
+  draw_true_cutaway(tab)
+  expect tab.is_disabled("Call the crowd")
+  expect tab.texts(css(".needs .met")) == ["Match the model in every trial"]
+  pour(tab, "hot", "Sputter", 9)
+  expect tab.is_enabled("Call the crowd")
+  tab.click("Holds 4")
+  expect tab.is_disabled("Call the crowd")
+  expect tab.texts(css(".needs .met")) == ["Pour a cup in at least one trial"]
+}
+
+test "while the crowd waits, nothing after 10:15 can be seen of the model" {
+  tab = open_show()
+  wait(10s)
+  expect time_shown(tab) == "10:15"
+  tab.type("Time", "40")
+  expect time_shown(tab) == "10:15" and tab.value("Time") == "15"
+  expect minutes_painted(tab, 128.0, is_water) == [10]
+  expect matched_lanes(tab) == [] and tab.is_disabled("Pour hot water into Sputter")
+}
+
+test "the right times play out one by one, and win three stars" {
+  tab = open_show()
+  post(tab, ["10:42", "10:20", "10:32"])
+  wait(4s)
+  expect outcomes(tab) == ["10:20 on time", "10:32", "10:42"]
+  expect minutes_painted(tab, 128.0, is_water) == [10, 20]
+  expect not tab.is_visible("Right on time!")
+  wait(8s)
+  expect tab.is_visible("Right on time!") and tab.is_visible(role(:img, "3 of 3 stars"))
+  expect sign(tab) == "10:20 on time, 10:32 on time, 10:42 on time"
+}
+
+test "wrong times say how far out they were, and the show becomes a trial" {
+  tab = open_show()
+  post(tab, ["10:22", "10:32", "10:41"])
+  tab.click("Skip to the result")
+  expect outcomes(tab) == ["10:22 2 min early", "10:32 on time", "10:41 1 min late"]
+  tab.click("Back to the bench")
+  expect tab.texts(css(".trials [aria-selected=true]")) == ["Trial 2"]
+  expect tab.texts(css(".cups li"))
+    == ["cold in Old Tardy at 10:01", "hot in Pipsqueak at 10:10", "cold in Pipsqueak at 10:15"]
+}
+
+test "a schedule that's half filled, or has a time twice, can't be posted" {
+  tab = open_show()
+  tab.type("First", "10:20")
+  tab.type("Third", "10:42")
+  expect tab.is_disabled("Post these times")
+  tab.type("Second", "10:20")
+  expect tab.is_disabled("Post these times") and tab.is_visible("Choose three different times.")
+}
+
+test "a click on the timeline plants a flag or pulls it up, but not in the past or a fourth" {
+  tab = open_show()
+  for minute in [15, 20, 25, 42, 50, 25, 32] { click_minute(tab, minute) }
+  expect sign(tab) == "10:20, 10:32, 10:42" and tab.value("Second") == "32"
+  expect minutes_painted(tab, 30.0, color => color.g > 200 and color.b < 180) == [20, 32, 42]
+}
+
+test "a crowd that's sent away takes its cups and the chosen times with it" {
+  tab = open_show()
+  first_cups = tab.texts(css(".pranks li"))
+  tab.type("First", "10:20")
+  tab.click("Send them away for now")
+  expect tab.count(css(".trials [role=tab]")) == 2
+  tab.click("Call the crowd")
+  expect tab.texts(css(".pranks li")) != first_cups and tab.value("First") == ""
+}

@@ -1,0 +1,64 @@
+// The state of a show: the times being chosen, and how much of the hour has been seen.
+import ./playback
+import ./pours { hour }
+import ./session
+import ./show { Schedule, next_three, posting_minute }
+
+pub var picks: List<Int?> = [none, none, none]
+
+// The result is settled as soon as the times are posted, but is kept back while the hour plays.
+pub var is_in_suspense = false
+
+pub live times: List<Int> = match session.current.stage {
+  :studying => []
+  :waiting(_) => @picks.filter_map(pick => pick).sorted()
+  :posted(_, posted) => posted
+}
+
+pub live schedule = Schedule.of(@times)
+pub live eruptions = next_three(session.current.model.geyser, session.cups)
+
+pub live known_until = if session.is_crowd_waiting or @is_in_suspense {
+  max(playback.minute, posting_minute)
+} else {
+  hour
+}
+
+pub fn begin() {
+  @picks = [none, none, none]
+  session.call_crowd()
+  playback.play_from(0)
+}
+
+pub fn pick(nth: Int, minute: Int?) { @picks[nth] = minute }
+
+// Chooses a minute for the first time that's still blank, or blanks it if it was chosen already.
+pub fn pin(minute: Int) {
+  if not session.is_crowd_waiting or minute <= posting_minute { return }
+  if @picks.find_where(it => it == minute) is some(nth) {
+    pick(nth, none)
+  } else if @picks.find_where(it => it is none) is some(nth) {
+    pick(nth, minute)
+  }
+}
+
+pub fn post() {
+  chosen = @schedule else return
+  session.post(chosen)
+  playback.play_from(posting_minute)
+  @is_in_suspense = true
+}
+
+pub fn skip_to_result() { playback.seek(@eruptions.last() else hour) }
+
+task give_result {
+  run while @is_in_suspense
+    and (session.is_studying or playback.now >= F64(@eruptions.last() else hour))
+
+  @is_in_suspense = false
+}
+
+pub fn end() {
+  session.return_to_bench()
+  playback.seek(0)
+}
