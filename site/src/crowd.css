@@ -17,3 +17,4 @@ form > :not(label) { grid-column: 1 / -1; justify-self: stretch; }
 .outcomes b { color: var(--chalk); font-size: 1.35rem; }
 
 .stars { color: #d98e04; font-size: 2.6rem; line-height: 1; }
+h3 { margin: 0 0 -0.4rem; font-size: 1rem; }

@@ -105,4 +105,6 @@ view Triumph() {
   <h2 tabindex="-1" autofocus>"Right on time!"</h2>
   <div class="stars" role="img" aria-label="{@stars} of 3 stars">{words.stars(@stars)}</div>
   <Outcomes now={hour}/>
+  <h3>"Why the geyser was late"</h3>
+  <p class="why">{words.why_late(session.current.model)}</p>
 }

@@ -3,7 +3,7 @@
 import test_tabs { BrowserTab, css, role, wait }
 import ./player {
   draw_true_cutaway, is_water, matched_lanes, minutes_painted, open_game, open_show, post, pour,
-  sign, time_shown, timeline_x,
+  sign, tabletop_color, time_shown, timeline_x,
 }
 
 with test_tabs
@@ -85,4 +85,20 @@ test "a crowd that's sent away takes its cups and the chosen times with it" {
   expect tab.count(css(".trials [role=tab]")) == 2
   tab.click("Call the crowd")
   expect tab.texts(css(".pranks li")) != first_cups and tab.value("First") == ""
+}
+
+test "only a win uncovers the real chambers, and explains the delay" {
+  is_right = each(true, false)
+  tab = open_show()
+  post(tab, ["10:20", "10:32", if is_right { "10:42" } else { "10:43" }])
+  wait(2s)
+  expect tabletop_color(tab, 40.0, 330.0).r < 60
+  tab.click("Skip to the result")
+  wait(2s)
+  expect (tabletop_color(tab, 40.0, 330.0).r > 60) == is_right
+  expect tab.is_visible(css(".why")) == is_right
+  if is_right {
+    expect tab.has_text(css(".why"), "Blame Pipsqueak, who threw away 21 units")
+    expect tab.has_text(css(".why"), "from 10 to 12 minutes")
+  }
 }

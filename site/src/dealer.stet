@@ -90,13 +90,17 @@ pub fn thieves(geyser: Plumbing) -> List<Site> {
   plumbing.vents.filter(vent => geyser.feeds(vent, :old_tardy))
 }
 
+// The minutes between one of Old Tardy's eruptions and the next.
+pub fn waits(frames: Hour) -> List<Int> {
+  seen = times(frames, :old_tardy)
+  List.filled_by(max(seen.size - 1, 0), nth => seen[nth + 1] - seen[nth])
+}
+
 // The ranger is an optimist, who expects every wait to be as short as the shortest.
 pub fn rangers_schedule(untouched: Hour) -> List<Int> {
-  seen = times(untouched, :old_tardy)
-  if seen.size < 2 { return [] }
-  var gap = seen[1] - seen[0]
-  for nth in 2..seen.size { gap = min(gap, seen[nth] - seen[nth - 1]) }
-  [seen[0], seen[0] + gap, seen[0] + 2 * gap]
+  wait = waits(untouched).min() else return []
+  first = times(untouched, :old_tardy)[0]
+  [first, first + wait, first + 2 * wait]
 }
 
 fn runs_late(untouched: Hour) -> Bool {

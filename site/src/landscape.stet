@@ -1,7 +1,7 @@
 // Paints the parts of the tabletop that never change.
 import browser
 import ./layout { below_ground, ground_at, height, mouth, table_top, width }
-import ./pen { Pen, Point, box, disc, line, scatter, shape }
+import ./pen { Pen, Point, box, disc, line, scatter, shape, write }
 import ./plumbing { Site }
 
 pub fn paint_backdrop(pen: Pen) {
@@ -67,6 +67,21 @@ fn paint_cone(pen: Pen, vent: Site) {
   }
 
   box(pen, top - Point(0.45 * tall, 1.0), 0.9 * tall, 4.0, "#6b4a35", radius: 2.0)
+}
+
+// The rock behind the chalkboard.
+pub fn paint_bedrock(pen: Pen) {
+  for nth, color in ["#6e3f2a", "#5f3827", "#53332a", "#482e29", "#3c2825"] {
+    shape(pen, below_ground(layout.crust + 55.0 * F64(nth)), color)
+  }
+
+  for nth in 0..120 {
+    pebble = Point(width * scatter(nth, 40), 235.0 + 230.0 * scatter(nth, 41))
+    box(pen, pebble, 4.0 + 9.0 * scatter(nth, 42), 4.0, "#ffffff10", radius: 2.0)
+  }
+
+  write(pen, "What was really", Point(858.0, 322.0), 20.0, "#f0c987")
+  write(pen, "down there", Point(858.0, 348.0), 20.0, "#f0c987")
 }
 
 pub fn paint_table(pen: Pen) {

@@ -4,6 +4,7 @@ import ./chalkboard
 import ./dealer { rangers_schedule }
 import ./drafting
 import ./landscape
+import ./layout
 import ./onlookers
 import ./pen { Pen, Point, write }
 import ./playback
@@ -35,7 +36,11 @@ fn strength(site: Site) -> F64 { plumes.strength_at(session.real_hour, site, pla
 
 pub fn paint(pen: Pen) {
   paint_surface(pen)
+  if showtime.uncovered > 0.0 { paint_real_chambers(pen) }
+  pen.save()
+  pen.translate(0, showtime.uncovered * layout.height)
   paint_cutaway(pen)
+  pen.restore()
   landscape.paint_table(pen)
 }
 
@@ -63,6 +68,12 @@ fn paint_rumble(pen: Pen) {
       "rgb(58 30 94 / {loudness})",
     )
   }
+}
+
+fn paint_real_chambers(pen: Pen) {
+  geyser = session.current.model.geyser
+  landscape.paint_bedrock(pen)
+  Section { geyser, frames: session.real_hour, now: playback.now }.paint(pen)
 }
 
 fn paint_cutaway(pen: Pen) {

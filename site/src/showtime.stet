@@ -1,4 +1,5 @@
 // The state of a show: the times being chosen, and how much of the hour has been seen.
+import ./pen { progress }
 import ./playback
 import ./pours { hour }
 import ./session
@@ -61,4 +62,21 @@ task give_result {
 pub fn end() {
   session.return_to_bench()
   playback.seek(0)
+}
+
+// How far the chalkboard has dropped to uncover the real chambers, from 0 to 1.
+var board_drop = 0.0
+
+live is_celebrating = session.current.is_won() and not @is_in_suspense
+pub live uncovered = if @is_celebrating { @board_drop } else { 0.0 }
+
+task drop_board {
+  restart on @is_celebrating
+
+  @board_drop = if playback.prefers_stillness() { 1.0 } else { 0.0 }
+  start = await Window.next_frame()
+  while @is_celebrating and @board_drop < 1.0 {
+    share = progress(await Window.next_frame(), start, start + 1500.0)
+    @board_drop = share * share
+  }
 }

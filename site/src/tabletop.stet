@@ -10,6 +10,7 @@ import ./playback
 import ./plumbing { Chamber, Site }
 import ./scene
 import ./session
+import ./showtime
 
 // A press that began on a site. Letting go there digs it, and elsewhere cuts a channel.
 data Pull { pointer: Int, from: Site, to: Point }
@@ -59,6 +60,7 @@ fn paint_pointer(pen: Pen) {
 pub view Tabletop() {
   task repaint {
     restart on scene.description,
+      showtime.uncovered,
       session.current,
       session.cups,
       drafting.site,

@@ -1,7 +1,9 @@
 // How the page says things.
+import ./dealer { Model, thieves, waits }
 import ./pours { Pour }
 import ./readings { Lane, Mismatch }
 import ./show { Outcome, Posting }
+import ./water { run }
 
 // The hour runs from 10:00 to 11:00.
 pub fn clock(minute: Int) -> Text { "{10 + minute / 60}:{(minute % 60).zero_pad(2)}" }
@@ -74,3 +76,13 @@ expect remark([Posting { minute: 20, outcome: :early(4) }], 19).is_empty()
 expect remark([Posting { minute: 20, outcome: :late(4) }], 26) == ["Well. Better", "late, eh?"]
 
 pub fn stars(count: Int) -> Text { "★".repeat(count) + "☆".repeat(3 - count) }
+
+pub fn why_late(model: Model) -> Text {
+  (culprits, untouched) = (thieves(model.geyser), run(model.geyser, []))
+  names = culprits.map(vent => vent.label).join(" and ")
+  stolen = untouched.sum(frame => culprits.sum(vent => frame.pool(vent).boiled))
+  gaps = waits(untouched).sorted()
+  "Blame {names}, who threw away {stolen} units in the untouched hour that were on their way to "
+    + "Old Tardy. Nothing spills from a chamber while it refills, so the water comes in fits and "
+    + "starts, and the wait runs from {gaps[0]} to {gaps[gaps.size - 1]} minutes."
+}
