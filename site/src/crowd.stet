@@ -33,7 +33,7 @@ view Need(is_met: Bool, children: view()) {
   </li>
 }
 
-pub view Show() {
+pub view Show(on.next) {
   <section class="step show">
     if session.is_crowd_waiting {
       <ScheduleForm/>
@@ -43,6 +43,7 @@ pub view Show() {
       <button on.click={showtime.skip_to_result()}>"Skip to the result"</button>
     } else if session.current.is_won() {
       <Triumph/>
+      <button class="primary" on.click={on.next()}>"Try another geyser"</button>
     } else {
       <h2 tabindex="-1" autofocus>"The crowd is not impressed"</h2>
       <Outcomes now={hour}/>

@@ -27,6 +27,17 @@ pub fn dig(place: Site, chamber: Chamber) {
 
 pub fn fill_in(place: Site) { redraw(session.current.cutaway.without(place)) }
 
+// Takes the hint, and returns the site that it put right.
+pub fn drill() -> Site? {
+  place = try session.current.site_to_drill()
+  @history.record(session.current.cutaway)
+  session.drill()
+  choose(place)
+  place
+}
+
+pub fn forget_history() { @history.clear() }
+
 pub fn step_back() {
   var cutaway = copy session.current.cutaway
   if @history.undo(edit cutaway) { session.redraw(cutaway) }

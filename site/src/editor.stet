@@ -1,6 +1,8 @@
 // The panel in which the cutaway's chambers are set.
 import icons { Icon }
+import widgets/dialog
 import widgets/tabs
+import widgets/toasts
 import ./drafting
 import ./notebook { trial_name }
 import ./playback
@@ -47,7 +49,25 @@ pub view Editor() {
       }
     </tabs.Panel>
     <Comparison/>
+    // This goes by the trials and not by the model, or it would tell when the cutaway is exact.
+    <button
+      class="ghost small"
+      disabled={session.unmatched_trials.is_empty()}
+      on.click={offer_hint()}
+    >
+      <Icon name={icons.drill}/>"Stuck? Drill a core sample"
+    </button>
   </section>
+}
+
+action offer_hint() {
+  skip if running
+
+  detail = "It puts right the highest site that's wrong. That costs a star, though never your last."
+  if not await dialog.confirm("Drill a core sample?", detail: detail, accept: "Drill") { return }
+  if drafting.drill() is some(site) {
+    toasts.show("{site.label} is now just as it is in the model.")
+  }
 }
 
 view SolidRock(site: Site) {

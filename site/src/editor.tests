@@ -1,6 +1,7 @@
 import test_tabs { BrowserTab, css }
 import ./player {
-  choose_tab, dig, draw_true_cutaway, matched_lanes, minutes_painted, open_game, pour, time_shown,
+  choose_tab, dig, draw_true_cutaway, matched_lanes, minutes_painted, open_game, post, pour,
+  time_shown,
 }
 
 with test_tabs
@@ -69,4 +70,23 @@ test "undo brings back a chamber with its channel, and skips a choice that chang
   expect tab.value("Spills into") == "old_tardy" and matched_lanes(tab).size == 5
   tab.click("Redo")
   expect matched_lanes(tab) == ["Pipsqueak", "Sputter", "Rumbles"]
+}
+
+test "a core sample asks first, puts one site right and costs a star" {
+  tab = open_game()
+  draw_true_cutaway(tab)
+  tab.click("Holds 9")
+  tab.click("Stuck? Drill a core sample")
+  tab.click("Cancel")
+  expect settings(tab) == ["9", "2 a min", "6 min"]
+  tab.click("Stuck? Drill a core sample")
+  tab.click("Drill")
+  expect settings(tab) == ["3", "2 a min", "6 min"]
+  expect tab.is_disabled("Stuck? Drill a core sample")
+
+  pour(tab, "hot", "Sputter", 3)
+  tab.click("Call the crowd")
+  post(tab, ["10:20", "10:32", "10:42"])
+  tab.click("Skip to the result")
+  expect tab.texts(css(".stars")) == ["★★☆"]
 }

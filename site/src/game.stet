@@ -1,5 +1,5 @@
 // One puzzle from start to finish: study the model, call the crowd, and post the times.
-import ./dealer { Model }
+import ./dealer { Model, Rank }
 import ./notebook { Notebook }
 import ./plumbing { Chamber, Plumbing, Site }
 import ./pours { Pour }
@@ -99,3 +99,8 @@ pub fn Game.return_to_bench(edit self) -> Int? {
 }
 
 pub fn Game.stars(self) -> Int { max(3 - @hints - @misses, 1) }
+
+// A win is followed by a harder model, while there is one.
+pub fn Game.suggested_rank(self) -> Rank {
+  if @is_won() { Rank.all.get(Int(@model.rank) + 1) else @model.rank } else { @model.rank }
+}

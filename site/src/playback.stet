@@ -26,6 +26,10 @@ pub fn play_from(start: Int) {
   @is_playing = true
 }
 
+pub fn start_over() {
+  if prefers_stillness() { seek(0) } else { play_from(0) }
+}
+
 pub fn toggle() {
   if @is_playing {
     seek(@minute)

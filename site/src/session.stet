@@ -1,5 +1,5 @@
 // The game in hand, and the trial that's on the table.
-import ./dealer { deal }
+import ./dealer { Rank, Serial, deal }
 import ./game { Game }
 import ./notebook
 import ./plumbing { Plumbing }
@@ -29,6 +29,11 @@ pub live unmatched_trials = @current.notebook.trials
   .filter(trial => not trial.is_matched(@current.model.geyser, @current.cutaway))
   .map(trial => trial.number)
 
+pub fn start(rank: Rank, serial: Serial) {
+  @current = Game(deal(rank, serial))
+  @chosen_trial = notebook.untouched
+}
+
 pub fn choose_trial(number: Int) { @chosen_trial = number }
 
 pub fn begin_trial() {
@@ -52,6 +57,8 @@ pub fn tear_out_trial() {
 }
 
 pub fn redraw(cutaway: Plumbing) { @current.redraw(cutaway) }
+
+pub fn drill() { @current.drill() }
 
 pub fn call_crowd() { @current.call_crowd() }
 

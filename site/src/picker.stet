@@ -1,0 +1,50 @@
+// The dialog for choosing another model.
+import widgets/dialog
+import ./dealer { Rank, Serial }
+import ./drafting
+import ./playback
+import ./session
+
+pub view Picker(on.close) {
+  var rank = session.current.suggested_rank()
+  var serial: Serial? = Serial.of(1 + Random.below(999))
+
+  fn start() {
+    session.start(@rank, @serial else return)
+    drafting.forget_history()
+    playback.start_over()
+    on.close()
+  }
+
+  <dialog.Dialog aria-label="New geyser" on.close={on.close()}>
+    <form on.submit={start()}>
+      <h2>"New geyser"</h2>
+      <div class="ranks" role="radiogroup" aria-label="Rank">
+        for choice in Rank.all {
+          <label>
+            <input
+              type="radio"
+              name="rank"
+              aria-label={choice.title}
+              checked={choice == @rank}
+              on.change={@rank = choice}
+            />
+            <span><b>{choice.title}</b><small>{choice.clue}</small></span>
+          </label>
+        }
+      </div>
+      <label>
+        "Model number"
+        <input inputmode="numeric" aria-label="Model number" value={edit @serial}/>
+        <small>
+          "From 1 to 999. A friend who picks the same rank and number gets the same geyser."
+        </small>
+      </label>
+      if not session.current.is_won() { <p>"This wipes your trials and your cutaway."</p> }
+      <footer>
+        <button type="button" on.click={on.close()}>"Cancel"</button>
+        <button class="primary" disabled={@serial is none}>"Set it on the table"</button>
+      </footer>
+    </form>
+  </dialog.Dialog>
+}

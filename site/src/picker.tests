@@ -1,0 +1,37 @@
+import test_tabs { css }
+import ./player { open_game, open_show, post, pour }
+
+with test_tabs
+
+test "a new geyser starts with a clean notebook and board, and has its own rank's sites" {
+  tab = open_show()
+  tab.click("New geyser")
+  tab.click("Geologist")
+  tab.type("Model number", "42")
+  tab.click("Set it on the table")
+  expect tab.texts(css(".model b")) == ["Geologist No. 42."]
+  expect tab.texts(css("[role=tab]"))
+    == ["Untouched", "Pipsqueak", "Upper pocket", "Sputter", "Lower pocket", "Old Tardy"]
+  expect tab.is_visible("Dig a chamber here") and tab.is_disabled("Undo")
+}
+
+test "a number that isn't from 1 to 999 is refused, and Cancel keeps the game" {
+  tab = open_game()
+  pour(tab, "hot", "Sputter", 3)
+  tab.click("New geyser")
+  for bad in ["0", "1000", "soon", ""] {
+    tab.type("Model number", bad)
+    expect tab.is_disabled("Set it on the table")
+  }
+
+  tab.click("Cancel")
+  expect tab.count(css(".cups li")) == 1
+}
+
+test "a win suggests the next rank up" {
+  tab = open_show()
+  post(tab, ["10:20", "10:32", "10:42"])
+  tab.click("Skip to the result")
+  tab.click("Try another geyser")
+  expect tab.is_checked("Ranger")
+}
