@@ -1,4 +1,5 @@
 // Deals the ranger's models. They're made at random, and kept only if their trial run passes.
+import json { Json }
 import random { Rng }
 import ./plumbing { Chamber, Flame, Plumbing, Site }
 import ./readings { look_alike, times }
@@ -107,3 +108,6 @@ fn runs_late(untouched: Hour) -> Bool {
   seen = times(untouched, :old_tardy)
   seen.size >= 3 and seen[2] >= rangers_schedule(untouched)[2] + 2
 }
+
+pub Rank is Json
+pub Model is Json

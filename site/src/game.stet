@@ -1,4 +1,5 @@
 // One puzzle from start to finish: study the model, call the crowd, and post the times.
+import json { Json }
 import ./dealer { Model, Rank }
 import ./notebook { Notebook }
 import ./plumbing { Chamber, Plumbing, Site }
@@ -12,9 +13,9 @@ pub type Game {
   pub readonly cutaway: Plumbing = Plumbing(),
   pub readonly notebook: Notebook = Notebook(),
   pub readonly stage: Stage = :studying,
-  pub readonly hints: Int = 0,
-  pub readonly misses: Int = 0,
-  crowds: Int = 0,
+  pub readonly hints: Size = 0,
+  pub readonly misses: Size = 0,
+  crowds: Size = 0,
 }
   // A crowd is only ever there for a cutaway that matches every trial.
   claim @stage is :studying or is_proven(@model.geyser, @cutaway, @notebook)
@@ -104,3 +105,6 @@ pub fn Game.stars(self) -> Int { max(3 - @hints - @misses, 1) }
 pub fn Game.suggested_rank(self) -> Rank {
   if @is_won() { Rank.all.get(Int(@model.rank) + 1) else @model.rank } else { @model.rank }
 }
+
+pub Stage is Json
+pub Game is Json

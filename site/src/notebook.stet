@@ -1,4 +1,5 @@
 // The player's experiments. A trial is just its cups, since the same cups give the same hour.
+import json { Json }
 import ./plumbing { Plumbing, Site }
 import ./pours { Pour }
 import ./readings { look_alike }
@@ -60,3 +61,6 @@ pub fn Notebook.tear_out(edit self, number: Int) {
   page = @page_of(number)
   if page > 0 { _ = @trials.remove(page) }
 }
+
+pub Trial is Json
+pub Notebook is Json

@@ -1,5 +1,6 @@
 // What lies under a geyser: its chambers, and the channels between them. The ranger's model and the
 // player's cutaway are both a Plumbing.
+import json { Json }
 
 // The places where a chamber can be, from the top of the hill to the bottom.
 pub table Site | label: Str     | has_vent: Bool {
@@ -96,3 +97,8 @@ pub fn Plumbing.feeds(self, from: Site, to: Site) -> Bool {
   next = @at(from)?.outlet else return false
   next == to or @feeds(next, to)
 }
+
+pub Site is Json
+pub Flame is Json
+pub Chamber is Json
+pub Plumbing is Json

@@ -1,4 +1,5 @@
 // The cups of water that are poured into the vents during one hour.
+import json { Json }
 import ./plumbing { Site }
 
 pub const hour = 60
@@ -18,3 +19,6 @@ pub data Pour { minute: Minute, vent: Site, cup: Cup } where vent.has_vent
 pub fn cup_at(pours: [Pour], minute: Int, vent: Site) -> Cup? {
   pours.first_where(pour => pour.minute == minute and pour.vent == vent)?.cup
 }
+
+pub Cup is Json
+pub Pour is Json

@@ -1,5 +1,7 @@
 // The game in hand, and the trial that's on the table.
+import storage
 import ./dealer { Rank, Serial, deal }
+import ./drafting
 import ./game { Game }
 import ./notebook
 import ./plumbing { Plumbing }
@@ -7,7 +9,11 @@ import ./pours { Pour }
 import ./show { Schedule }
 import ./water { run }
 
-pub var current = Game(deal(:junior, 1))
+// Undo forgets its steps when another tab saves, or it would erase that tab's work.
+live saved =
+  storage.slot("game", Game(deal(:junior, 1)), on.outside_change: drafting.forget_history())
+
+pub live current = @saved.value
 
 var chosen_trial = notebook.untouched
 pub live trial = @current.notebook.trial(@chosen_trial)
@@ -30,40 +36,40 @@ pub live unmatched_trials = @current.notebook.trials
   .map(trial => trial.number)
 
 pub fn start(rank: Rank, serial: Serial) {
-  @current = Game(deal(rank, serial))
+  @saved.set(Game(deal(rank, serial)))
   @chosen_trial = notebook.untouched
 }
 
 pub fn choose_trial(number: Int) { @chosen_trial = number }
 
 pub fn begin_trial() {
-  if @current.begin_trial() is some(number) { @chosen_trial = number }
+  if @saved.change(it => it.begin_trial()) is some(number) { @chosen_trial = number }
 }
 
 pub fn pour(cup: Pour) {
   number = @trial.number
-  @chosen_trial = @current.pour(number, cup)
+  @chosen_trial = @saved.change(it => it.pour(number, cup))
 }
 
 pub fn take_back(cup: Pour) {
   number = @trial.number
-  @current.take_back(number, cup)
+  @saved.change(it => it.take_back(number, cup))
 }
 
 pub fn tear_out_trial() {
   number = @trial.number
-  @current.tear_out(number)
+  @saved.change(it => it.tear_out(number))
   @chosen_trial = notebook.untouched
 }
 
-pub fn redraw(cutaway: Plumbing) { @current.redraw(cutaway) }
+pub fn redraw(cutaway: Plumbing) { @saved.change(it => it.redraw(cutaway)) }
 
-pub fn drill() { @current.drill() }
+pub fn drill() { @saved.change(it => it.drill()) }
 
-pub fn call_crowd() { @current.call_crowd() }
+pub fn call_crowd() { @saved.change(it => it.call_crowd()) }
 
-pub fn post(times: Schedule) { @current.post(times) }
+pub fn post(times: Schedule) { @saved.change(it => it.post(times)) }
 
 pub fn return_to_bench() {
-  if @current.return_to_bench() is some(number) { @chosen_trial = number }
+  if @saved.change(it => it.return_to_bench()) is some(number) { @chosen_trial = number }
 }

@@ -1,0 +1,47 @@
+import test_tabs { css }
+import ./player { choose_tab, draw_true_cutaway, matched_lanes, open_game, open_show }
+
+with test_tabs
+
+test "the cutaway and the trials outlast a reload" {
+  tab = open_game()
+  draw_true_cutaway(tab)
+  player.pour(tab, "hot", "Sputter", 9)
+  tab.reload()
+  tab.click("Rewind")
+  choose_tab(tab, "Trial 1")
+  expect tab.texts(css(".cups li")) == ["hot in Sputter at 10:09"] and matched_lanes(tab).size == 5
+}
+
+test "reloading neither changes the crowd's cups nor takes back a wrong schedule" {
+  tab = open_show()
+  pranks = tab.texts(css(".pranks li"))
+  tab.reload()
+  expect tab.texts(css(".pranks li")) == pranks
+  player.post(tab, ["10:21", "10:32", "10:42"])
+  tab.reload()
+  expect tab.is_visible("The crowd is not impressed")
+}
+
+test "two tabs work on one game, and neither can undo the other's work" {
+  (first, second) = (open_game(), open_game())
+  draw_true_cutaway(first)
+  player.pour(first, "hot", "Sputter", 9)
+  player.pour(second, "cold", "Pipsqueak", 4)
+  second.click("Holds 7")
+  expect first.count(css(".trials [role=tab]")) == 3 and first.is_disabled("Undo")
+
+  choose_tab(second, "Trial 1")
+  second.click("Discard trial")
+  expect first.texts(css(".trials [aria-selected=true]")) == ["Untouched"]
+}
+
+test "a saved model that breaks the rules isn't played" {
+  tab = open_game()
+  player.pour(tab, "hot", "Sputter", 9)
+  text = tab.stored(:local, "game") else panic("nothing was saved")
+  expect text.contains(`"spring":2`)
+  tab.store(:local, "game", text.replace(`"spring":2`, `"spring":0`))
+  tab.reload()
+  expect tab.texts(css(".trials [role=tab]")) == ["Untouched"]
+}
