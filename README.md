@@ -1,3 +1,71 @@
 # Why the Geyser Is Late
 
-A puzzle in a web page, written in Stet. SPEC.md has the brief.
+A park ranger's tabletop geyser, Old Tardy, keeps missing its posted times. Behind a chalkboard,
+hidden chambers fill, warm and spill into one another. This page is a puzzle about finding out how.
+
+1. **Experiment.** Pick a minute on the timeline, pour hot or cold water into a vent, and see which
+   eruptions move.
+2. **Build the cutaway.** Click the chalkboard to dig chambers, and drag to cut channels. Your
+   cutaway runs beside the model, and its eruptions are outlined over the real ones.
+3. **Post the schedule.** Once it matches every trial, call the crowd. They pour cups of their own,
+   and you post Old Tardy's next three eruptions. If you're right, the chalkboard comes down.
+
+There are four ranks, with two to five chambers, and 999 numbered models in each. The game is saved
+in the browser.
+
+It's written in Stet, whose pages are experimental, and it has only been tried in Chromium.
+
+    stet run --watch                  # serves the page
+    stet prove --thorough
+    stet test --thorough --scripts    # needs Node 22.15 or later, and Chromium
+
+## How the water moves
+
+Each minute, from the top of the hill down, every chamber does this:
+
+- If it began the minute full, its flame warms it by 10°, 15° or 30°.
+- It takes in water from its spring, from the channels above it and from any cup. A cup is 3 units,
+  and adds or takes away 30°, within 10° to 100°. No other water changes its temperature.
+- What doesn't fit spills down its channel, to a lower chamber or the drain.
+- If it's full and at 100°, it empties and goes back to 10°. Under a vent, that's an eruption. A
+  pocket has no vent, so it rumbles and sends its water down its channel.
+
+## Where the brief was silent
+
+- "The next three eruption times" are Old Tardy's, after 10:15, and have to be right to the minute.
+- "Matching behavior" means the same eruptions, rumbles and drain flow in every minute of every
+  trial in the notebook. The cutaway needn't be the model's own plumbing. A trial can be discarded,
+  but the crowd tries 40 sets of cups for one that the cutaway forecasts wrongly.
+- "Erupts repeatedly" means that Old Tardy erupts at least four times in the untouched hour.
+- A vent takes one cup a minute, so a second replaces the first. A cup in a vent that has no chamber
+  runs to the drain.
+- A win earns three stars, less one for each hint or failed show, and never fewer than one.
+
+## The rules, and how they're checked
+
+The proofs are about calls that return, and don't cover anything that's drawn.
+
+| Rule | Proved | Only tested |
+|-|-|-|
+| Every unit is stored, drained or erupted | After every minute, the whole units counted in equal those stored, drained and erupted, and none of those is negative. The drained and erupted totals grow by just what left the drain and the vents | That the units counted in are what the springs and cups should give, and the timing of filling and boiling |
+| An experiment repeats | Two runs of a geyser that have had the same cups so far are in the same state, whatever is poured later | That the page runs the cups that it lists |
+| A model is dealt only if it's fair | In any model's untouched hour, Old Tardy erupts at least four times, and filling in any one chamber would change a reading | That the readings are the vents, rumbles and drain, and that dealing ends, which is tried for all 3,996 models |
+| Channels run downhill | Every channel ends in a lower chamber or the drain | |
+| The crowd comes only for a matching cutaway | While a crowd is there, some trial has a cup, and the cutaway gives the model's readings in every trial. Posting twice doesn't change the times | Judging the times, that a show has three eruptions to come, and that hints can finish any game |
+
+Page tests play the game through its controls, and read back its words, its figures and pixels of
+both canvases. Lettering on the canvases has only been checked by eye.
+
+## The code
+
+It's all in site/src, with each file's tests beside it.
+
+- **Rules:** plumbing, pours, water, readings, dealer, notebook, show and game. words has the phrasing.
+- **State:** session, playback, drafting and showtime.
+- **Painting:** chart for the timeline, and scene, which uses layout, landscape, plumes, onlookers,
+  chalkboard and section. Both draw with pen.
+- **Views:** app, and the files that it draws.
+
+The page uses Stet's look, icons, dialog, toasts, tabs and undo. It leaves out extra/zoomable, since
+a drag on the picture cuts a channel, and widgets/menus and combobox, since its choices are plain
+text that a `<select>` holds.
