@@ -58,6 +58,9 @@ aside { outline: none; display: grid; grid-template-columns: minmax(0, 1fr); gap
 
 .step h2 { margin: 0; color: var(--pine); font-size: 1.1rem; }
 .step p { margin: 0; font-size: 0.92rem; line-height: 1.4; }
+.leaflet { width: min(50rem, 100vw - 1rem); max-width: none; }
+.leaflet h2 { margin: 0; }
+
 .hot { --cup: #ffc2ad; }
 .cold { --cup: #c4e2ff; }
 

@@ -6,13 +6,16 @@ import widgets/toasts
 import ./crowd { CallCrowd, Show }
 import ./editor { Editor }
 import ./experiments { Experiment, TrialTabs }
+import ./logbook { Ledger, Logbook }
 import ./picker { Picker }
 import ./session
 import ./tabletop { Tabletop }
 import ./timeline { Timeline }
 
+type Popup = picker | logbook
+
 view Page() {
-  var is_picking = false
+  var popup: Popup? = none
 
   live model = session.current.model
 
@@ -20,7 +23,10 @@ view Page() {
     <header>
       <h1>"Why the Geyser Is Late"</h1>
       <p class="model"><b>"{@model.rank.title} No. {@model.serial}."</b> " {@model.rank.clue}"</p>
-      <button class="small" on.click={@is_picking = true}>
+      <button class="small" on.click={@popup = :logbook}>
+        <Icon name={icons.notebook_text}/>"Logbook"
+      </button>
+      <button class="small" on.click={@popup = :picker}>
         <Icon name={icons.mountain}/>"New geyser"
       </button>
     </header>
@@ -44,11 +50,29 @@ view Page() {
         <Editor/>
         <CallCrowd/>
       } else {
-        <Show on.next={@is_picking = true}/>
+        <Show on.next={@popup = :picker}/>
       }
+      <Ledger/>
     </aside>
-    if @is_picking { <Picker on.close={@is_picking = false}/> }
+    if @popup is some(popup) {
+      match popup {
+        :picker => <Picker on.close={@popup = none}/>
+        :logbook => <Leaflet title="Logbook" on.close={@popup = none}><Logbook/></Leaflet>
+      }
+    }
     <dialog.ConfirmDialog/>
     <toasts.ToastList/>
   </main>
+}
+
+view Leaflet(title: Str, children: view(), on.close) {
+  <dialog.Dialog class="leaflet" aria-label={title} on.close={on.close()}>
+    <div class="row">
+      <h2>{title}</h2>
+      <button class="ghost icon end" aria-label="Close" on.click={on.close()}>
+        <Icon name={icons.x}/>
+      </button>
+    </div>
+    children()
+  </dialog.Dialog>
 }
