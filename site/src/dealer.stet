@@ -25,7 +25,7 @@ pub type Model {
   pub readonly geyser: Plumbing,
 }
   claim erupts_repeatedly(@geyser)
-  claim every site: Site {
+  claim every site in Site.all {
     if @geyser.has(site) { is_noticeable(@geyser, site) }
   }
 

@@ -38,7 +38,7 @@ pub data Chamber {
 pub type Plumbing { chambers: List<Chamber?> }
   claim @chambers.size == site_count
   // Every channel runs downhill, and ends in a chamber.
-  claim every site: Site {
+  claim every site in Site.all {
     if @chambers[Int(site)]?.outlet is some(target) {
       site.is_above(target) and @chambers[Int(target)] is not none
     }

@@ -40,8 +40,12 @@ test "a saved model that breaks the rules isn't played" {
   tab = open_game()
   player.pour(tab, "hot", "Sputter", 9)
   text = tab.stored(:local, "game") else panic("nothing was saved")
-  expect text.contains(`"spring":2`)
-  tab.store(:local, "game", text.replace(`"spring":2`, `"spring":0`))
+
+  // One has no water to erupt, and the other has a channel that doesn't run downhill.
+  (sound, broken) =
+    each((`"spring":2`, `"spring":0`), (`"outlet":"old_tardy"`, `"outlet":"pipsqueak"`))
+  expect text.contains(sound)
+  tab.store(:local, "game", text.replace(sound, broken))
   tab.reload()
   expect tab.texts(css(".trials [role=tab]")) == ["Untouched"]
 }

@@ -5,10 +5,12 @@ import ./pours { Cup, Pour, cup_at, cup_units, hour }
 pub const cold = 10
 pub const boiling = 100
 
+pub type Degrees = Int where cold <= it <= boiling
+
 pub fn minutes_to_boil(flame: Flame) -> Int { (boiling - cold) / flame.degrees_a_minute }
 
 // One site at the end of a minute: what it holds, and what left it during that minute.
-pub data Pool { water: Int = 0, degrees: Int = cold, spilled: Int = 0, boiled: Int = 0 }
+pub data Pool { water: Int = 0, degrees: Degrees = cold, spilled: Int = 0, boiled: Int = 0 }
 
 // The units that have come and gone since the start.
 pub data Totals { sprung: Int = 0, poured: Int = 0, drained: Int = 0, erupted: Int = 0 }
@@ -22,6 +24,7 @@ pub type Frame { pools: List<Pool>, pub readonly runoff: Int, pub readonly total
   // The books are never balanced by owing water.
   claim every pool in @pools { pool.water >= 0 and pool.spilled >= 0 and pool.boiled >= 0 }
   claim @runoff >= 0 and @totals.drained >= 0 and @totals.erupted >= 0
+  claim @totals.sprung >= 0 and @totals.poured >= 0
 
 pub fn Frame.dry() -> Frame {
   Frame { pools: List.filled(site_count, Pool {}), runoff: 0, totals: Totals {} }
@@ -48,14 +51,24 @@ fn settled(before: Pool, chamber: Chamber, inflow: Int, cup: Cup?) -> Pool {
   }
 }
 
+// The most that can come in during a minute. It's what shows that no total can overflow.
+const most_inflow = site_count * (2 + cup_units)
+
+spec fn supplied(totals: Totals) -> Int { totals.sprung + totals.poured }
+
+spec fn is_within_an_hour(frame: Frame) -> Bool { supplied(frame.totals) <= hour * most_inflow }
+
 // The next minute, given the cup for each site. Water runs the whole way down within the minute.
 fn step(before: Frame, geyser: Plumbing, cups: [Cup?]) -> Frame {
+  proved require cups.size == site_count and is_within_an_hour(before)
+
   // What counts as erupted or drained is just what could be seen leaving.
   claim result.totals.erupted - before.totals.erupted
     == result.pool(:pipsqueak).boiled
       + result.pool(:sputter).boiled
       + result.pool(:old_tardy).boiled
   claim result.totals.drained - before.totals.drained == result.runoff
+  claim supplied(result.totals) <= supplied(before.totals) + most_inflow
 
   var pools = before.pools, totals = before.totals, runoff = 0
   var arriving = List.filled(site_count, 0)
@@ -63,11 +76,17 @@ fn step(before: Frame, geyser: Plumbing, cups: [Cup?]) -> Frame {
     invariant pools.size == site_count and arriving.size == site_count
     invariant totals.sprung + totals.poured
       == pools.sum(pool => pool.water) + arriving.sum() + runoff + totals.drained + totals.erupted
+    invariant supplied(totals) <= supplied(before.totals) + at * (2 + cup_units)
+    invariant totals.sprung >= 0 and totals.poured >= 0 and totals.erupted >= 0 and runoff >= 0
+    invariant totals.drained == before.totals.drained
+    invariant every units in arriving { units >= 0 }
     invariant every done in 0..at { arriving[done] == 0 }
     invariant every pool in pools { pool.water >= 0 and pool.spilled >= 0 and pool.boiled >= 0 }
     invariant totals.erupted - before.totals.erupted
       == vented(pools, :pipsqueak, at) + vented(pools, :sputter, at) + vented(pools, :old_tardy, at)
 
+    prove 0 <= pools[at].water <= pools.sum(pool => pool.water)
+    prove 0 <= arriving[at] <= arriving.sum()
     chamber = geyser.at(site)
     sprung = chamber?.spring else 0
     poured = if cups[at] is none { 0 } else { cup_units }
@@ -80,7 +99,12 @@ fn step(before: Frame, geyser: Plumbing, cups: [Cup?]) -> Frame {
     // A pocket has no vent, so what it boils is forced down its channel.
     erupted = if site.has_vent { pool.boiled } else { 0 }
     onward = pool.spilled + pool.boiled - erupted
-    if chamber?.outlet is some(target) { arriving[Int(target)] += onward } else { runoff += onward }
+    if chamber?.outlet is some(target) {
+      prove arriving[Int(target)] <= arriving.sum()
+      arriving[Int(target)] += onward
+    } else {
+      runoff += onward
+    }
 
     pools[at] = pool
     totals.sprung += sprung
@@ -111,8 +135,10 @@ pub fn run(geyser: Plumbing, pours: [Pour]) -> Hour {
   var frames: List<Frame> = [Frame.dry()]
   for minute in 1..=hour {
     invariant frames.size == minute and frames[0] == Frame.dry()
+    invariant supplied(frames[minute - 1].totals) <= (minute - 1) * most_inflow
     invariant every done in 1..minute {
-      frames[done] == step(frames[done - 1], geyser, cups_during(pours, done))
+      is_within_an_hour(frames[done - 1])
+        and frames[done] == step(frames[done - 1], geyser, cups_during(pours, done))
     }
 
     frames.push(step(frames[minute - 1], geyser, cups_during(pours, minute)))
@@ -123,7 +149,8 @@ pub fn run(geyser: Plumbing, pours: [Pour]) -> Hour {
 
 spec fn is_run(frames: [Frame], geyser: Plumbing, pours: [Pour]) -> Bool {
   frames.size == hour + 1 and frames[0] == Frame.dry() and every minute in 1..=hour {
-    frames[minute] == step(frames[minute - 1], geyser, cups_during(pours, minute))
+    is_within_an_hour(frames[minute - 1])
+      and frames[minute] == step(frames[minute - 1], geyser, cups_during(pours, minute))
   }
 }
 
