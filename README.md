@@ -66,6 +66,6 @@ It's all in site/src, with each file's tests beside it.
   chalkboard and section. Both draw with pen.
 - **Views:** app, and the files that it draws.
 
-The page uses Stet's look, icons, dialog, toasts, tabs and undo. It leaves out extra/zoomable, since
-a drag on the picture cuts a channel, and widgets/menus and combobox, since its choices are plain
-text that a `<select>` holds.
+The page uses Stet's look, icons, dialog, toasts, tabs, shortcuts, data_table and undo. It leaves
+out extra/zoomable, since a drag on the picture cuts a channel, and widgets/menus and combobox,
+since its choices are plain text that a `<select>` holds.

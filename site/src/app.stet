@@ -1,28 +1,38 @@
 // A puzzle about the plumbing under a park ranger's tabletop geyser.
 import icons { Icon }
 import widgets/dialog
+import widgets/shortcuts
 import widgets/tabs
 import widgets/toasts
 import ./crowd { CallCrowd, Show }
 import ./editor { Editor }
 import ./experiments { Experiment, TrialTabs }
+import ./guide { Guide }
+import ./keys
 import ./logbook { Ledger, Logbook }
 import ./picker { Picker }
 import ./session
 import ./tabletop { Tabletop }
 import ./timeline { Timeline }
 
-type Popup = picker | logbook
+type Popup = guide | logbook | picker
 
 view Page() {
   var popup: Popup? = none
+  var listener = shortcuts.Listener()
 
   live model = session.current.model
 
-  <main class="light">
+  <main
+    class="light"
+    on.keydown={if @listener.press(event, keys.commands) is some(chosen) { keys.perform(chosen) }}
+  >
     <header>
       <h1>"Why the Geyser Is Late"</h1>
       <p class="model"><b>"{@model.rank.title} No. {@model.serial}."</b> " {@model.rank.clue}"</p>
+      <button class="small" on.click={@popup = :guide}>
+        <Icon name={icons.book_open}/>"How to play"
+      </button>
       <button class="small" on.click={@popup = :logbook}>
         <Icon name={icons.notebook_text}/>"Logbook"
       </button>
@@ -30,20 +40,7 @@ view Page() {
         <Icon name={icons.mountain}/>"New geyser"
       </button>
     </header>
-    <div class="bench">
-      <Tabletop/>
-      <div class="caption">
-        if session.is_studying { <TrialTabs/> } else { <b>"The show"</b> }
-        <p class="legend">
-          <span class="real">"the model"</span><span class="drawn">"your cutaway"</span>
-        </p>
-      </div>
-      if session.is_studying {
-        <tabs.Panel id="trials"><Timeline/></tabs.Panel>
-      } else {
-        <Timeline/>
-      }
-    </div>
+    <Bench/>
     <aside tabindex="-1">
       if session.is_studying {
         <Experiment/>
@@ -56,6 +53,7 @@ view Page() {
     </aside>
     if @popup is some(popup) {
       match popup {
+        :guide => <Leaflet title="How to play" on.close={@popup = none}><Guide/></Leaflet>
         :picker => <Picker on.close={@popup = none}/>
         :logbook => <Leaflet title="Logbook" on.close={@popup = none}><Logbook/></Leaflet>
       }
@@ -63,6 +61,23 @@ view Page() {
     <dialog.ConfirmDialog/>
     <toasts.ToastList/>
   </main>
+}
+
+view Bench() {
+  <div class="bench">
+    <Tabletop/>
+    <div class="caption">
+      if session.is_studying { <TrialTabs/> } else { <b>"The show"</b> }
+      <p class="legend">
+        <span class="real">"the model"</span><span class="drawn">"your cutaway"</span>
+      </p>
+    </div>
+    if session.is_studying {
+      <tabs.Panel id="trials"><Timeline/></tabs.Panel>
+    } else {
+      <Timeline/>
+    }
+  </div>
 }
 
 view Leaflet(title: Str, children: view(), on.close) {

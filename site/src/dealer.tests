@@ -1,3 +1,4 @@
+import ./pours { Pour }
 import ./samples { built, thief }
 
 // All that shows from outside, worked out without the dealer's own comparison.
@@ -40,4 +41,15 @@ test "three eruptions in the hour aren't enough" {
 test "a geyser that keeps its schedule is no puzzle" {
   expect rangers_schedule(run(thief(), [])) == [16, 30, 44]
   expect not is_good_puzzle(thief())
+}
+
+test "the ranger's tip for measuring a flame works at every vent" (rank: Rank, serial: Serial) {
+  geyser = deal(rank, serial).geyser
+  for lane in readings.Lane.all {
+    vent = lane.vent else continue
+    chamber = geyser.at(vent) else continue
+    usual = times(run(geyser, []), lane)[0]
+    chilled = times(run(geyser, [Pour { minute: usual - 1, vent, cup: :cold }]), lane)[0]
+    expect 3 * (chilled - usual) == water.minutes_to_boil(chamber.flame)
+  }
 }

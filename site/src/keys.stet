@@ -1,0 +1,27 @@
+// The keyboard's shortcuts. Space and the arrows are left to whichever control has the focus.
+import widgets/shortcuts { Command }
+import ./drafting
+import ./playback
+import ./session
+
+pub type Action = play | rewind | earlier | later | undo | redo
+
+pub live commands: List<Command<Action>> = [
+  Command { id: Action.play, label: "Play or pause", keys: "p" },
+  Command { id: Action.rewind, label: "Rewind", keys: "r" },
+  Command { id: Action.earlier, label: "A minute earlier", keys: "," },
+  Command { id: Action.later, label: "A minute later", keys: "." },
+  Command { id: Action.undo, label: "Undo a change to the cutaway", keys: "mod+z" },
+  Command { id: Action.redo, label: "Redo it", keys: "mod+shift+z" },
+]
+
+pub fn perform(chosen: Action) {
+  match chosen {
+    :play => playback.toggle()
+    :rewind => playback.seek(0)
+    :earlier => playback.seek(playback.minute - 1)
+    :later => playback.seek(playback.minute + 1)
+    :undo => if session.is_studying { drafting.step_back() }
+    :redo => if session.is_studying { drafting.step_forward() }
+  }
+}
