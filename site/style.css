@@ -32,6 +32,8 @@ main {
 
 main > header { grid-column: 1 / -1; display: flex; flex-wrap: wrap; align-items: center; gap: 0.25rem 0.75rem; }
 h1 { margin: 0; color: var(--pine); font-size: 1.55rem; }
+main > header button { background: #fffbf1; box-shadow: inset 0 0 0 1px #dccdab; }
+main > header button:hover { background: white; }
 .model { flex: 1 1 20rem; margin: 0; font-size: 0.92rem; }
 .bench { display: grid; grid-template-columns: minmax(0, 1fr); gap: 0.4rem; }
 

@@ -42,7 +42,10 @@ pub fn paint_pull(pen: Pen, cutaway: Plumbing, from: Site, to: Point) {
 
 pub fn paint_advice(pen: Pen, cutaway: Plumbing) {
   advice = if cutaway.sites().is_empty() {
-    ["The real chambers are hidden behind this board.", "Click a ? to chalk in your first guess."]
+    [
+      "Why can't Old Tardy keep time? The answer is behind this board.",
+      "Click a ? to chalk in a chamber where you think there is one.",
+    ]
   } else if cutaway.sites().all(site => cutaway.at(site)?.outlet is none) {
     ["To cut an overflow channel,", "drag from one chamber to a lower one."]
   } else {

@@ -132,7 +132,8 @@ fn paint_real(pen: Pen, strip: Strip, burst: Burst) {
   corner = Point(strip.x(burst.minute) - width / 2.0, strip.floor() - height)
   box(pen, corner, width, height, bar_color(strip.lane), radius: 1.5)
   if strip.lane.vent is not none {
-    write(pen, "{burst.amount}", Point(corner.x - 4.0, corner.y + 2.0), 11.0, chalk, align: :right)
+    beside = Point(corner.x - 5.0, strip.floor() - 14.0)
+    write(pen, "{burst.amount}", beside, 11.0, chalk, align: :right)
     paint_delay(pen, strip, burst)
   }
 }

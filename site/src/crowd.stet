@@ -9,7 +9,7 @@ import ./words { clock, cup_name }
 
 pub view CallCrowd() {
   <section class="step">
-    <h2>"3. Post the schedule"</h2>
+    <h2>"Post the schedule"</h2>
     <ul class="needs">
       <Need is_met={session.current.notebook.has_pours()}>"Pour a cup in at least one trial"</Need>
       <Need is_met={session.unmatched_trials.is_empty()}>"Match the model in every trial"</Need>

@@ -4,7 +4,7 @@
 section :global([role="tablist"]) { gap: 0; margin: 0; }
 
 section :global([role="tab"]) {
-  flex: 1 1 auto;
+  flex: 1 1 0;
   justify-content: center;
   padding-inline: 2px;
   font-size: 0.82rem;
@@ -24,3 +24,8 @@ section :global([role="tab"]) {
 
 .comparison { min-height: 3.4rem; padding: 0.4rem 0.6rem; border-radius: 7px; background: #fbe6d4; }
 .comparison.agreed { background: #dcefd6; }
+
+/* In one column, the settings go right under the timeline that they change. */
+@media (max-width: 980px) {
+  .editor { order: -1; }
+}

@@ -13,9 +13,9 @@ import ./water
 import ./words
 
 pub view Editor() {
-  <section class="step">
+  <section class="step editor">
     <div class="heading">
-      <h2>"2. Build the cutaway"</h2>
+      <h2>"Build the cutaway"</h2>
       <button
         class="ghost icon small"
         aria-label="Undo"

@@ -67,7 +67,7 @@ pub view TrialTabs() {
 pub view Experiment() {
   <section class="step" tabindex="-1">
     <div class="row">
-      <h2>"1. Experiment"</h2>
+      <h2>"Experiment"</h2>
       if session.trial.number != notebook.untouched {
         <button class="link end" on.click={session.tear_out_trial()}>"Discard trial"</button>
       }
