@@ -49,7 +49,7 @@ The proofs are about calls that return, and don't cover anything that's drawn.
 |-|-|-|
 | Every unit is stored, drained or erupted | After every minute, the whole units counted in equal those stored, drained and erupted, and none of those is negative. The drained and erupted totals grow by just what left the drain and the vents | That the units counted in are what the springs and cups should give, and the timing of filling and boiling |
 | An experiment repeats | Two runs of a geyser that have had the same cups so far are in the same state, whatever is poured later | That the page runs the cups that it lists |
-| A model is dealt only if it's fair | In any model's untouched hour, Old Tardy erupts at least four times, and filling in any one chamber would change a reading | That the readings are the vents, rumbles and drain, and that dealing ends, which is tried for all 3,996 models |
+| A model is dealt only if it's fair | In any model's untouched hour, Old Tardy erupts at least four times, and filling in any one chamber would change a reading | That the readings are the vents, rumbles and drain, that filling in a chamber only joins the channels on either side of it, and that dealing ends, which is tried for all 3,996 models |
 | Channels run downhill | Every channel ends in a lower chamber or the drain | |
 | The crowd comes only for a matching cutaway | While a crowd is there, some trial has a cup, and the cutaway gives the model's readings in every trial. Posting twice doesn't change the times | Judging the times, that a show has three eruptions to come, and that hints can finish any game |
 

@@ -15,6 +15,9 @@ const flag_color = "#8fe0a0"
 const margin = 12.0
 pub const ruler_height = 22.0
 
+// A chart that's narrower than this, as on a phone, has fewer labels.
+const roomy_width = 480.0
+
 pub table lane_height(lane: Lane) -> F64 {
   :rumbles => 24.0
   :drain   => 32.0
@@ -43,7 +46,7 @@ fn x_of(minute: F64, width: F64) -> F64 { margin + minute / F64(hour) * (width -
 fn Strip.x(self, minute: Int) -> F64 { x_of(F64(minute), @width) }
 fn Strip.floor(self) -> F64 { @top + lane_height(@lane) - 4.0 }
 fn Strip.bar_width(self) -> F64 { (@x(1) - @x(0)) * 0.5 }
-fn Strip.is_roomy(self) -> Bool { @width >= 600.0 }
+fn Strip.is_roomy(self) -> Bool { @width >= roomy_width }
 
 fn Strip.bar_height(self, amount: Int) -> F64 {
   match @lane {
@@ -80,7 +83,7 @@ pub fn paint(pen: Pen, width: F64, chart: Chart, now: F64) {
 }
 
 fn paint_ruler(pen: Pen, width: F64, height: F64) {
-  minutes_between_labels = if width < 600.0 { 15 } else { 5 }
+  minutes_between_labels = if width < roomy_width { 15 } else { 5 }
   for minute in 0..=hour {
     x = x_of(F64(minute), width)
     color = if minute % 5 == 0 { "#ffffff22" } else { "#ffffff0a" }

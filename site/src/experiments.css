@@ -42,6 +42,13 @@
 
 .cups button { display: grid; place-items: center; width: 26px; height: 26px; }
 
+@container (width < 820px) {
+  @media (min-width: 781px) {
+    .plate { padding: 1px 1px 1px 5px; font-size: 0.7rem; }
+    .plate button { padding-inline: 4px; }
+  }
+}
+
 /* The picture is too small to carry the plates, so they go in a row below it. */
 @media (max-width: 780px) {
   .plates { display: grid; grid-template-columns: repeat(3, 1fr); gap: 4px; margin-top: 4px; }
