@@ -1,5 +1,5 @@
 import test_tabs { BrowserTab, css }
-import ./player { draw_true_cutaway, open_game, sign, tabletop_color }
+import ./player { dig, draw_true_cutaway, open_game, sign, tabletop_color }
 
 with test_tabs
 
@@ -36,6 +36,15 @@ test "the cutaway's chambers fill, warm and empty as the clock goes" {
 
   tab.type("Time", "11")
   expect tabletop_color(tab, 680.0, 380.0).r > 190
+}
+
+test "the chalkboard shows the cutaway's water, and never the model's" {
+  tab = open_game()
+  dig(tab, "Old Tardy", ["Holds 8", "Spring none"])
+  tab.type("Time", "6")
+  expect not is_wet(tab, 680.0, 380.0)
+  tab.click("Spring 1 a min")
+  expect is_wet(tab, 680.0, 380.0) and not is_wet(tab, 680.0, 321.0)
 }
 
 test "a channel is drawn to the chamber that it feeds, and is wet only while it spills" {
