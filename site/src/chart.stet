@@ -148,7 +148,7 @@ fn paint_delay(pen: Pen, strip: Strip, burst: Burst) {
 
   (usual, x, y) = (strip.x(burst.minute - delay), strip.x(burst.minute), strip.floor() + 1.0)
   line(pen, [Point(usual, y - 7.0), Point(usual, y), Point(x, y)], delay_color, 2.0)
-  if strip.is_roomy() {
+  if strip.is_roomy() and x < strip.width - 46.0 {
     write(pen, words.delay(delay), Point(x + 8.0, y - 14.0), 10.0, delay_color, align: :left)
   }
 }
