@@ -73,13 +73,22 @@ fn step(before: Frame, geyser: Plumbing, cups: [Cup?]) -> Frame {
   var pools = before.pools, totals = before.totals, runoff = 0
   var arriving = List.filled(site_count, 0)
   for at, site in Site.all {
+    // The books balance at every site, counting the water that's on its way to those below.
+    invariant pools.size == site_count and arriving.size == site_count
     invariant totals.sprung + totals.poured
       == pools.sum(pool => pool.water) + arriving.sum() + runoff + totals.drained + totals.erupted
+    invariant supplied(totals) <= supplied(before.totals) + at * (2 + cup_units)
+    invariant totals.sprung >= 0 and totals.poured >= 0 and totals.erupted >= 0 and runoff >= 0
+    invariant totals.drained == before.totals.drained
     invariant every units in arriving { units >= 0 }
     invariant every done in 0..at { arriving[done] == 0 }
+    invariant every pool in pools { pool.water >= 0 and pool.spilled >= 0 and pool.boiled >= 0 }
     invariant totals.erupted - before.totals.erupted
       == vented(pools, :pipsqueak, at) + vented(pools, :sputter, at) + vented(pools, :old_tardy, at)
 
+    // No part is more than the whole supply, which is small, so none of the sums below overflows.
+    prove 0 <= pools[at].water <= pools.sum(pool => pool.water)
+    prove 0 <= arriving[at] <= arriving.sum()
     chamber = geyser.at(site)
     sprung = chamber?.spring else 0
     poured = if cups[at] is none { 0 } else { cup_units }
@@ -92,7 +101,12 @@ fn step(before: Frame, geyser: Plumbing, cups: [Cup?]) -> Frame {
     // A pocket has no vent, so what it boils is forced down its channel.
     erupted = if site.has_vent { pool.boiled } else { 0 }
     onward = pool.spilled + pool.boiled - erupted
-    if chamber?.outlet is some(target) { arriving[Int(target)] += onward } else { runoff += onward }
+    if chamber?.outlet is some(target) {
+      prove arriving[Int(target)] <= arriving.sum()
+      arriving[Int(target)] += onward
+    } else {
+      runoff += onward
+    }
 
     pools[at] = pool
     totals.sprung += sprung
@@ -122,6 +136,7 @@ pub fn run(geyser: Plumbing, pours: [Pour]) -> Hour {
 
   var frames: List<Frame> = [Frame.dry()]
   for minute in 1..=hour {
+    invariant frames.size == minute and frames[0] == Frame.dry()
     invariant supplied(frames[minute - 1].totals) <= (minute - 1) * most_inflow
     invariant every done in 1..minute {
       is_within_an_hour(frames[done - 1])
