@@ -1,3 +1,5 @@
+import codec
+import sha256
 import ./pours { Pour }
 import ./samples { built, thief }
 
@@ -25,6 +27,18 @@ test "every number of every rank can be dealt" {
   for rank in Rank.all {
     for serial in 1..=999 { expect deal(rank, serial).serial == serial }
   }
+}
+
+// Friends share a geyser by its rank and number, so no release may deal a different one.
+test "every rank and number gives the model that it always has" {
+  set_time_limit(120s)
+  var models = ""
+  for rank in Rank.all {
+    for serial in 1..=999 { models.add(json.encode(deal(rank, serial))) }
+  }
+
+  expect codec.hex(sha256.sha256(models))
+    == "cdb718410c6c7a0fcd603e7dfe9da63129b15727340160fb5683a4ff6bf51e46"
 }
 
 test "a chamber that no water reaches isn't noticeable" {

@@ -1,4 +1,4 @@
-import test_tabs { css }
+import test_tabs { css, open_blank_tab }
 import ./player { choose_tab, draw_true_cutaway, matched_lanes, open_game, open_show }
 
 with test_tabs
@@ -21,6 +21,21 @@ test "reloading neither changes the crowd's cups nor takes back a wrong schedule
   player.post(tab, ["10:21", "10:32", "10:42"])
   tab.reload()
   expect tab.is_visible("The crowd is not impressed")
+}
+
+test "a game that the first release saved still opens" {
+  text = `{"model":{"rank":"junior","serial":1,"geyser":{"chambers":[{"capacity":3,`
+    + `"flame":"medium","spring":2,"outlet":"old_tardy"},null,null,null,{"capacity":8,`
+    + `"flame":"medium","spring":0}]}},"cutaway":{"chambers":[{"capacity":3,"flame":"medium",`
+    + `"spring":2,"outlet":"old_tardy"},null,null,null,{"capacity":8,"flame":"medium",`
+    + `"spring":0}]},"notebook":{"trials":[{"number":0,"pours":[]},{"number":1,"pours":[`
+    + `{"minute":5,"vent":"pipsqueak","cup":"cold"}]}]},"stage":{"posted":[[{"minute":1,`
+    + `"vent":"old_tardy","cup":"cold"},{"minute":10,"vent":"pipsqueak","cup":"hot"},{"minute":15,`
+    + `"vent":"pipsqueak","cup":"cold"}],[20,32,42]]},"hints":0,"misses":0,"crowds":1}`
+  tab = open_blank_tab()
+  tab.store(:local, "game", text)
+  tab.visit("/")
+  expect tab.is_visible("Right on time!")
 }
 
 test "two tabs work on one game, and neither can undo the other's work" {
