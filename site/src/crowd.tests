@@ -1,10 +1,12 @@
 // The first crowd pours cold into Old Tardy at 10:01, and hot and then cold into Pipsqueak at 10:10
 // and 10:15. Old Tardy then erupts at 10:10, 10:20, 10:32, 10:42 and 10:54.
 import test_tabs { BrowserTab, css, role, wait }
+import ./dealer { Rank, Serial }
 import ./player {
-  draw_true_cutaway, is_water, matched_lanes, minutes_painted, open_game, open_show, post, pour,
-  sign, tabletop_color, time_shown, timeline_x,
+  draw_true_cutaway, is_water, matched_lanes, minutes_painted, open_game, open_saved, open_show,
+  post, pour, sign, tabletop_color, time_shown, timeline_x,
 }
+import ./samples { won }
 
 with test_tabs
 
@@ -101,4 +103,36 @@ test "only a win uncovers the real chambers, and explains the delay" {
     expect tab.has_text(css(".why"), "Blame Pipsqueak, who threw away 21 units")
     expect tab.has_text(css(".why"), "from 10 to 12 minutes")
   }
+}
+
+fn expect_why(rank: Rank, serial: Serial, blame: Str, shortest: Int, longest: Int) {
+  expect open_saved(won(rank, serial)).texts(css(".why")).join("")
+    == "{blame} Nothing spills from a chamber while it refills, so the water comes in fits and "
+      + "starts, and the wait runs from {shortest} to {longest} minutes."
+}
+
+const lost_water = "units in the untouched hour that were on their way to Old Tardy."
+const rush = "holds water back and then lets it go in a rush."
+
+test "a win blames a pocket, and not a geyser whose eruptions change nothing" {
+  expect_why(:geologist, 28, "Blame the Lower pocket. It {rush}", 7, 9)
+}
+
+test "a win counts only what the geysers that are to blame threw away" {
+  expect_why(:junior, 1, "Blame Pipsqueak, who threw away 21 {lost_water}", 10, 12)
+  expect_why(:ranger, 17, "Blame Pipsqueak, who threw away 20 {lost_water}", 12, 13)
+}
+
+test "a win names pockets and geysers together, from the top of the hill down" {
+  one_of_each =
+    "Blame the Upper pocket and Sputter. " + "Sputter threw away 30 {lost_water} The pocket {rush}"
+  expect_why(:naturalist, 1, one_of_each, 5, 7)
+
+  all_four = "Blame Pipsqueak, the Upper pocket, Sputter and the Lower pocket. "
+    + "Pipsqueak and Sputter threw away 71 {lost_water} Each pocket {rush}"
+  expect_why(:geologist, 1, all_four, 8, 10)
+}
+
+test "a win blames nobody if no chamber makes a difference by itself" {
+  expect_why(:geologist, 452, "No one chamber does it alone.", 10, 11)
 }

@@ -1,16 +1,28 @@
-// Steps that the page tests share. They all play Junior ranger No. 1, which is this:
+// Steps that the page tests share. Most of them play Junior ranger No. 1, which is this:
 //
 // - Pipsqueak holds 3, has a medium flame and a spring of 2, and spills into Old Tardy.
 // - Old Tardy holds 8, has a medium flame and no spring.
 //
 // So Pipsqueak fills in 2 minutes and erupts every 8. It spills 1 unit in minute 2, and then 2 a
 // minute, which fills Old Tardy in minute 6. That erupts in minutes 12, 22, 34, 44 and 54.
-import test_tabs { BrowserTab, TestColor, css, open_tab, role }
+import json
+import test_tabs { BrowserTab, TestColor, css, open_blank_tab, open_tab, role }
+import ./game { Game }
 
 // The page with its clock stopped at 10:00.
 pub fn open_game() -> BrowserTab {
   tab = open_tab("/")
   tab.set_frame_rate(5)
+  tab.click("Rewind")
+  tab
+}
+
+// The same, with a game that's already under way.
+pub fn open_saved(saved: Game) -> BrowserTab {
+  tab = open_blank_tab()
+  tab.store(:local, "game", json.encode(saved))
+  tab.set_frame_rate(5)
+  tab.visit("/")
   tab.click("Rewind")
   tab
 }

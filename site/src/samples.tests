@@ -1,5 +1,9 @@
-// Small geysers whose timelines can be worked out by hand.
+// Small geysers whose timelines can be worked out by hand, and games that are nearly over.
+import ./dealer { Rank, Serial, deal }
+import ./game { Game }
 import ./plumbing { Chamber, Plumbing, Site }
+import ./pours { Pour }
+import ./show { next_three }
 
 // List the chambers from the top of the hill down.
 pub fn built(chambers: [(Site, Chamber)]) -> Plumbing {
@@ -23,4 +27,20 @@ pub fn chain() -> Plumbing {
     (:lower_pocket, Chamber { spring: 0, outlet: :old_tardy }),
     (:old_tardy, Chamber { capacity: 8, spring: 0 }),
   ])
+}
+
+// A game whose cutaway is the model's own plumbing, so that the crowd can be called.
+pub fn solved(rank: Rank, serial: Serial) -> Game {
+  var played = Game(deal(rank, serial))
+  played.redraw(deal(rank, serial).geyser)
+  _ = played.pour(0, Pour { minute: 5, vent: :pipsqueak, cup: :cold })
+  played
+}
+
+pub fn won(rank: Rank, serial: Serial) -> Game {
+  var played = solved(rank, serial)
+  played.call_crowd()
+  :waiting(cups) = copy played.stage else panic("no crowd is waiting")
+  played.post(next_three(played.cutaway, cups))
+  played
 }
