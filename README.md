@@ -30,6 +30,18 @@ Each minute, from the top of the hill down, every chamber does this:
 - If it's full and at 100°, it empties and goes back to 10°. Under a vent, that's an eruption. A
   pocket has no vent, so it rumbles and sends its water down its channel.
 
+## Why the geyser was late
+
+A win says which chambers are to blame. A chamber above Old Tardy is to blame if, with its flame
+alone put out, Old Tardy's eruption times in the untouched hour would differ in any way. With its
+flame out, a chamber fills and spills as usual, and never boils.
+
+- Exactly those chambers are named, pockets included, from the top of the hill down. If there are
+  none, the page says that no one chamber does it alone.
+- The units "thrown away" are those that the named vents erupt in the untouched hour. A pocket throws
+  nothing away, so there's no such figure unless a vent is named.
+- The waits are the shortest and longest between Old Tardy's eruptions in the untouched hour.
+
 ## Where the brief was silent
 
 - "The next three eruption times" are Old Tardy's, after 10:15, and have to be right to the minute.
@@ -52,6 +64,8 @@ The proofs are about calls that return, and don't cover anything that's drawn.
 | A model is dealt only if it's fair | In any model's untouched hour, Old Tardy erupts at least four times, and filling in any one chamber would change a reading | That the readings are the vents, rumbles and drain, that filling in a chamber only joins the channels on either side of it, and that dealing ends, which is tried for all 3,996 models |
 | Channels run downhill | Every channel ends in a lower chamber or the drain | |
 | The crowd comes only for a matching cutaway | While a crowd is there, some trial has a cup, and the cutaway gives the model's readings in every trial. Posting twice doesn't change the times | Judging the times, that a show has three eruptions to come, and that hints can finish any game |
+| A chamber is blamed exactly when its boiling changes Old Tardy's times | A chamber above Old Tardy is found to blame exactly when putting out its flame adds or removes a minute in which Old Tardy erupts in the untouched hour. A chamber whose flame is out never boils | That putting out a flame changes nothing else, and the paragraph's names, order and figures. All 3,996 models are compared with a separate simulation |
+| Models and saved games outlast a release | | That all 3,996 models are the first release's, and that a game which it saved opens |
 
 Page tests play the game through its controls, and read back its words, its figures and pixels of
 both canvases. Lettering on the canvases has only been checked by eye.
@@ -60,7 +74,8 @@ both canvases. Lettering on the canvases has only been checked by eye.
 
 It's all in site/src, with each file's tests beside it.
 
-- **Rules:** plumbing, pours, water, readings, dealer, notebook, show and game. words has the phrasing.
+- **Rules:** plumbing, pours, water, readings, dealer, notebook, show, blame and game. words has the
+  phrasing.
 - **State:** session, playback, drafting and showtime.
 - **Painting:** chart for the timeline, and scene, which uses layout, landscape, plumes, onlookers,
   chalkboard and section. Both draw with pen.

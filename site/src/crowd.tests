@@ -115,7 +115,7 @@ const lost_water = "units in the untouched hour that were on their way to Old Ta
 const rush = "holds water back and then lets it go in a rush."
 
 test "a win blames a pocket, and not a geyser whose eruptions change nothing" {
-  expect_why(:geologist, 28, "Blame the Lower pocket. It {rush}", 7, 9)
+  expect_why(:geologist, 28, "Blame the Lower pocket. The pocket {rush}", 7, 9)
 }
 
 test "a win counts only what the geysers that are to blame threw away" {

@@ -86,8 +86,9 @@ fn is_good_puzzle(geyser: Plumbing) -> Bool {
     and geyser.sites().all(site => 3 <= trial.count(frame => frame.pool(site).boiled > 0) <= 10)
 }
 
-// The geysers whose eruptions use up water that was on its way to Old Tardy.
-pub fn thieves(geyser: Plumbing) -> List<Site> {
+// The geysers whose eruptions use up water that was on its way to Old Tardy. That needn't move any
+// of its eruptions, so blame.stet decides whose fault the delay is.
+fn thieves(geyser: Plumbing) -> List<Site> {
   plumbing.vents.filter(vent => geyser.feeds(vent, :old_tardy))
 }
 

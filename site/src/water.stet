@@ -34,17 +34,18 @@ pub fn Frame.pool(self, site: Site) -> Pool { @pools[Int(site)] }
 
 pub fn Frame.stored(self) -> Int { @pools.sum(pool => pool.water) }
 
-// One minute of one chamber. It warms only if it began the minute full.
-fn settled(before: Pool, chamber: Chamber, inflow: Int, cup: Cup?) -> Pool {
+// One minute of one chamber. It warms only if it began the minute full, and boils only if it's lit.
+fn settled(before: Pool, chamber: Chamber, inflow: Int, cup: Cup?, is_lit: Bool = true) -> Pool {
   claim result.water + result.spilled + result.boiled == before.water + inflow
   claim result.water <= chamber.capacity
   claim result.boiled == 0 or result.boiled == chamber.capacity
+  claim is_lit or result.boiled == 0
 
   warming = if before.water == chamber.capacity { chamber.flame.degrees_a_minute } else { 0 }
   degrees = (before.degrees + warming + (cup?.degrees else 0)).clamp(cold, boiling)
   water = min(before.water + inflow, chamber.capacity)
   spilled = before.water + inflow - water
-  if water == chamber.capacity and degrees == boiling {
+  if is_lit and water == chamber.capacity and degrees == boiling {
     Pool { spilled, boiled: water }
   } else {
     Pool { water, degrees, spilled }
@@ -58,8 +59,13 @@ spec fn supplied(totals: Totals) -> Int { totals.sprung + totals.poured }
 
 spec fn is_within_an_hour(frame: Frame) -> Bool { supplied(frame.totals) <= hour * most_inflow }
 
+// A chamber boils off all that it holds or nothing, and always nothing if its flame is out.
+spec fn may_boil(geyser: Plumbing, site: Site, unlit: Site?, units: Int) -> Bool {
+  units == 0 or (site != unlit and units == geyser.at(site)?.capacity)
+}
+
 // The next minute, given the cup for each site. Water runs the whole way down within the minute.
-fn step(before: Frame, geyser: Plumbing, cups: [Cup?]) -> Frame {
+fn step(before: Frame, geyser: Plumbing, cups: [Cup?], unlit: Site?) -> Frame {
   proved require cups.size == site_count and is_within_an_hour(before)
 
   // What counts as erupted or drained is just what could be seen leaving.
@@ -69,6 +75,7 @@ fn step(before: Frame, geyser: Plumbing, cups: [Cup?]) -> Frame {
       + result.pool(:old_tardy).boiled
   claim result.totals.drained - before.totals.drained == result.runoff
   claim supplied(result.totals) <= supplied(before.totals) + most_inflow
+  claim every site: Site { may_boil(geyser, site, unlit, result.pool(site).boiled) }
 
   var pools = before.pools, totals = before.totals, runoff = 0
   var arriving = List.filled(site_count, 0)
@@ -85,6 +92,9 @@ fn step(before: Frame, geyser: Plumbing, cups: [Cup?]) -> Frame {
     invariant every pool in pools { pool.water >= 0 and pool.spilled >= 0 and pool.boiled >= 0 }
     invariant totals.erupted - before.totals.erupted
       == vented(pools, :pipsqueak, at) + vented(pools, :sputter, at) + vented(pools, :old_tardy, at)
+    invariant every done: Site {
+      Int(done) >= at or may_boil(geyser, done, unlit, pools[Int(done)].boiled)
+    }
 
     // No part is more than the whole supply, which is small, so none of the sums below overflows.
     prove 0 <= pools[at].water <= pools.sum(pool => pool.water)
@@ -94,7 +104,7 @@ fn step(before: Frame, geyser: Plumbing, cups: [Cup?]) -> Frame {
     poured = if cups[at] is none { 0 } else { cup_units }
     inflow = replace(edit arriving[at], 0) + sprung + poured
     pool = match chamber {
-      some(dug) => settled(pools[at], dug, inflow, cups[at])
+      some(dug) => settled(pools[at], dug, inflow, cups[at], is_lit: site != unlit)
       none => Pool { spilled: pools[at].water + inflow }
     }
 
@@ -130,9 +140,13 @@ fn cups_during(pours: [Pour], minute: Int) -> List<Cup?> {
 // A frame for each minute from 0 to 60.
 pub type Hour = List<Frame> where it.size == hour + 1
 
-// Every hour starts dry, so this depends on nothing but the chambers and the cups.
-pub fn run(geyser: Plumbing, pours: [Pour]) -> Hour {
-  claim is_run(result, geyser, pours)
+// Every hour starts dry, so this depends on nothing but the chambers and the cups. The `unlit`
+// chamber has its flame put out, so it fills and spills as usual, and never boils.
+pub fn run(geyser: Plumbing, pours: [Pour], unlit: Site? = none) -> Hour {
+  claim is_run(result, geyser, pours, unlit)
+  claim if unlit is some(site) {
+    every frame in result { frame.pool(site).boiled == 0 }
+  }
 
   var frames: List<Frame> = [Frame.dry()]
   for minute in 1..=hour {
@@ -140,19 +154,19 @@ pub fn run(geyser: Plumbing, pours: [Pour]) -> Hour {
     invariant supplied(frames[minute - 1].totals) <= (minute - 1) * most_inflow
     invariant every done in 1..minute {
       is_within_an_hour(frames[done - 1])
-        and frames[done] == step(frames[done - 1], geyser, cups_during(pours, done))
+        and frames[done] == step(frames[done - 1], geyser, cups_during(pours, done), unlit)
     }
 
-    frames.push(step(frames[minute - 1], geyser, cups_during(pours, minute)))
+    frames.push(step(frames[minute - 1], geyser, cups_during(pours, minute), unlit))
   }
 
   frames
 }
 
-spec fn is_run(frames: [Frame], geyser: Plumbing, pours: [Pour]) -> Bool {
+spec fn is_run(frames: [Frame], geyser: Plumbing, pours: [Pour], unlit: Site?) -> Bool {
   frames.size == hour + 1 and frames[0] == Frame.dry() and every minute in 1..=hour {
     is_within_an_hour(frames[minute - 1])
-      and frames[minute] == step(frames[minute - 1], geyser, cups_during(pours, minute))
+      and frames[minute] == step(frames[minute - 1], geyser, cups_during(pours, minute), unlit)
   }
 }
 
@@ -165,7 +179,7 @@ pub proof fn rewinding_repeats(
   again_pours: [Pour],
   now: Int,
 ) {
-  require is_run(first, geyser, first_pours) and is_run(again, geyser, again_pours)
+  require is_run(first, geyser, first_pours, none) and is_run(again, geyser, again_pours, none)
   require 0 <= now <= hour
   require every minute in 1..=now {
     cups_during(first_pours, minute) == cups_during(again_pours, minute)

@@ -33,6 +33,14 @@ test "a small eruption steals the water meant for a large one" {
   expect times(run(patient, []), :old_tardy)[0] == 12
 }
 
+test "a chamber whose flame is out fills and spills, and not even hot cups boil it" {
+  scalding = [5, 6, 7].map(minute => Pour { minute, vent: :pipsqueak, cup: :hot })
+  expect times(run(thief(), scalding, unlit: Site.pipsqueak), :pipsqueak) == []
+
+  // Old Tardy now gets a unit in every minute from 5, so it fills in 5 and boils in 3.
+  expect times(run(thief(), [], unlit: Site.pipsqueak), :old_tardy) == [12, 20, 28, 36, 44, 52, 60]
+}
+
 test "a pocket that boils sends its water down its channel, and none into the air" {
   geyser = built([
     (:upper_pocket, Chamber { capacity: 4, flame: :high, outlet: :old_tardy }),

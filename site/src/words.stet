@@ -1,9 +1,11 @@
 // How the page says things.
-import ./dealer { Model, thieves, waits }
+import ./blame { culprits }
+import ./dealer { Model, waits }
+import ./plumbing { Site }
 import ./pours { Pour }
 import ./readings { Lane, Mismatch }
 import ./show { Outcome, Posting }
-import ./water { run }
+import ./water { Hour, run }
 
 // The hour runs from 10:00 to 11:00.
 pub fn clock(minute: Int) -> Text { "{10 + minute / 60}:{(minute % 60).zero_pad(2)}" }
@@ -77,12 +79,31 @@ expect remark([Posting { minute: 20, outcome: :late(4) }], 26) == ["Well. Better
 
 pub fn stars(count: Int) -> Text { "★".repeat(count) + "☆".repeat(3 - count) }
 
+// As in "Pipsqueak, the Upper pocket and Sputter".
+fn names(sites: [Site]) -> Text {
+  var labels = sites.map(site => if site.has_vent { "{site.label}" } else { "the {site.label}" })
+  last = labels.pop() else return ""
+  if labels.is_empty() { last } else { "{labels.join(", ")} and {last}" }
+}
+
+fn accusation(blamed: [Site], untouched: Hour) -> Text {
+  if blamed.is_empty() { return "No one chamber does it alone." }
+
+  vents = blamed.filter(site => site.has_vent)
+  stolen = untouched.sum(frame => vents.sum(vent => frame.pool(vent).boiled))
+  theft = "threw away {stolen} units in the untouched hour that were on their way to Old Tardy."
+  if vents.size == blamed.size { return "Blame {names(blamed)}, who {theft}" }
+
+  var said = "Blame {names(blamed)}. "
+  if not vents.is_empty() { said.add("{names(vents)} {theft} ") }
+  pocket = if blamed.size - vents.size == 1 { "The pocket" } else { "Each pocket" }
+  "{said}{pocket} holds water back and then lets it go in a rush."
+}
+
 pub fn why_late(model: Model) -> Text {
-  (culprits, untouched) = (thieves(model.geyser), run(model.geyser, []))
-  names = culprits.map(vent => vent.label).join(" and ")
-  stolen = untouched.sum(frame => culprits.sum(vent => frame.pool(vent).boiled))
+  untouched = run(model.geyser, [])
   gaps = waits(untouched).sorted()
-  "Blame {names}, who threw away {stolen} units in the untouched hour that were on their way to "
-    + "Old Tardy. Nothing spills from a chamber while it refills, so the water comes in fits and "
-    + "starts, and the wait runs from {gaps[0]} to {gaps[gaps.size - 1]} minutes."
+  accusation(culprits(model.geyser), untouched)
+    + " Nothing spills from a chamber while it refills, so the water comes in fits and starts, and "
+    + "the wait runs from {gaps[0]} to {gaps[gaps.size - 1]} minutes."
 }
