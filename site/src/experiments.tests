@@ -1,10 +1,11 @@
-import test_tabs { BrowserTab, css }
+import test_tabs { BrowserTab, css, wait }
 import ./player { choose_tab, is_water, minutes_painted, open_game, pour }
 
 with test_tabs
 
 fn cups(tab: BrowserTab) -> List<Text> { tab.texts(css(".cups li")) }
 fn trials(tab: BrowserTab) -> List<Text> { tab.texts(css(".trials [role=tab]")) }
+fn chosen(tab: BrowserTab) -> Text { tab.texts(css(".trials [aria-selected=true]")).join("") }
 fn pipsqueak(tab: BrowserTab) -> List<Int> { minutes_painted(tab, 52.0, is_water) }
 
 test "a cup moves the eruptions in a new trial, and leaves the untouched hour alone" {
@@ -53,4 +54,24 @@ test "a cup can be taken back, and a trial discarded" {
   expect cups(tab) == ["cold in Pipsqueak at 10:05"]
   tab.click("Discard trial")
   expect trials(tab) == ["Untouched"] and not tab.is_visible("Discard trial")
+}
+
+// The tab lies wholly inside both its row and the window.
+fn is_in_view(tab: BrowserTab, name: Str, window_height: F64) -> Bool {
+  row = tab.bounding_box(css(".trials [role=tablist]"))
+  shown = tab.bounding_box(css(".trials [role=tab]", text: name))
+  row.x - 0.5 <= shown.x
+    and shown.x + shown.width <= row.x + row.width + 0.5
+    and 0.0 <= shown.y
+    and shown.y + shown.height <= window_height
+}
+
+test "a new trial's tab is in view, and so is Untouched's once that trial is discarded" {
+  (width, height, count) = each((390, 800, 3), (1366, 768, 7))
+  tab = open_game()
+  tab.resize(width, height)
+  for _ in 0..count { tab.click("New trial") }
+  expect chosen(tab) == "Trial {count}" and is_in_view(tab, "Trial {count}", F64(height))
+  tab.click("Discard trial")
+  expect chosen(tab) == "Untouched" and is_in_view(tab, "Untouched", F64(height))
 }
