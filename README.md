@@ -42,6 +42,13 @@ flame out, a chamber fills and spills as usual, and never boils.
   nothing away, so there's no such figure unless a vent is named.
 - The waits are the shortest and longest between Old Tardy's eruptions in the untouched hour.
 
+## The timeline and its tabs
+
+- Whenever a trial becomes the chosen one or its cups change, its tab is brought wholly into view,
+  and the page doesn't move. The row stays at the window's edge when the page is scrolled past it.
+- When the tabs don't all fit, an arrow at each end scrolls the row, and is lit while there are more
+  that way. The left and right keys, Home and End choose a tab too.
+
 ## Where the brief was silent
 
 - "The next three eruption times" are Old Tardy's, after 10:15, and have to be right to the minute.

@@ -40,6 +40,10 @@ main > header button:hover { background: white; }
 [role="tabpanel"] { margin: 0; padding: 0; }
 
 .caption { display: flex; align-items: center; justify-content: space-between; gap: 1rem; min-height: 2.4rem; }
+
+/* A trial can be chosen from anywhere on the page, so its tab is never scrolled out of the window. */
+.caption:has(.trials) { position: sticky; inset-block: 0; z-index: 2; background: var(--paper); }
+
 .legend { display: flex; flex: none; gap: 1rem; margin: 0; font-size: 0.85rem; }
 .legend span { display: flex; align-items: center; gap: 0.5rem; }
 .legend span::before { content: ""; width: 9px; height: 15px; border-radius: 2px; box-shadow: 0 0 0 3px var(--slate); }
@@ -67,7 +71,11 @@ aside { outline: none; display: grid; grid-template-columns: minmax(0, 1fr); gap
 .cold { --cup: #c4e2ff; }
 
 @media (max-width: 980px) {
-  main { grid-template-columns: minmax(0, 1fr); padding-inline: 0.5rem; }
+  /* With no box of the bench's to keep to, the trials' tabs stay on top over the panels too. */
+  main { display: flex; flex-direction: column; align-items: stretch; padding-inline: 0.5rem; }
+  .bench { display: contents; }
+  .caption { margin-block: -0.1rem; }
+  aside *, .timeline * { scroll-margin-top: 2.6rem; }
 }
 
 @media (max-width: 640px) {

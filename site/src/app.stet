@@ -6,7 +6,7 @@ import widgets/tabs
 import widgets/toasts
 import ./crowd { CallCrowd, Show }
 import ./editor { Editor }
-import ./experiments { Experiment, TrialTabs }
+import ./experiments { Experiment }
 import ./guide { Guide }
 import ./keys
 import ./logbook { Ledger, Logbook }
@@ -14,6 +14,7 @@ import ./picker { Picker }
 import ./session
 import ./tabletop { Tabletop }
 import ./timeline { Timeline }
+import ./trials { TrialTabs }
 
 type Popup = guide | logbook | picker
 

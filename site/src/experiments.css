@@ -24,10 +24,6 @@
 
 .plate button:enabled:hover { background: white; }
 
-.trials { min-width: 0; display: flex; align-items: center; gap: 0.5rem; }
-.trials :global([role="tablist"]) { min-width: 0; margin: 0; overflow-x: auto; }
-.trials > button { flex: none; }
-
 .cups { display: flex; flex-wrap: wrap; gap: 4px; margin: 0; padding: 0; list-style: none; }
 
 .cups li {

@@ -1,13 +1,11 @@
-// The controls for pouring water, and for turning the notebook's pages.
+// The controls for pouring water, and the list of a trial's cups.
 import icons { Icon }
-import widgets/tabs
 import ./layout
-import ./notebook { trial_name }
+import ./notebook
 import ./playback
 import ./plumbing { Site }
 import ./pours { Cup, Pour }
 import ./session
-import ./tick { Tick }
 import ./words { cup_name }
 
 pub view VentPlates() {
@@ -41,26 +39,6 @@ view VentPlate(vent: Site) {
         {cup.name}
       </button>
     }
-  </div>
-}
-
-pub view TrialTabs() {
-  <div class="trials">
-    <tabs.Tabs
-      id="trials"
-      aria-label="Trials"
-      items={session.current.notebook.trials.map(trial => trial.number)}
-      selected={session.trial.number}
-      on.select={session.choose_trial(value)}
-    >
-      view label(number) {
-        {trial_name(number)}
-        <Tick is_matched={not session.unmatched_trials.has(number)}/>
-      }
-    </tabs.Tabs>
-    <button class="ghost small" on.click={session.begin_trial()}>
-      <Icon name={icons.plus}/>"New trial"
-    </button>
   </div>
 }
 
