@@ -1,6 +1,6 @@
 // The first crowd pours cold into Old Tardy at 10:01, and hot and then cold into Pipsqueak at 10:10
 // and 10:15. Old Tardy then erupts at 10:10, 10:20, 10:32, 10:42 and 10:54.
-import test_tabs { BrowserTab, css, role, wait }
+import test_tabs { BrowserTab, TestColor, css, role, wait }
 import ./dealer { Rank, Serial }
 import ./player {
   draw_true_cutaway, is_water, matched_lanes, minutes_painted, open_game, open_saved, open_show,
@@ -103,6 +103,35 @@ test "only a win uncovers the real chambers, and explains the delay" {
     expect tab.has_text(css(".why"), "Blame Pipsqueak, who threw away 21 units")
     expect tab.has_text(css(".why"), "from 10 to 12 minutes")
   }
+}
+
+// This takes in the faint edges of lettering, but not a hot cup's orange or a rumble's violet.
+fn is_pink(color: TestColor) -> Bool { color.r > 120 and color.r > color.b > color.g + 5 }
+
+// The minutes that a pink line runs under, in the lanes of Pipsqueak, Sputter and Old Tardy.
+fn pink_lines(tab: BrowserTab) -> List<List<Int>> {
+  [57.0, 95.0, 133.0].map(y => minutes_painted(tab, y, is_pink))
+}
+
+// Whether there's pink lettering just after Old Tardy's eruption at this minute.
+fn has_pink_label(tab: BrowserTab, minute: Int) -> Bool {
+  start = timeline_x(tab, minute) + 8.0
+  List
+    .filled_by(12, nth => start + F64(nth))
+    .any(x => is_pink(tab.color_at(css("#timeline"), x, 119.0)))
+}
+
+test "an eruption that's 2 early by the untouched hour is marked so only back at the bench" {
+  tab = open_show()
+  wait(10s)
+  expect pink_lines(tab) == [[], [], []] and not has_pink_label(tab, 10)
+  post(tab, ["10:22", "10:32", "10:41"])
+  wait(4s)
+  expect pink_lines(tab) == [[], [], []] and not has_pink_label(tab, 20)
+  tab.click("Skip to the result")
+  expect pink_lines(tab) == [[], [], []] and not has_pink_label(tab, 20)
+  tab.click("Back to the bench")
+  expect pink_lines(tab)[2][..2] == [11, 21] and has_pink_label(tab, 20)
 }
 
 fn expect_why(rank: Rank, serial: Serial, blame: Str, shortest: Int, longest: Int) {
