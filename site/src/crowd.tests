@@ -6,7 +6,7 @@ import ./player {
   draw_true_cutaway, is_water, matched_lanes, minutes_painted, open_game, open_saved, open_show,
   post, pour, sign, tabletop_color, time_shown, timeline_x,
 }
-import ./samples { won }
+import ./samples { solved, won }
 
 with test_tabs
 
@@ -132,6 +132,35 @@ test "an eruption that's 2 early by the untouched hour is marked so only back at
   expect pink_lines(tab) == [[], [], []] and not has_pink_label(tab, 20)
   tab.click("Back to the bench")
   expect pink_lines(tab)[2][..2] == [11, 21] and has_pink_label(tab, 20)
+}
+
+// Whether any vent's lane has a pink line, or pink lettering anywhere along it.
+fn has_pink(tab: BrowserTab) -> Bool {
+  (start, end) = (timeline_x(tab, 0), timeline_x(tab, 60))
+  across = List.filled_by(120, nth => start + (end - start) * F64(nth) / 120.0)
+  pink_lines(tab) != [[], [], []]
+    or [43.0, 81.0, 119.0].any(y => across.any(x => is_pink(tab.color_at(css("#timeline"), x, y))))
+}
+
+test "no part of any rank's show has pink on its timeline, and the bench gets it back" {
+  set_time_limit(120s)
+  rank = Rank.all[each(0..Rank.all.size)]
+  is_right = each(true, false)
+  :posted(_, right_times) = won(rank, 1).stage else panic("the times weren't posted")
+  tab = open_saved(solved(rank, 1))
+  tab.click("Call the crowd")
+  wait(7s)
+  expect not has_pink(tab)
+  minutes: List<Int> = if is_right { right_times } else { [16, 17, 18] }
+  labels = minutes.map(clock)
+  post(tab, [labels[0], labels[1], labels[2]])
+  wait(4s)
+  expect not has_pink(tab)
+  tab.click("Skip to the result")
+  expect tab.is_visible("Right on time!") == is_right and not has_pink(tab)
+  if is_right { return }
+  tab.click("Back to the bench")
+  expect has_pink(tab)
 }
 
 fn expect_why(rank: Rank, serial: Serial, blame: Str, shortest: Int, longest: Int) {
