@@ -44,6 +44,8 @@ flame out, a chamber fills and spills as usual, and never boils.
 
 ## The timeline and its tabs
 
+- At the bench, pink lines and their labels show how far each eruption moved from the untouched hour.
+  They're left off from the moment that the crowd is called until you're back at the bench.
 - Whenever a trial becomes the chosen one or its cups change, its tab is brought wholly into view,
   and the page doesn't move. The row stays at the window's edge when the page is scrolled past it.
 - When the tabs don't all fit, an arrow at each end scrolls the row, and is lit while there are more
@@ -74,8 +76,8 @@ The proofs are about calls that return, and don't cover anything that's drawn.
 | A chamber is blamed exactly when its boiling changes Old Tardy's times | A chamber above Old Tardy is found to blame exactly when putting out its flame adds or removes a minute in which Old Tardy erupts in the untouched hour. A chamber whose flame is out never boils | That putting out a flame changes nothing else, and the paragraph's names, order and figures. All 3,996 models are compared with a separate simulation |
 | Models and saved games outlast a release | | That all 3,996 models are the first release's, and that a game which it saved opens |
 
-Page tests play the game through its controls, and read back its words, its figures and pixels of
-both canvases. Lettering on the canvases has only been checked by eye.
+Page tests play the game through its controls, and read back its words, its figures, where its
+tabs are, and pixels of both canvases. What the canvases' lettering says has only been checked by eye.
 
 ## The code
 

@@ -28,6 +28,8 @@ pub data Chart {
   real: Hour,
   drawn: Hour,
   untouched: Hour,
+  // In a show, the delays from the untouched hour would read as a verdict on the posted times.
+  marks_delays: Bool,
   cups: List<Pour>,
   // In a show, the model's readings after this minute are still a secret.
   known_until: Int,
@@ -97,7 +99,7 @@ fn paint_ruler(pen: Pen, width: F64, height: F64) {
 fn paint_lane(pen: Pen, strip: Strip, chart: Chart) {
   line(pen, [Point(0.0, strip.top), Point(strip.width, strip.top)], "#ffffff22", 1.0)
   for burst in bursts(chart.real, chart.untouched, strip.lane) {
-    if burst.minute <= chart.known_until { paint_real(pen, strip, burst) }
+    if burst.minute <= chart.known_until { paint_real(pen, strip, burst, chart.marks_delays) }
   }
 
   for burst in bursts(chart.drawn, chart.untouched, strip.lane) { paint_drawn(pen, strip, burst) }
@@ -130,14 +132,14 @@ table bar_color(lane: Lane) -> Str {
   else     => water_blue
 }
 
-fn paint_real(pen: Pen, strip: Strip, burst: Burst) {
+fn paint_real(pen: Pen, strip: Strip, burst: Burst, marks_delay: Bool) {
   (width, height) = (strip.bar_width(), strip.bar_height(burst.amount))
   corner = Point(strip.x(burst.minute) - width / 2.0, strip.floor() - height)
   box(pen, corner, width, height, bar_color(strip.lane), radius: 1.5)
   if strip.lane.vent is not none {
     beside = Point(corner.x - 5.0, strip.floor() - 14.0)
     write(pen, "{burst.amount}", beside, 11.0, chalk, align: :right)
-    paint_delay(pen, strip, burst)
+    if marks_delay { paint_delay(pen, strip, burst) }
   }
 }
 

@@ -66,6 +66,7 @@ view Plot() {
     real: session.real_hour,
     drawn: session.drawn_hour,
     untouched: session.untouched_hour,
+    marks_delays: session.is_studying,
     cups: session.cups,
     known_until: showtime.known_until,
     posted: showtime.times,
