@@ -17,6 +17,14 @@ pub data Pour { minute: Minute, vent: Site, cup: Cup } where vent.has_vent
 
 // A vent takes one cup a minute.
 pub fn cup_at(pours: [Pour], minute: Int, vent: Site) -> Cup? {
+  // No cup is missed, and none is made up.
+  claim (result is none) == every pour in pours { pour.minute != minute or pour.vent != vent }
+  claim if result is some(cup) {
+    any pour in pours {
+      pour.minute == minute and pour.vent == vent and pour.cup == cup
+    }
+  }
+
   pours.first_where(pour => pour.minute == minute and pour.vent == vent)?.cup
 }
 

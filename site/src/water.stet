@@ -1,4 +1,5 @@
 // How water moves through a geyser, one minute at a time.
+import ./laws { poured_by, poured_during, spring_at, springs }
 import ./plumbing { Chamber, Flame, Plumbing, Site, site_count }
 import ./pours { Cup, Pour, cup_at, cup_units, hour }
 
@@ -74,6 +75,10 @@ fn step(before: Frame, geyser: Plumbing, cups: [Cup?], unlit: Site?) -> Frame {
       + result.pool(:sputter).boiled
       + result.pool(:old_tardy).boiled
   claim result.totals.drained - before.totals.drained == result.runoff
+
+  // What counts as coming in is just what the springs and the cups give.
+  claim result.totals.sprung - before.totals.sprung == springs(geyser)
+  claim result.totals.poured - before.totals.poured == 3 * cups.count(cup => cup is not none)
   claim supplied(result.totals) <= supplied(before.totals) + most_inflow
   claim every site: Site { may_boil(geyser, site, unlit, result.pool(site).boiled) }
 
@@ -86,6 +91,9 @@ fn step(before: Frame, geyser: Plumbing, cups: [Cup?], unlit: Site?) -> Frame {
       == pools.sum(pool => pool.water) + arriving.sum() + runoff + totals.drained + totals.erupted
     invariant supplied(totals) <= supplied(before.totals) + at * (2 + cup_units)
     invariant totals.sprung >= 0 and totals.poured >= 0 and totals.erupted >= 0 and runoff >= 0
+    invariant totals.sprung - before.totals.sprung
+      == Site.all[..at].sum(done => spring_at(geyser, done))
+    invariant totals.poured - before.totals.poured == 3 * cups[..at].count(cup => cup is not none)
     invariant totals.drained == before.totals.drained
     invariant every units in arriving { units >= 0 }
     invariant every done in 0..at { arriving[done] == 0 }
@@ -134,6 +142,10 @@ spec fn vented(pools: [Pool], vent: Site, done: Int) -> Int {
 }
 
 fn cups_during(pours: [Pour], minute: Int) -> List<Cup?> {
+  claim result.size == site_count
+  claim every site: Site { result[Int(site)] == cup_at(pours, minute, site) }
+  claim 3 * result.count(cup => cup is not none) == poured_during(pours, minute)
+
   Site.all.map(site => cup_at(pours, minute, site))
 }
 
@@ -144,6 +156,13 @@ pub type Hour = List<Frame> where it.size == hour + 1
 // chamber has its flame put out, so it fills and spills as usual, and never boils.
 pub fn run(geyser: Plumbing, pours: [Pour], unlit: Site? = none) -> Hour {
   claim is_run(result, geyser, pours, unlit)
+
+  // Every spring's water and every cup that was poured arrives, in its own minute.
+  claim every minute in 0..=hour {
+    result[minute].totals.sprung == minute * springs(geyser)
+      and result[minute].totals.poured == poured_by(pours, minute)
+  }
+
   claim if unlit is some(site) {
     every frame in result { frame.pool(site).boiled == 0 }
   }
@@ -152,6 +171,11 @@ pub fn run(geyser: Plumbing, pours: [Pour], unlit: Site? = none) -> Hour {
   for minute in 1..=hour {
     invariant frames.size == minute and frames[0] == Frame.dry()
     invariant supplied(frames[minute - 1].totals) <= (minute - 1) * most_inflow
+    invariant every done in 0..minute {
+      frames[done].totals.sprung == done * springs(geyser)
+        and frames[done].totals.poured == poured_by(pours, done)
+    }
+
     invariant every done in 1..minute {
       is_within_an_hour(frames[done - 1])
         and frames[done] == step(frames[done - 1], geyser, cups_during(pours, done), unlit)
