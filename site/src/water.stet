@@ -1,5 +1,7 @@
 // How water moves through a geyser, one minute at a time.
-import ./laws { poured_by, poured_during, spring_at, springs }
+import ./laws {
+  is_chambers_minute, is_sites_minute, piped, poured_by, poured_during, spring_at, springs,
+}
 import ./plumbing { Chamber, Flame, Plumbing, Site, site_count }
 import ./pours { Cup, Pour, cup_at, cup_units, hour }
 
@@ -41,6 +43,7 @@ fn settled(before: Pool, chamber: Chamber, inflow: Int, cup: Cup?, is_lit: Bool 
   claim result.water <= chamber.capacity
   claim result.boiled == 0 or result.boiled == chamber.capacity
   claim is_lit or result.boiled == 0
+  claim is_chambers_minute(before, result, chamber, inflow, cup, is_lit)
 
   warming = if before.water == chamber.capacity { chamber.flame.degrees_a_minute } else { 0 }
   degrees = (before.degrees + warming + (cup?.degrees else 0)).clamp(cold, boiling)
@@ -81,6 +84,11 @@ fn step(before: Frame, geyser: Plumbing, cups: [Cup?], unlit: Site?) -> Frame {
   claim result.totals.poured - before.totals.poured == 3 * cups.count(cup => cup is not none)
   claim supplied(result.totals) <= supplied(before.totals) + most_inflow
   claim every site: Site { may_boil(geyser, site, unlit, result.pool(site).boiled) }
+  claim every site: Site {
+    is_sites_minute(before.pool(site), result.pools, geyser, site, cups[Int(site)], unlit)
+  }
+
+  claim result.runoff == piped(geyser, result.pools, site_count, none)
 
   var pools = before.pools, totals = before.totals, runoff = 0
   var arriving = List.filled(site_count, 0)
@@ -103,6 +111,19 @@ fn step(before: Frame, geyser: Plumbing, cups: [Cup?], unlit: Site?) -> Frame {
     invariant every done: Site {
       Int(done) >= at or may_boil(geyser, done, unlit, pools[Int(done)].boiled)
     }
+
+    // The sites above have had their minute, and what they sent is waiting where their channels
+    // end.
+    invariant every done: Site {
+      if Int(done) < at {
+        is_sites_minute(before.pool(done), pools, geyser, done, cups[Int(done)], unlit)
+      } else {
+        pools[Int(done)] == before.pool(done)
+          and arriving[Int(done)] == piped(geyser, pools, at, done)
+      }
+    }
+
+    invariant runoff == piped(geyser, pools, at, none)
 
     // No part is more than the whole supply, which is small, so none of the sums below overflows.
     prove 0 <= pools[at].water <= pools.sum(pool => pool.water)
@@ -157,6 +178,15 @@ pub type Hour = List<Frame> where it.size == hour + 1
 pub fn run(geyser: Plumbing, pours: [Pour], unlit: Site? = none) -> Hour {
   claim is_run(result, geyser, pours, unlit)
 
+  // It starts dry and cold, and each minute follows from the last by README.md's rules.
+  claim every pool in result[0].pools {
+    pool.water == 0 and pool.degrees == 10 and pool.spilled == 0 and pool.boiled == 0
+  }
+
+  claim every minute in 1..=hour {
+    is_next_minute(result[minute - 1], result[minute], geyser, pours, minute, unlit)
+  }
+
   // Every spring's water and every cup that was poured arrives, in its own minute.
   claim every minute in 0..=hour {
     result[minute].totals.sprung == minute * springs(geyser)
@@ -177,6 +207,10 @@ pub fn run(geyser: Plumbing, pours: [Pour], unlit: Site? = none) -> Hour {
     }
 
     invariant every done in 1..minute {
+      is_next_minute(frames[done - 1], frames[done], geyser, pours, done, unlit)
+    }
+
+    invariant every done in 1..minute {
       is_within_an_hour(frames[done - 1])
         and frames[done] == step(frames[done - 1], geyser, cups_during(pours, done), unlit)
     }
@@ -185,6 +219,27 @@ pub fn run(geyser: Plumbing, pours: [Pour], unlit: Site? = none) -> Hour {
   }
 
   frames
+}
+
+// Every site has had its minute, and the drain has taken all that was sent to it.
+spec fn is_next_minute(
+  before: Frame,
+  after: Frame,
+  geyser: Plumbing,
+  pours: [Pour],
+  minute: Int,
+  unlit: Site?,
+) -> Bool {
+  after.runoff == piped(geyser, after.pools, site_count, none) and every site: Site {
+    is_sites_minute(
+      before.pool(site),
+      after.pools,
+      geyser,
+      site,
+      cup_at(pours, minute, site),
+      unlit,
+    )
+  }
 }
 
 spec fn is_run(frames: [Frame], geyser: Plumbing, pours: [Pour], unlit: Site?) -> Bool {
