@@ -1,3 +1,6 @@
+import random
+import ./by_hand { Record, work_out }
+import ./dealer { Rank, deal }
 import ./readings { times }
 import ./samples { built, thief }
 
@@ -68,5 +71,44 @@ test "the totals agree with what could be counted from outside" (
     poured: 3 * cups,
     drained: frames.sum(frame => frame.runoff),
     erupted: frames.sum(frame => plumbing.vents.sum(vent => frame.pool(vent).boiled)),
+  }
+}
+
+test "the flame and a cup are added up before the temperature is held to 100°" {
+  nearly = Pool { water: 4, degrees: 85 }
+  expect settled(nearly, Chamber { flame: :high }, 3, Cup.cold)
+    == Pool { water: 4, degrees: 85, spilled: 3 }
+}
+
+fn recorded(frames: Hour) -> Record {
+  Record {
+    held: Site.all.map(site => frames.map(frame => frame.pool(site).water)),
+    boiled: Site.all.map(site => frames.map(frame => frame.pool(site).boiled)),
+    drained: frames.map(frame => frame.runoff),
+  }
+}
+
+test "any plumbing with any cups agrees with a separate simulation" (
+  chambers: List<(Site, Chamber)>,
+  pours: List<Pour>,
+  unlit: Site?,
+) {
+  geyser = built(chambers.sorted_by(((site, _)) => Int(site)))
+  expect recorded(run(geyser, pours, unlit: unlit)) == work_out(geyser, pours, unlit: unlit)
+}
+
+// Generated lists are short, and seldom put two cups close together.
+test "a dealt model agrees with it too, from a few cups to one in nearly every minute" {
+  rank = Rank.all[each(0..Rank.all.size)]
+  var rng = random.new(Int(rank))
+  for serial in 1..=100 {
+    geyser = deal(rank, serial).geyser
+    pours = List.filled_by(3 * serial, _ => Pour {
+      minute: 1 + rng.below(60),
+      vent: plumbing.vents[rng.below(3)],
+      cup: Cup.all[rng.below(2)],
+    })
+
+    expect (serial, recorded(run(geyser, pours))) == (serial, work_out(geyser, pours))
   }
 }
