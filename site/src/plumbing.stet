@@ -16,6 +16,13 @@ pub const vents: List<Site> = [:pipsqueak, :sputter, :old_tardy]
 
 pub fn Site.is_above(self, other: Site) -> Bool { Int(self) < Int(other) }
 
+// The hill runs one way, so no channels can form a loop.
+claim every site: Site {
+  every other: Site { not (site.is_above(other) and other.is_above(site)) }
+}
+
+claim every at in 1..site_count { Site.all[at - 1].is_above(Site.all[at]) }
+
 pub table Flame | degrees_a_minute: Int {
   low           | 10
   medium        | 15
@@ -80,6 +87,12 @@ pub fn Plumbing.dig_through(edit self, site: Site, chamber: Chamber) {
 // The same plumbing with one chamber filled in. The channels that led to it go where its own did.
 pub fn Plumbing.without(self, site: Site) -> Plumbing {
   claim every other: Site { result.has(other) == (other != site and @has(other)) }
+  claim every other: Site {
+    if other != site and @at(other) is some(chamber) {
+      outlet = if chamber.outlet == site { @at(site)?.outlet } else { chamber.outlet }
+      result.at(other) == Chamber { ..chamber, outlet }
+    }
+  }
 
   onward = @at(site)?.outlet
   var chambers = @chambers.map(chamber => rerouted(chamber, site, onward))

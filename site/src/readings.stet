@@ -14,6 +14,13 @@ pub table Lane | label: Str  | vent: Site? {
 
 // The units that left a vent or the drain during a minute, or the number of pockets that boiled.
 pub fn reading(frame: Frame, lane: Lane) -> Int {
+  claim if lane.vent is some(vent) { vent.has_vent and result == frame.pool(vent).boiled }
+  claim if lane == :rumbles {
+    result == Site.all.count(site => not site.has_vent and frame.pool(site).boiled > 0)
+  }
+
+  claim if lane == :drain { result == frame.runoff }
+
   match lane {
     :pipsqueak => frame.pool(:pipsqueak).boiled
     :sputter => frame.pool(:sputter).boiled
@@ -64,6 +71,12 @@ pub fn first_mismatch(real: Hour, drawn: Hour) -> Mismatch? {
 pub data Burst { minute: Int, amount: Int, delay: Int? }
 
 pub fn times(frames: Hour, lane: Lane) -> List<Int> {
+  claim every minute in result { 0 <= minute <= hour }
+  claim every minute in 0..=hour { result.has(minute) == (reading(frames[minute], lane) > 0) }
+  claim every later in 0..result.size {
+    every earlier in 0..later { result[earlier] < result[later] }
+  }
+
   var found = List<Int>()
   for minute, frame in frames {
     if reading(frame, lane) > 0 { found.push(minute) }
