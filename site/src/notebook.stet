@@ -1,7 +1,7 @@
 // The player's experiments. A trial is just its cups, since the same cups give the same hour.
 import json { Json }
 import ./plumbing { Plumbing, Site }
-import ./pours { Pour }
+import ./pours { Pour, cup_at }
 import ./readings { look_alike }
 import ./water { run }
 
@@ -28,6 +28,13 @@ pub fn Notebook.new() -> Notebook { Notebook { trials: [Trial { number: untouche
 pub fn Notebook.trial(self, number: Int) -> Trial { @trials[@page_of(number)] }
 
 fn Notebook.page_of(self, number: Int) -> Int {
+  claim 0 <= result < @trials.size
+  claim if @trials.any(trial => trial.number == number) {
+    @trials[result].number == number
+  } else {
+    result == 0
+  }
+
   @trials.find_where(trial => trial.number == number) else 0
 }
 
@@ -35,14 +42,33 @@ pub fn Notebook.has_pours(self) -> Bool { @trials.any(trial => not trial.pours.i
 
 // Returns the new trial's number.
 pub fn Notebook.begin(edit self, pours: List<Pour>) -> Int {
+  claim @trials == old @trials + [Trial { number: result, pours }]
+
   number = @trials[@trials.size - 1].number + 1
   @trials.push(Trial { number, pours })
   number
 }
 
+spec fn is_at(pour: Pour, minute: Int, vent: Site) -> Bool {
+  pour.minute == minute and pour.vent == vent
+}
+
 // Adds a cup, in place of any other at that vent and minute, and returns the number of the trial
 // that it went into. Pouring into the untouched hour begins a new one.
 pub fn Notebook.pour(edit self, number: Int, pour: Pour) -> Int {
+  spec was = (old self).page_of(number)
+  spec into = if was == 0 { old @trials.size } else { was }
+  claim @trials.size == max(old @trials.size, into + 1) and @trials[into].number == result
+  claim every other: Pour {
+    @trials[into].pours.has(other)
+      == (other == pour
+        or old @trials[was].pours.has(other) and not is_at(other, pour.minute, pour.vent))
+  }
+
+  // It's this cup that the water gets, and not one that was there before.
+  claim cup_at(@trials[into].pours, pour.minute, pour.vent) == pour.cup
+  claim every page, trial in old @trials { page == into or @trials[page] == trial }
+
   page = @page_of(number)
   if page == 0 { return @begin([pour]) }
 
@@ -53,6 +79,15 @@ pub fn Notebook.pour(edit self, number: Int, pour: Pour) -> Int {
 }
 
 pub fn Notebook.take_back(edit self, number: Int, minute: Int, vent: Site) {
+  spec from = (old self).page_of(number)
+  claim @trials.size == old @trials.size and @trials[from].number == old @trials[from].number
+  claim every pour: Pour {
+    @trials[from].pours.has(pour)
+      == (old @trials[from].pours.has(pour) and not is_at(pour, minute, vent))
+  }
+
+  claim every page, trial in old @trials { page == from or @trials[page] == trial }
+
   page = @page_of(number)
   @trials[page].pours.retain(pour => pour.minute != minute or pour.vent != vent)
 }

@@ -270,3 +270,27 @@ pub proof fn rewinding_repeats(
     rewinding_repeats(geyser, first, first_pours, again, again_pours, now - 1)
   }
 }
+
+// The same goes for cups that were poured in another order, as long as no vent has two in a minute.
+pub proof fn order_of_pouring_is_ignored(
+  geyser: Plumbing,
+  first: [Frame],
+  first_pours: [Pour],
+  again: [Frame],
+  again_pours: [Pour],
+  now: Int,
+) {
+  require is_run(first, geyser, first_pours, none) and is_run(again, geyser, again_pours, none)
+  require 0 <= now <= hour
+  require every pour in first_pours { pour.minute > now or again_pours.has(pour) }
+  require every pour in again_pours { pour.minute > now or first_pours.has(pour) }
+  require every one in first_pours {
+    every other in first_pours {
+      one.minute != other.minute or one.vent != other.vent or one == other
+    }
+  }
+
+  claim first[now] == again[now]
+
+  rewinding_repeats(geyser, first, first_pours, again, again_pours, now)
+}
