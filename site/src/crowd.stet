@@ -3,7 +3,7 @@ import icons { Icon }
 import ./playback
 import ./pours { hour }
 import ./session
-import ./show { judge, posting_minute }
+import ./show { posting_minute }
 import ./showtime
 import ./words { clock, cup_name }
 
@@ -92,7 +92,7 @@ view ScheduleForm() {
 
 view Outcomes(now: Int) {
   <ol class="outcomes" aria-live="polite">
-    for row in judge(showtime.times, showtime.eruptions, now) key row.minute {
+    for row in session.current.verdict(now) key row.minute {
       <li class.met={row.outcome is :on_time}>
         <b>{clock(row.minute)}</b> " {words.outcome(row.outcome)}"
       </li>

@@ -6,7 +6,7 @@ import ./player {
   draw_true_cutaway, is_water, matched_lanes, minutes_painted, open_game, open_saved, open_show,
   post, pour, sign, tabletop_color, time_shown, timeline_x,
 }
-import ./samples { solved, won }
+import ./samples { fooled, solved, won }
 
 with test_tabs
 
@@ -61,6 +61,17 @@ test "wrong times say how far out they were, and the show becomes a trial" {
   expect tab.texts(css(".trials [aria-selected=true]")) == ["Trial 2"]
   expect tab.texts(css(".cups li"))
     == ["cold in Old Tardy at 10:01", "hot in Pipsqueak at 10:10", "cold in Pipsqueak at 10:15"]
+}
+
+test "the list and the sign go by the model, where the cutaway forecasts 10:31 and not 10:29" {
+  (third, marked) = each(("10:29", "10:29 on time"), ("10:31", "10:31 2 min early"))
+  tab = open_saved(fooled())
+  tab.click("Call the crowd")
+  post(tab, ["10:17", "10:24", third])
+  tab.click("Skip to the result")
+  expect outcomes(tab) == ["10:17 on time", "10:24 on time", marked]
+  expect sign(tab) == "10:17 on time, 10:24 on time, {marked}"
+  expect tab.is_visible("Right on time!") == (third == "10:29")
 }
 
 test "a schedule that's half filled, or has a time twice, can't be posted" {

@@ -3,8 +3,9 @@ import json { Json }
 import ./dealer { Model, Rank }
 import ./notebook { Notebook }
 import ./plumbing { Chamber, Plumbing, Site }
-import ./pours { Pour }
-import ./show { Schedule, mischief, next_three }
+import ./pours { Pour, hour }
+import ./show { Posting, Schedule, are_next, has_one_answer, is_fair, judge, mischief, next_three }
+import ./water { run }
 
 pub type Stage = studying | waiting(pours: List<Pour>) | posted(pours: List<Pour>, times: Schedule)
 
@@ -82,13 +83,38 @@ pub fn Game.call_crowd(edit self) {
 pub fn Game.post(edit self, times: Schedule) {
   // Times that have been posted can't be changed.
   claim old @stage is :waiting(_) or identical(self, old self)
+  claim if old @stage is :waiting(pours) {
+    identical(self, Game { ..old self, stage: :posted(pours, times) })
+  }
 
   :waiting(pours) = copy @stage else return
   @stage = :posted(pours, times)
 }
 
+// How the posted times are faring at a minute. It's the model that they're held to.
+pub fn Game.verdict(self, now: Int) -> List<Posting> {
+  claim match @stage {
+    :posted(pours, times) => result.size == 3 and every nth, row in result {
+      row.minute == times[nth] and is_fair(row, next_three(@model.geyser, pours).get(nth), now)
+    }
+    else => result.is_empty()
+  }
+
+  :posted(pours, times) = @stage else return []
+  judge(times, next_three(@model.geyser, pours), now)
+}
+
 pub fn Game.is_won(self) -> Bool {
-  @stage is :posted(pours, times) and times == next_three(@model.geyser, pours)
+  // The posted times are the model's next three eruptions, whatever the cutaway forecasts.
+  claim result == (@stage is :posted(pours, times) and are_next(times, run(@model.geyser, pours)))
+
+  // Nobody is shown three times that are on time and loses, or wins with one that isn't.
+  claim result == (@verdict(hour).count(row => row.outcome is :on_time) == 3)
+
+  :posted(pours, times) = @stage else return false
+  coming = next_three(@model.geyser, pours)
+  proof has_one_answer(times, coming, run(@model.geyser, pours))
+  times == coming
 }
 
 // Sends the crowd home. A show that went wrong goes in the notebook, and this returns its number.

@@ -1,4 +1,6 @@
+import ./by_hand { work_out }
 import ./dealer { Rank, Serial, deal }
+import ./samples { fooled }
 
 const splash = Pour { minute: 5, vent: :pipsqueak, cup: :cold }
 
@@ -79,4 +81,17 @@ test "five core samples mend any cutaway, so every game can be won" (
   game.call_crowd()
   game.post(answer(game))
   expect game.is_won() and game.stars() >= 1
+}
+
+test "the times are held to the model, even if the cutaway forecasts others" {
+  var game = fooled()
+  game.call_crowd()
+  :waiting(pours) = copy game.stage else panic("no crowd is waiting")
+  real = work_out(game.model.geyser, pours).boil_times(:old_tardy).filter(minute => minute > 15)
+  expect answer(game) != real[..3]
+
+  trusts_cutaway = each(true, false)
+  game.post(if trusts_cutaway { answer(game) } else { [real[0], real[1], real[2]] })
+  expect game.is_won() == not trusts_cutaway
+  expect game.verdict(60).all(row => row.outcome is :on_time) == not trusts_cutaway
 }

@@ -37,6 +37,15 @@ pub fn solved(rank: Rank, serial: Serial) -> Game {
   played
 }
 
+// A game whose cutaway matches both its trials, and is wrong. Pipsqueak really spills into Sputter.
+pub fn fooled() -> Game {
+  var played = Game(deal(:ranger, 28)), lookalike = deal(:ranger, 28).geyser
+  lookalike.dig(:pipsqueak, Chamber { capacity: 6, flame: :medium, spring: 2, outlet: :old_tardy })
+  played.redraw(lookalike)
+  _ = played.pour(0, Pour { minute: 60, vent: :old_tardy, cup: :cold })
+  played
+}
+
 pub fn won(rank: Rank, serial: Serial) -> Game {
   var played = solved(rank, serial)
   played.call_crowd()
