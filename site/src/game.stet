@@ -1,9 +1,10 @@
 // One puzzle from start to finish: study the model, call the crowd, and post the times.
 import json { Json }
 import ./dealer { Model, Rank }
-import ./notebook { Notebook }
+import ./notebook { Notebook, Trial }
 import ./plumbing { Chamber, Plumbing, Site }
 import ./pours { Pour, hour }
+import ./readings { look_alike }
 import ./show { Posting, Schedule, are_next, has_one_answer, is_fair, judge, mischief, next_three }
 import ./water { run }
 
@@ -20,8 +21,39 @@ pub type Game {
 }
   // A crowd is only ever there for a cutaway that matches every trial.
   claim @stage is :studying or is_proven(@model.geyser, @cutaway, @notebook)
+  claim every method { is_fair_play(old self, self) }
+
+// What no move may do, including one that's added later.
+spec fn is_fair_play(before: Game, after: Game) -> Bool {
+  is_untouched = after.cutaway == before.cutaway and after.hints == before.hints
+  after.model == before.model
+    and after.hints >= before.hints
+    and after.misses >= before.misses
+    and match before.stage {
+      :studying => after.stage is not :posted(_, _) and after.misses == before.misses
+      // The crowd's cups stay as they were poured, and nothing can be learned or mended meanwhile.
+      :waiting(pours) => is_untouched
+        and after.notebook == before.notebook
+        and after.misses == before.misses
+        and match after.stage {
+          :studying => true
+          :waiting(same) | :posted(same, _) => same == pours
+        }
+      // A win is for good, and the only way out of a failed show counts as a miss.
+      :posted(_, _) => after == before
+        or (not before.is_won()
+          and is_untouched
+          and after.stage is :studying
+          and after.misses == before.misses + 1)
+    }
+}
 
 fn is_proven(geyser: Plumbing, cutaway: Plumbing, book: Notebook) -> Bool {
+  claim result
+    == ((any trial in book.trials { trial.pours.size > 0 }) and every trial in book.trials {
+      look_alike(run(geyser, trial.pours), run(cutaway, trial.pours))
+    })
+
   book.has_pours() and book.trials.all(trial => trial.is_matched(geyser, cutaway))
 }
 
@@ -55,6 +87,13 @@ pub fn Game.site_to_drill(self) -> Site? {
 
 // The hint, which copies one site from the model.
 pub fn Game.drill(edit self) {
+  // A hint is counted exactly when it puts something right.
+  claim if old @stage is :studying and (old self).site_to_drill() is some(site) {
+    @cutaway.at(site) == @model.geyser.at(site) and @hints == old @hints + 1
+  } else {
+    identical(self, old self)
+  }
+
   if @stage is not :studying { return }
   site = @site_to_drill() else return
   @cutaway = corrected(@cutaway, site, @model.geyser.at(site))
@@ -73,7 +112,11 @@ pub fn Game.can_call_crowd(self) -> Bool {
 
 // Each crowd pours its own cups, so a show can't be rehearsed by sending the last one away.
 pub fn Game.call_crowd(edit self) {
-  claim if (old self).can_call_crowd() { @stage is :waiting(_) } else { identical(self, old self) }
+  claim if (old self).can_call_crowd() {
+    @stage is :waiting(pours) and every pour in pours { pour.minute <= 15 }
+  } else {
+    identical(self, old self)
+  }
 
   if not @can_call_crowd() { return }
   @stage = :waiting(mischief(@model, @cutaway, @crowds))
@@ -119,13 +162,23 @@ pub fn Game.is_won(self) -> Bool {
 
 // Sends the crowd home. A show that went wrong goes in the notebook, and this returns its number.
 pub fn Game.return_to_bench(edit self) -> Int? {
+  claim (@stage is :studying) == not (old self).is_won()
+  claim if old @stage is :posted(pours, _) and not (old self).is_won() {
+    result is some(number) and @notebook.trials == old @notebook.trials + [Trial { number, pours }]
+  }
+
   if @is_won() { return none }
   :posted(pours, _) = replace(edit @stage, :studying) else return none
   @misses += 1
   @notebook.begin(pours)
 }
 
-pub fn Game.stars(self) -> Int { max(3 - @hints - @misses, 1) }
+pub fn Game.stars(self) -> Int {
+  claim 1 <= result <= 3
+  claim result == 3 - (@hints + @misses) or (result == 1 and @hints + @misses > 2)
+
+  max(3 - @hints - @misses, 1)
+}
 
 // A win is followed by a harder model, while there is one.
 pub fn Game.suggested_rank(self) -> Rank {
