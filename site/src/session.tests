@@ -1,5 +1,6 @@
 import test_tabs { css, open_blank_tab }
-import ./player { choose_tab, draw_true_cutaway, matched_lanes, open_game, open_show }
+import ./player { choose_tab, draw_true_cutaway, matched_lanes, open_game, open_saved, open_show }
+import ./samples { fooled }
 
 with test_tabs
 
@@ -49,6 +50,19 @@ test "two tabs work on one game, and neither can undo the other's work" {
   choose_tab(second, "Trial 1")
   second.click("Discard trial")
   expect first.texts(css(".trials [aria-selected=true]")) == ["Untouched"]
+}
+
+test "a hint that's accepted after another tab has called the crowd gives nothing away" {
+  (first, second) = (open_saved(fooled()), open_game())
+  player.pour(first, "cold", "Pipsqueak", 10)
+  first.click("Stuck? Drill a core sample")
+  choose_tab(second, "Trial 2")
+  second.click("Discard trial")
+  is_called = each(true, false)
+  if is_called { second.click("Call the crowd") }
+  first.click("Drill")
+  expect first.has_text(css("body"), "Pipsqueak is now just as it is in the model.")
+    == not is_called
 }
 
 test "a saved model that breaks the rules isn't played" {
