@@ -80,21 +80,28 @@ pub fn Game.redraw(edit self, cutaway: Plumbing) {
   if @stage is :studying { @cutaway = cutaway }
 }
 
-// The highest site at which the cutaway is wrong.
+spec fn Game.is_right_at(self, site: Site) -> Bool { @cutaway.at(site) == @model.geyser.at(site) }
+
+// The highest site at which the cutaway is wrong. There are no hints in front of the crowd.
 pub fn Game.site_to_drill(self) -> Site? {
+  claim (result is none) == (@stage is not :studying or every site: Site { @is_right_at(site) })
+  claim if result is some(wrong) {
+    not @is_right_at(wrong) and every site: Site { not site.is_above(wrong) or @is_right_at(site) }
+  }
+
+  if @stage is not :studying { return none }
   Site.all.first_where(site => @cutaway.at(site) != @model.geyser.at(site))
 }
 
 // The hint, which copies one site from the model.
 pub fn Game.drill(edit self) {
   // A hint is counted exactly when it puts something right.
-  claim if old @stage is :studying and (old self).site_to_drill() is some(site) {
-    @cutaway.at(site) == @model.geyser.at(site) and @hints == old @hints + 1
+  claim if (old self).site_to_drill() is some(site) {
+    @is_right_at(site) and @hints == old @hints + 1
   } else {
     identical(self, old self)
   }
 
-  if @stage is not :studying { return }
   site = @site_to_drill() else return
   @cutaway = corrected(@cutaway, site, @model.geyser.at(site))
   @hints += 1
