@@ -5,8 +5,10 @@ import ./notebook { Notebook, Trial }
 import ./plumbing { Chamber, Plumbing, Site }
 import ./pours { Pour, hour }
 import ./readings { look_alike }
-import ./show { Posting, Schedule, are_next, has_one_answer, is_fair, judge, mischief, next_three }
-import ./water { run }
+import ./show {
+  Posting, Schedule, are_next, has_one_answer, is_fair, judge, mischief, next_three, posting_minute,
+}
+import ./water { Frame, Hour, run }
 
 pub type Stage = studying | waiting(pours: List<Pour>) | posted(pours: List<Pour>, times: Schedule)
 
@@ -141,17 +143,57 @@ pub fn Game.post(edit self, times: Schedule) {
   @stage = :posted(pours, times)
 }
 
+// The cups that are on the table: the crowd's if there is one, and otherwise this trial's.
+pub fn Game.cups(self, trial: Int) -> List<Pour> {
+  claim match @stage {
+    :studying => result == @notebook.trial(trial).pours
+    :waiting(pours) | :posted(pours, _) => result == pours
+  }
+
+  match @stage {
+    :studying => @notebook.trial(trial).pours
+    :waiting(pours) | :posted(pours, _) => pours
+  }
+}
+
+// The model's hour under those cups, as the page is given it. While the crowd waits, it's blank
+// after 10:15, so a view that forgets to stop there has nothing to give away.
+pub fn Game.shown_hour(self, trial: Int) -> Hour {
+  claim every minute in 0..=hour {
+    is_secret = @stage is :waiting(_) and minute > 15
+    result[minute] == if is_secret { Frame.dry() } else { run(@model.geyser, @cups(trial))[minute] }
+  }
+
+  var frames = run(@model.geyser, @cups(trial))
+  if @stage is :waiting(_) {
+    for minute in posting_minute + 1..=hour { frames[minute] = Frame.dry() }
+  }
+
+  frames
+}
+
+// The show's right answer, which the page isn't given until the times have been posted.
+pub fn Game.answer(self) -> List<Int> {
+  claim match @stage {
+    :posted(pours, _) => are_next(result, run(@model.geyser, pours))
+    else => result.is_empty()
+  }
+
+  :posted(pours, _) = @stage else return []
+  next_three(@model.geyser, pours)
+}
+
 // How the posted times are faring at a minute. It's the model that they're held to.
 pub fn Game.verdict(self, now: Int) -> List<Posting> {
   claim match @stage {
-    :posted(pours, times) => result.size == 3 and every nth, row in result {
-      row.minute == times[nth] and is_fair(row, next_three(@model.geyser, pours).get(nth), now)
+    :posted(_, times) => result.size == 3 and every nth, row in result {
+      row.minute == times[nth] and is_fair(row, @answer().get(nth), now)
     }
     else => result.is_empty()
   }
 
-  :posted(pours, times) = @stage else return []
-  judge(times, next_three(@model.geyser, pours), now)
+  :posted(_, times) = @stage else return []
+  judge(times, @answer(), now)
 }
 
 pub fn Game.is_won(self) -> Bool {
@@ -162,7 +204,7 @@ pub fn Game.is_won(self) -> Bool {
   claim result == (@verdict(hour).count(row => row.outcome is :on_time) == 3)
 
   :posted(pours, times) = @stage else return false
-  coming = next_three(@model.geyser, pours)
+  coming = @answer()
   proof has_one_answer(times, coming, run(@model.geyser, pours))
   times == coming
 }

@@ -11,7 +11,7 @@ fn ready() -> Game {
   game
 }
 
-fn answer(game: Game) -> Schedule {
+fn forecast(game: Game) -> Schedule {
   :waiting(pours) = game.stage else panic("no crowd is waiting")
   next_three(game.cutaway, pours)
 }
@@ -27,7 +27,7 @@ test "the crowd comes only once a trial has been poured, and the cutaway matches
 test "the true cutaway's forecast wins three stars, and a win can't be walked away from" {
   var game = ready()
   game.call_crowd()
-  game.post(answer(game))
+  game.post(forecast(game))
   expect game.return_to_bench() is none
   expect game.is_won() and game.stars() == 3
 }
@@ -36,7 +36,7 @@ test "one time that's a minute out loses a star, and the show goes in the notebo
   var game = ready()
   game.call_crowd()
   :waiting(pours) = copy game.stage else panic("no crowd is waiting")
-  var times: List<Int> = answer(game)
+  var times: List<Int> = forecast(game)
   times[each(0..3)] += 1
   game.post(times)
   expect not game.is_won()
@@ -79,7 +79,7 @@ test "five core samples mend any cutaway, so every game can be won" (
 
   _ = game.pour(0, splash)
   game.call_crowd()
-  game.post(answer(game))
+  game.post(forecast(game))
   expect game.is_won() and game.stars() >= 1
 }
 
@@ -88,10 +88,10 @@ test "the times are held to the model, even if the cutaway forecasts others" {
   game.call_crowd()
   :waiting(pours) = copy game.stage else panic("no crowd is waiting")
   real = work_out(game.model.geyser, pours).boil_times(:old_tardy).filter(minute => minute > 15)
-  expect answer(game) != real[..3]
+  expect forecast(game) != real[..3]
 
   trusts_cutaway = each(true, false)
-  game.post(if trusts_cutaway { answer(game) } else { [real[0], real[1], real[2]] })
+  game.post(if trusts_cutaway { forecast(game) } else { [real[0], real[1], real[2]] })
   expect game.is_won() == not trusts_cutaway
   expect game.verdict(60).all(row => row.outcome is :on_time) == not trusts_cutaway
 }

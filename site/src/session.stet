@@ -21,12 +21,9 @@ pub live trial = @current.notebook.trial(@chosen_trial)
 pub live is_studying = @current.stage is :studying
 pub live is_crowd_waiting = @current.stage is :waiting(_)
 
-pub live cups = match @current.stage {
-  :studying => @trial.pours
-  :waiting(pours) | :posted(pours, _) => pours
-}
+pub live cups = @current.cups(@chosen_trial)
 
-pub live real_hour = run(@current.model.geyser, @cups)
+pub live real_hour = @current.shown_hour(@chosen_trial)
 pub live drawn_hour = run(@current.cutaway, @cups)
 pub live untouched_hour = run(@current.model.geyser, [])
 

@@ -3,7 +3,7 @@ import ./pen { progress }
 import ./playback
 import ./pours { hour }
 import ./session
-import ./show { Schedule, next_three, posting_minute }
+import ./show { Schedule, posting_minute }
 
 pub var picks: List<Int?> = [none, none, none]
 
@@ -17,7 +17,7 @@ pub live times: List<Int> = match session.current.stage {
 }
 
 pub live schedule = Schedule.of(@times)
-pub live eruptions = next_three(session.current.model.geyser, session.cups)
+pub live eruptions = session.current.answer()
 
 pub live known_until = if session.is_crowd_waiting or @is_in_suspense {
   max(playback.minute, posting_minute)
@@ -79,4 +79,9 @@ task drop_board {
     share = progress(await Window.next_frame(), start, start + 1500.0)
     @board_drop = share * share
   }
+}
+
+// Every page test checks this after each event.
+tested claim if session.is_crowd_waiting {
+  playback.now <= 15.0 and @known_until == 15 and @uncovered == 0.0
 }

@@ -9,6 +9,7 @@ import ./plumbing { Chamber, Plumbing, Site }
 import ./player { is_water, matched_lanes, minutes_painted, open_saved, time_shown }
 import ./pours { Pour }
 import ./samples { solved }
+import ./show { next_three }
 import ./words { clock }
 
 with test_tabs
