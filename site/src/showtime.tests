@@ -122,7 +122,9 @@ fn behind(tab: BrowserTab, button: Str) -> Text {
 fn sight(tab: BrowserTab) -> Sight {
   var timeline = List<TestColor>(), tabletop = List<TestColor>()
   (start, step) = (player.timeline_x(tab, 0), player.timeline_x(tab, 1) - player.timeline_x(tab, 0))
-  for y in [52.0, 90.0, 128.0, 153.0, 186.0] {
+
+  // Each lane has a row through its bars, and one along the bottom of its outlines.
+  for y in [52.0, 58.0, 90.0, 96.0, 128.0, 134.0, 153.0, 158.0, 186.0, 190.0] {
     for minute in 16..=60 {
       timeline.push(tab.color_at(css("#timeline"), start + F64(minute) * step + 2.0, y))
     }
