@@ -25,7 +25,13 @@ pub type Notebook { pub readonly trials: List<Trial> }
 pub fn Notebook.new() -> Notebook { Notebook { trials: [Trial { number: untouched }] } }
 
 // The trial with this number, or the untouched one if it has been torn out.
-pub fn Notebook.trial(self, number: Int) -> Trial { @trials[@page_of(number)] }
+pub fn Notebook.trial(self, number: Int) -> Trial {
+  claim @trials.has(result)
+  claim result.number
+    == if @trials.any(trial => trial.number == number) { number } else { untouched }
+
+  @trials[@page_of(number)]
+}
 
 fn Notebook.page_of(self, number: Int) -> Int {
   claim 0 <= result < @trials.size

@@ -34,6 +34,7 @@ pub proof fn has_one_answer(posted: [Int], coming: [Int], frames: [Frame]) {
   claim if posted.size == 3 and are_next(posted, frames) { posted == coming }
 
   if posted.size == 3 and are_next(posted, frames) {
+    // Neither list skips an eruption, so they agree one time after another.
     prove coming.size >= 1 and posted[0] == coming[0]
     prove coming.size >= 2 and posted[1] == coming[1]
     prove coming.size == 3 and posted[2] == coming[2]

@@ -30,6 +30,13 @@ pub type Frame { pools: List<Pool>, pub readonly runoff: Int, pub readonly total
   claim @totals.sprung >= 0 and @totals.poured >= 0
 
 pub fn Frame.dry() -> Frame {
+  claim every site: Site {
+    result.pool(site) == Pool { water: 0, degrees: 10, spilled: 0, boiled: 0 }
+  }
+
+  claim result.runoff == 0
+    and result.totals == Totals { sprung: 0, poured: 0, drained: 0, erupted: 0 }
+
   Frame { pools: List.filled(site_count, Pool {}), runoff: 0, totals: Totals {} }
 }
 
@@ -97,6 +104,8 @@ fn step(before: Frame, geyser: Plumbing, cups: [Cup?], unlit: Site?) -> Frame {
     invariant pools.size == site_count and arriving.size == site_count
     invariant totals.sprung + totals.poured
       == pools.sum(pool => pool.water) + arriving.sum() + runoff + totals.drained + totals.erupted
+
+    // `--prune` offers to drop some of these, but they're what shows that the step never overflows.
     invariant supplied(totals) <= supplied(before.totals) + at * (2 + cup_units)
     invariant totals.sprung >= 0 and totals.poured >= 0 and totals.erupted >= 0 and runoff >= 0
     invariant totals.sprung - before.totals.sprung
@@ -112,8 +121,7 @@ fn step(before: Frame, geyser: Plumbing, cups: [Cup?], unlit: Site?) -> Frame {
       Int(done) >= at or may_boil(geyser, done, unlit, pools[Int(done)].boiled)
     }
 
-    // The sites above have had their minute, and what they sent is waiting where their channels
-    // end.
+    // The sites above have had their minute, and what they sent is waiting below.
     invariant every done: Site {
       if Int(done) < at {
         is_sites_minute(before.pool(done), pools, geyser, done, cups[Int(done)], unlit)
@@ -123,6 +131,7 @@ fn step(before: Frame, geyser: Plumbing, cups: [Cup?], unlit: Site?) -> Frame {
       }
     }
 
+    // What they sent to the drain has run off.
     invariant runoff == piped(geyser, pools, at, none)
 
     // No part is more than the whole supply, which is small, so none of the sums below overflows.
