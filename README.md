@@ -25,10 +25,19 @@ Each minute, from the top of the hill down, every chamber does this:
 
 - If it began the minute full, its flame warms it by 10°, 15° or 30°.
 - It takes in water from its spring, from the channels above it and from any cup. A cup is 3 units,
-  and adds or takes away 30°, within 10° to 100°. No other water changes its temperature.
+  and adds or takes away 30°, within 10° to 100°. The flame and the cup are added up before those
+  limits apply. No other water changes its temperature.
 - What doesn't fit spills down its channel, to a lower chamber or the drain.
 - If it's full and at 100°, it empties and goes back to 10°. Under a vent, that's an eruption. A
   pocket has no vent, so it rumbles and sends its water down its channel.
+
+## The show
+
+- The visitors pour their cups by 10:15, and the clock stops there until the times are posted.
+- While the crowd waits, nothing of the model after 10:15 shows, and no hint is given.
+- The first posted time is held to the model's first eruption after 10:15, and so on. A win is just
+  three times that are marked "on time". The cutaway's forecast has no part in it.
+- Posted times can't be changed. A win is for good, and leaving a failed show counts as a miss.
 
 ## Why the geyser was late
 
@@ -64,27 +73,39 @@ flame out, a chamber fills and spills as usual, and never boils.
 
 ## The rules, and how they're checked
 
-The proofs are about calls that return, and don't cover anything that's drawn.
+The proofs are about calls that return. They stop at the files of rules, so what the page passes to
+those, and all that it draws, is only tested.
 
 | Rule | Proved | Only tested |
 |-|-|-|
-| Every unit is stored, drained or erupted | After every minute, the whole units counted in equal those stored, drained and erupted, and none of those is negative. The drained and erupted totals grow by just what left the drain and the vents | That the units counted in are what the springs and cups should give, and the timing of filling and boiling |
-| An experiment repeats | Two runs of a geyser that have had the same cups so far are in the same state, whatever is poured later | That the page runs the cups that it lists |
-| A model is dealt only if it's fair | In any model's untouched hour, Old Tardy erupts at least four times, and filling in any one chamber would change a reading | That the readings are the vents, rumbles and drain, that filling in a chamber only joins the channels on either side of it, and that dealing ends, which is tried for all 3,996 models |
+| Every unit is stored, drained or erupted | After every minute, the whole units counted in are just what the springs and the cups so far give, with 3 for each vent and minute that has a cup. They equal those stored, drained and erupted, and none of those is negative. The drained and erupted totals grow by just what left the drain and the vents | The ledger's figures |
+| The water moves as it's described above | For any plumbing and cups, the hour starts dry, and in every minute each site holds, warms, spills and boils just as those rules say, and the drain takes the rest | That laws.stet, which restates the rules for the prover, reads them rightly. Hours with cups are compared with a separate simulation, and with examples worked by hand |
+| A trial has the cups that were poured | Pouring into the notebook adds that cup, in place of any other at its vent and minute, and the water gets the new one. Taking one back removes just that one. Neither changes another trial | That trials' numbers stay apart, tearing one out, and that the page pours into the chosen trial and lists its cups |
+| An experiment repeats | Two runs of a geyser that have had the same cups so far are in the same state, whatever is poured later. If no vent has two cups in a minute, their order makes no difference | That the page draws the same timeline again |
+| A model is dealt only if it's fair | Every model has passed two checks on its untouched hour: Old Tardy erupts at least four times, and filling in any one chamber would change a reading. The readings are the vents, rumbles and drain, and filling in a chamber only joins the channels on either side of it | That those two checks are written rightly, and that dealing ends, which is tried for all 3,996 models |
 | Channels run downhill | Every channel ends in a lower chamber or the drain | |
-| The crowd comes only for a matching cutaway | While a crowd is there, some trial has a cup, and the cutaway gives the model's readings in every trial. Posting twice doesn't change the times | Judging the times, that a show has three eruptions to come, and that hints can finish any game |
-| A chamber is blamed exactly when its boiling changes Old Tardy's times | A chamber above Old Tardy is found to blame exactly when putting out its flame adds or removes a minute in which Old Tardy erupts in the untouched hour. A chamber whose flame is out never boils | That putting out a flame changes nothing else, and the paragraph's names, order and figures. All 3,996 models are compared with a separate simulation |
+| The crowd comes only for a matching cutaway | While a crowd is there, some trial has a cup, and the cutaway gives the model's readings in every trial | That the button is lit just then |
+| A show can be won | A crowd that's called pours only by 10:15, and any cups that it pours leave three eruptions to post | That it pours any, that it finds a wrong cutaway's weak spot, and that hints can finish any game. All 3,996 models have three eruptions to post if it pours nothing |
+| A win is three times marked "on time" | Posting keeps the times that were given. A game is won exactly when they're the model's first three eruptions after 10:15 under the crowd's cups, and exactly when all three are marked "on time" at 11:00. Each mark is right at any minute, down to how early or late, and goes only by what has happened by then | That the form posts the times that were picked, and the words of the list and the sign. One show is played with a cutaway whose forecast is wrong |
+| A result stands | No move changes the model, or a crowd's cups or posted times while it's there. None undoes a win, a hint or a miss, and leaving a failed show adds a miss. The stars are three, less those, and at least one. A hint puts right the highest site that's wrong, and is counted | That a reload takes nothing back |
+| Nothing of the model after 10:15 shows while the crowd waits | The hour that the game gives the page is then blank after 10:15, and it gives no answer and no site for a hint. Otherwise that hour is the model's, under the crowd's or the chosen trial's cups | That no view works the future out from the model itself. Three pairs of models that part at 10:16 give the same words, logbook and sampled pixels, and one game of each rank has its timeline read. That the clock stops and the chalkboard stays up is checked after each event of every page test |
+| A chamber is blamed exactly when its boiling changes Old Tardy's times | A chamber above Old Tardy is found to blame exactly when putting out its flame adds or removes a minute in which Old Tardy erupts in the untouched hour. A chamber whose flame is out fills and spills as usual, and never boils | The paragraph's names, order and figures. All 3,996 models are compared with a separate simulation |
 | Models and saved games outlast a release | | That all 3,996 models are the first release's, and that a game which it saved opens |
 
 Page tests play the game through its controls, and read back its words, its figures, where its
 tabs are, and pixels of both canvases. What the canvases' lettering says has only been checked by eye.
+
+A saved game is checked as it's read, for downhill channels, a fair model and a crowd's matching
+cutaway. It holds the model's plumbing, so nothing is hidden from someone who reads the browser's
+storage. Once the times are posted, a reload or the New geyser dialog can tell the result before the
+hour has played.
 
 ## The code
 
 It's all in site/src, with each file's tests beside it.
 
 - **Rules:** plumbing, pours, water, readings, dealer, notebook, show, blame and game. words has the
-  phrasing.
+  phrasing, and laws has the water's rules for the prover.
 - **State:** session, playback, drafting and showtime.
 - **Painting:** chart for the timeline, and scene, which uses layout, landscape, plumes, onlookers,
   chalkboard and section. Both draw with pen.
