@@ -122,7 +122,9 @@ pub fn Game.can_call_crowd(self) -> Bool {
 // Each crowd pours its own cups, so a show can't be rehearsed by sending the last one away.
 pub fn Game.call_crowd(edit self) {
   claim if (old self).can_call_crowd() {
-    @stage is :waiting(pours) and every pour in pours { pour.minute <= 15 }
+    @stage is :waiting(pours)
+      and (pours.is_empty() or next_three(@model.geyser, pours).size == 3)
+      and every pour in pours { pour.minute <= 15 }
   } else {
     identical(self, old self)
   }
