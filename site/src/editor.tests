@@ -57,6 +57,15 @@ test "a channel is offered only downhill, and digs the chamber that it ends in" 
   expect settings(tab) == ["4", "1 a min", "6 min"] and tab.value("Spills into") == "drain"
 }
 
+test "arrowing down the list to Old Tardy digs nothing under Sputter" {
+  tab = open_game()
+  dig(tab, "Pipsqueak", [])
+  for _ in 0..2 { tab.press_in("Spills into", "down") }
+  expect tab.value("Spills into") == "old_tardy"
+  choose_tab(tab, "Sputter")
+  expect tab.is_visible("Dig a chamber here")
+}
+
 test "undo brings back a chamber with its channel, and skips a choice that changed nothing" {
   tab = open_game()
   expect tab.is_disabled("Undo")
