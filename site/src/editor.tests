@@ -1,7 +1,9 @@
 import test_tabs { BrowserTab, css }
+import ./dealer { deal }
+import ./game { Game }
 import ./player {
-  choose_tab, dig, draw_true_cutaway, matched_lanes, minutes_painted, open_game, post, pour,
-  time_shown,
+  choose_tab, dig, draw_true_cutaway, matched_lanes, minutes_painted, open_game, open_saved, post,
+  pour, saved_game, time_shown,
 }
 
 with test_tabs
@@ -64,6 +66,26 @@ test "arrowing down the list to Old Tardy digs nothing under Sputter" {
   expect tab.value("Spills into") == "old_tardy"
   choose_tab(tab, "Sputter")
   expect tab.is_visible("Dig a chamber here")
+}
+
+test "by whatever way the list reaches an outlet, only that channel and its end are dug" {
+  set_time_limit(120s)
+  from = Site.all[each(0..4)]
+  others: List<Site> = each([], [:upper_pocket, :lower_pocket], [:sputter, :old_tardy])
+  var game = Game(deal(:geologist, 1)), before = plumbing.Plumbing()
+
+  // These are as plain as the chamber that a channel digs, and have to stay all the same.
+  for site in others + [from] { before.dig(site, Chamber {}) }
+  game.redraw(before)
+  tab = open_saved(game)
+  choose_tab(tab, from.label)
+  for key in ["down", "down", "down", "down", "up", "home", "end", "up", "up", "up", "up"] {
+    tab.press_in("Spills into", key)
+    outlet = Site.from_name(tab.value("Spills into"))
+    cutaway = saved_game(tab).cutaway
+    expect cutaway.at(from) == Chamber { outlet }
+    expect cutaway.sites() == Site.all.filter(site => before.has(site) or site == outlet)
+  }
 }
 
 test "undo brings back a chamber with its channel, and skips a choice that changed nothing" {

@@ -27,6 +27,11 @@ pub fn open_saved(saved: Game) -> BrowserTab {
   tab
 }
 
+pub fn saved_game(tab: BrowserTab) -> Game {
+  text = tab.stored(:local, "game") else panic("nothing was saved")
+  json.try_decode<Game>(text) else panic("the saved game can't be read")
+}
+
 pub fn time_shown(tab: BrowserTab) -> Text { tab.texts(role(:timer)).join("") }
 
 pub fn timeline_x(tab: BrowserTab, minute: Int) -> F64 {
