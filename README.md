@@ -69,6 +69,8 @@ flame out, a chamber fills and spills as usual, and never boils.
 - "Erupts repeatedly" means that Old Tardy erupts at least four times in the untouched hour.
 - A vent takes one cup a minute, so a second replaces the first. A cup in a vent that has no chamber
   runs to the drain.
+- A channel into solid rock digs a plain chamber to end in. In the "Spills into" list, only the outlet
+  that you leave it on does so.
 - A win earns three stars, less one for each hint or failed show, and never fewer than one.
 
 ## The rules, and how they're checked

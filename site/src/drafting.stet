@@ -55,3 +55,17 @@ pub fn connect(from: Site, outlet: Site?) -> Bool {
   dig(from, Chamber { ..chamber, outlet })
   true
 }
+
+// The cutaway before and after a channel was led to one outlet after another.
+pub type Rerouting { before: Plumbing, after: Plumbing }
+
+// Leads a channel in place of the `last` try, unless the cutaway has changed since then.
+pub fn reroute(from: Site, outlet: Site?, last: Rerouting?) -> Rerouting {
+  now = copy session.current.cutaway
+  before = if last is some(done) and done.after == now { done.before } else { now }
+  chamber = before.at(from) else Chamber {}
+  var after = copy before
+  after.dig_through(from, Chamber { ..chamber, outlet })
+  redraw(after)
+  Rerouting { before, after }
+}

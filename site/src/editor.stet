@@ -117,20 +117,27 @@ view Settings(site: Site, chamber: Chamber) {
     }
   </Setting>
   <div class="setting">
-    <label for="outlet">"Spills into"</label>
-    <select
-      id="outlet"
-      key={site}
-      value={chamber.outlet?.name else "drain"}
-      on.change={drafting.dig(site, Chamber { ..chamber, outlet: Site.from_name(value) })}
-    >
-      <option value="drain">"The drain"</option>
-      for target in drafting.sites if site.is_above(target) {
-        <option value={target.name}>{target.label}</option>
-      }
-    </select>
+    <Outlets key={site} site={site} outlet={chamber.outlet}/>
     <button class="ghost small" on.click={drafting.fill_in(site)}>"Fill in"</button>
   </div>
+}
+
+// The arrow keys choose each outlet that they pass, so only the last one counts.
+view Outlets(site: Site, outlet: Site?) {
+  var last: drafting.Rerouting? = none
+
+  <label for="outlet">"Spills into"</label>
+  <select
+    id="outlet"
+    value={outlet?.name else "drain"}
+    on.change={@last = drafting.reroute(site, Site.from_name(value), @last)}
+    on.blur={@last = none}
+  >
+    <option value="drain">"The drain"</option>
+    for target in drafting.sites if site.is_above(target) {
+      <option value={target.name}>{target.label}</option>
+    }
+  </select>
 }
 
 view Setting(name: Str, children: view()) {

@@ -88,6 +88,18 @@ test "by whatever way the list reaches an outlet, only that channel and its end 
   }
 }
 
+test "a channel's end stays once the list is left, and the list erases no other change" {
+  tab = open_game()
+  dig(tab, "Pipsqueak", [])
+  tab.press_in("Spills into", "down")
+  is_in_another_tab = each(true, false)
+  if is_in_another_tab { open_game().click("Holds 7") } else { tab.focus("Holds 7") }
+  tab.press_in("Spills into", "down")
+  cutaway = saved_game(tab).cutaway
+  expect cutaway.sites() == [:pipsqueak, :sputter, :old_tardy]
+  expect cutaway.at(:pipsqueak)?.capacity == if is_in_another_tab { 7 } else { 4 }
+}
+
 test "undo brings back a chamber with its channel, and skips a choice that changed nothing" {
   tab = open_game()
   expect tab.is_disabled("Undo")
