@@ -28,6 +28,14 @@ test "a number that isn't from 1 to 999 is refused, and Cancel keeps the game" {
   expect tab.count(css(".cups li")) == 1
 }
 
+test "Enter, pressed twice on New geyser, keeps the game" {
+  tab = open_game()
+  pour(tab, "hot", "Sputter", 3)
+  tab.press_in("New geyser", "enter")
+  tab.press("enter")
+  expect tab.texts(css(".model b")) == ["Junior ranger No. 1."] and tab.count(css(".cups li")) == 1
+}
+
 test "a win suggests the next rank up" {
   tab = open_show()
   post(tab, ["10:20", "10:32", "10:42"])
