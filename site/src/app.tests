@@ -1,5 +1,7 @@
-import test_tabs { css, open_blank_tab, role, wait }
-import ./player { dig, open_game, open_show, time_shown }
+import json
+import test_tabs { BrowserTab, css, open_blank_tab, role, wait }
+import ./player { choose_tab, dig, open_game, open_saved, open_show, saved_game, time_shown }
+import ./samples { solved }
 
 with test_tabs
 
@@ -23,6 +25,45 @@ test "Undo's key does nothing in front of the crowd" {
   tab.press("ctrl+z")
   tab.click("Send them away for now")
   expect tab.is_enabled("Call the crowd") and tab.is_disabled("Redo")
+}
+
+// The buttons that Tab stops at, from the first in the header round to that one again.
+fn buttons(tab: BrowserTab) -> List<Text> {
+  var names: List<Text> = ["How to play"]
+  tab.focus(names[0])
+  loop {
+    tab.press("tab")
+    if tab.count(css("button:focus:not([role=tab])")) == 0 { continue }
+    name = tab.name_of(css(":focus"))
+    if name == names[0] { return names }
+    names.push(name)
+  }
+}
+
+test "one Enter too many, on any button, costs no work, star or show" {
+  set_time_limit(120s)
+  var game = solved(:junior, 1)
+  scene = each("Stuck? Drill a core sample", "Send them away for now", "Back to the bench")
+  is_at_bench = scene == "Stuck? Drill a core sample"
+  if is_at_bench { game.redraw(game.cutaway.without(:old_tardy)) } else { game.call_crowd() }
+  if scene == "Back to the bench" { game.post([16, 17, 18]) }
+
+  tab = open_saved(game)
+  if is_at_bench { choose_tab(tab, "Trial 1") }
+  names = buttons(tab)
+  expect names.has("New geyser") and names.has(scene)
+  for name in names {
+    tab.store(:local, "game", json.encode(game))
+    if is_at_bench { choose_tab(tab, "Trial 1") }
+    tab.press_in(name, "enter")
+    once = saved_game(tab)
+    tab.press("enter")
+    twice = saved_game(tab)
+    expect (name, twice.model.serial, twice.stars()) == (name, once.model.serial, once.stars())
+    expect twice.cutaway == once.cutaway and twice.stage == once.stage
+    expect once.notebook.trials.all(trial => twice.notebook.trials.has(trial))
+    tab.press("escape")
+  }
 }
 
 test "the clock starts by itself, unless less motion has been asked for" {
