@@ -1,3 +1,5 @@
+h2 { outline: none; }
+
 .ranks { display: grid; gap: 0.35rem; }
 
 .ranks label {

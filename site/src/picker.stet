@@ -18,7 +18,9 @@ pub view Picker(on.close) {
 
   <dialog.Dialog aria-label="New geyser" on.close={on.close()}>
     <form on.submit={start()}>
-      <h2>"New geyser"</h2>
+      // With the focus in a field, one Enter too many would wipe the game.
+      <h2 tabindex="-1" autofocus>"New geyser"</h2>
+      if not session.current.is_won() { <p>"This wipes your trials and your cutaway."</p> }
       <div class="ranks" role="radiogroup" aria-label="Rank">
         for choice in Rank.all {
           <label>
@@ -40,7 +42,6 @@ pub view Picker(on.close) {
           "From 1 to 999. A friend who picks the same rank and number gets the same geyser."
         </small>
       </label>
-      if not session.current.is_won() { <p>"This wipes your trials and your cutaway."</p> }
       <footer>
         <button type="button" on.click={on.close()}>"Cancel"</button>
         <button class="primary" disabled={@serial is none}>"Set it on the table"</button>
