@@ -43,3 +43,11 @@ test "a win suggests the next rank up" {
   tab.click("Try another geyser")
   expect tab.is_checked("Ranger")
 }
+
+test "the dialog doesn't tell of a win while the hour is still playing" {
+  tab = open_show()
+  post(tab, ["10:20", "10:32", "10:42"])
+  tab.click("New geyser")
+  expect tab.is_checked("Junior ranger")
+  expect tab.is_visible("This wipes your trials and your cutaway.")
+}
