@@ -114,7 +114,10 @@ data Sight {
 
 fn behind(tab: BrowserTab, button: Str) -> Text {
   tab.click(button)
-  shown = if button == "Logbook" { tab.screen() } else { tab.texts(css("dialog")).join("") }
+
+  // The model number that's offered is random, so this reads just the words and the chosen rank.
+  picked = css("dialog, dialog label:has(:checked)")
+  shown = if button == "Logbook" { tab.screen() } else { tab.texts(picked).join("") }
   tab.press("escape")
   shown
 }
@@ -147,7 +150,7 @@ fn sight(tab: BrowserTab) -> Sight {
   }
 }
 
-test "two models that part at 10:16 give the same page, until the times are posted" {
+test "two models that part at 10:16 give the same page, until the clock gets there" {
   set_time_limit(120s)
   twin = twins[each(0..twins.size)]
   dealt = deal(twin.rank, twin.serial).geyser
@@ -168,9 +171,13 @@ test "two models that part at 10:16 give the same page, until the times are post
 
   for tab in tabs {
     tab.click("Post these times")
-    tab.click("Skip to the result")
+    tab.click("Pause")
+    expect time_shown(tab) == "10:15" and tab.is_visible("All eyes on Old Tardy")
   }
 
+  expect sight(tabs[0]) == sight(tabs[1])
+
+  for tab in tabs { tab.click("Skip to the result") }
   wait(2s)
   (won, lost) = (sight(tabs[0]), sight(tabs[1]))
   expect won.words != lost.words and won.logbook != lost.logbook and won.picker != lost.picker
