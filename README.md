@@ -37,6 +37,7 @@ Each minute, from the top of the hill down, every chamber does this:
 - While the crowd waits, nothing of the model after 10:15 shows, and no hint is given.
 - The first posted time is held to the model's first eruption after 10:15, and so on. A win is just
   three times that are marked "on time". The cutaway's forecast has no part in it.
+- The result is kept back until the clock reaches the third eruption.
 - Posted times can't be changed. A win is for good, and leaving a failed show counts as a miss.
 
 ## Why the geyser was late
@@ -99,8 +100,8 @@ tabs are, and pixels of both canvases. What the canvases' lettering says has onl
 
 A saved game is checked as it's read, for downhill channels, a fair model and a crowd's matching
 cutaway. It holds the model's plumbing, so nothing is hidden from someone who reads the browser's
-storage. Once the times are posted, a reload or the New geyser dialog can tell the result before the
-hour has played.
+storage. Once the times are posted, a reload or another tab shows the result at once, as "Skip to the
+result" does.
 
 ## The code
 

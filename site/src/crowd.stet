@@ -41,7 +41,7 @@ pub view Show(on.next) {
       <h2>"All eyes on Old Tardy"</h2>
       <Outcomes now={playback.minute}/>
       <button on.click={showtime.skip_to_result()}>"Skip to the result"</button>
-    } else if session.current.is_won() {
+    } else if showtime.is_celebrating {
       <Triumph/>
       <button class="primary" on.click={on.next()}>"Try another geyser"</button>
     } else {

@@ -1,6 +1,6 @@
 // One puzzle from start to finish: study the model, call the crowd, and post the times.
 import json { Json }
-import ./dealer { Model, Rank }
+import ./dealer { Model }
 import ./notebook { Notebook, Trial }
 import ./plumbing { Chamber, Plumbing, Site }
 import ./pours { Pour, hour }
@@ -229,11 +229,6 @@ pub fn Game.stars(self) -> Int {
   claim result == 3 - (@hints + @misses) or (result == 1 and @hints + @misses > 2)
 
   max(3 - @hints - @misses, 1)
-}
-
-// A win is followed by a harder model, while there is one.
-pub fn Game.suggested_rank(self) -> Rank {
-  if @is_won() { Rank.all.get(Int(@model.rank) + 1) else @model.rank } else { @model.rank }
 }
 
 pub Stage is Json

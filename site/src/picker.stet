@@ -4,9 +4,16 @@ import ./dealer { Rank, Serial }
 import ./drafting
 import ./playback
 import ./session
+import ./showtime
+
+// A win is followed by a harder model, while there is one.
+fn suggested_rank() -> Rank {
+  rank = session.current.model.rank
+  if showtime.is_celebrating { Rank.all.get(Int(rank) + 1) else rank } else { rank }
+}
 
 pub view Picker(on.close) {
-  var rank = session.current.suggested_rank()
+  var rank = suggested_rank()
   var serial: Serial? = Serial.of(1 + Random.below(999))
 
   fn start() {
@@ -20,7 +27,7 @@ pub view Picker(on.close) {
     <form on.submit={start()}>
       // With the focus in a field, one Enter too many would wipe the game.
       <h2 tabindex="-1" autofocus>"New geyser"</h2>
-      if not session.current.is_won() { <p>"This wipes your trials and your cutaway."</p> }
+      if not showtime.is_celebrating { <p>"This wipes your trials and your cutaway."</p> }
       <div class="ranks" role="radiogroup" aria-label="Rank">
         for choice in Rank.all {
           <label>

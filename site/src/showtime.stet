@@ -10,6 +10,9 @@ pub var picks: List<Int?> = [none, none, none]
 // The result is settled as soon as the times are posted, but is kept back while the hour plays.
 pub var is_in_suspense = false
 
+// Views ask this and not the game, which would tell of a win too soon.
+pub live is_celebrating = session.current.is_won() and not @is_in_suspense
+
 pub live times: List<Int> = match session.current.stage {
   :studying => []
   :waiting(_) => @picks.filter_map(pick => pick).sorted()
@@ -67,7 +70,6 @@ pub fn end() {
 // How far the chalkboard has dropped to uncover the real chambers, from 0 to 1.
 var board_drop = 0.0
 
-live is_celebrating = session.current.is_won() and not @is_in_suspense
 pub live uncovered = if @is_celebrating { @board_drop } else { 0.0 }
 
 task drop_board {
