@@ -24,6 +24,21 @@ test "reloading neither changes the crowd's cups nor takes back a wrong schedule
   expect tab.is_visible("The crowd is not impressed")
 }
 
+test "a time that's been picked outlasts a reload" {
+  tab = open_show()
+  tab.type("First", "10:20")
+  tab.reload()
+  expect tab.value("First") == "20"
+}
+
+test "a time that was picked for one crowd isn't offered to the next, which another tab calls" {
+  (first, second) = (open_show(), open_game())
+  first.type("First", "10:20")
+  second.click("Send them away for now")
+  second.click("Call the crowd")
+  expect first.value("First") == ""
+}
+
 test "a game that the first release saved still opens" {
   text = `{"model":{"rank":"junior","serial":1,"geyser":{"chambers":[{"capacity":3,`
     + `"flame":"medium","spring":2,"outlet":"old_tardy"},null,null,null,{"capacity":8,`
