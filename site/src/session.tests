@@ -1,4 +1,4 @@
-import test_tabs { css, open_blank_tab }
+import test_tabs { BrowserTab, css, open_blank_tab }
 import ./player { choose_tab, draw_true_cutaway, matched_lanes, open_game, open_saved, open_show }
 import ./samples { fooled }
 
@@ -65,6 +65,53 @@ test "two tabs work on one game, and neither can undo the other's work" {
   choose_tab(second, "Trial 1")
   second.click("Discard trial")
   expect first.texts(css(".trials [aria-selected=true]")) == ["Untouched"]
+}
+
+// All that the page says, with the clock, the trial and the site put to the same place in every
+// tab.
+fn work_shown(tab: BrowserTab) -> Text {
+  tab.click("Rewind")
+  if tab.is_visible("New trial") {
+    tab.click(css(".trials [role=tab]:last-child"))
+    choose_tab(tab, "Pipsqueak")
+  }
+
+  // Each tab has its own steps to undo.
+  tab.screen().replace("[Undo]", "[Undo, disabled]")
+}
+
+type Move = draw | pour | call | pick(field: Text, time: Text) | send_away | post | return_to_bench
+
+fn make(tab: BrowserTab, move: Move) {
+  match move {
+    :draw => draw_true_cutaway(tab)
+    :pour => player.pour(tab, "hot", "Sputter", 9)
+    :call => tab.click("Call the crowd")
+    :pick(field, time) => tab.type(field, time)
+    :send_away => tab.click("Send them away for now")
+    :post => {
+      tab.click("Post these times")
+      tab.click("Skip to the result")
+    }
+    :return_to_bench => tab.click("Back to the bench")
+  }
+}
+
+test "after each move of a game, another tab shows the same work, and so does a reload" {
+  set_time_limit(120s)
+  tabs = [open_game(), open_game()]
+  moves: List<Move> = [
+    :draw, :pour, :call, :pick("First", "10:20"), :send_away, :pour, :call, :pick("Third", "10:18"),
+    :pick("First", "10:16"), :pick("Second", "10:17"), :post, :return_to_bench, :call,
+  ]
+  for nth, move in moves {
+    (mover, other) = (tabs[nth % 2], tabs[1 - nth % 2])
+    make(mover, move)
+    shown = work_shown(mover)
+    expect work_shown(other) == shown
+    mover.reload()
+    expect work_shown(mover) == shown
+  }
 }
 
 test "a hint that's accepted after another tab has called the crowd gives nothing away" {
