@@ -34,6 +34,7 @@ Each minute, from the top of the hill down, every chamber does this:
 ## The show
 
 - The visitors pour their cups by 10:15, and the clock stops there until the times are posted.
+- The times that you pick are saved with the game, and each crowd starts with none.
 - While the crowd waits, nothing of the model after 10:15 shows, and no hint is given.
 - The first posted time is held to the model's first eruption after 10:15, and so on. A win is just
   three times that are marked "on time". The cutaway's forecast has no part in it.

@@ -73,7 +73,7 @@ view ScheduleForm() {
         {name}
         <select
           value={showtime.picks[nth].map(minute => "{minute}") else ""}
-          on.change={showtime.pick(nth, value.to_int())}
+          on.change={session.pick(nth, value.to_int())}
         >
           <option value="">"–"</option>
           for minute in posting_minute + 1..=hour {

@@ -6,7 +6,8 @@ import ./plumbing { Chamber, Plumbing, Site }
 import ./pours { Pour, hour }
 import ./readings { look_alike }
 import ./show {
-  Posting, Schedule, are_next, has_one_answer, is_fair, judge, mischief, next_three, posting_minute,
+  Pick, Picks, Posting, Schedule, are_next, has_one_answer, is_fair, judge, mischief, next_three,
+  no_picks, posting_minute,
 }
 import ./water { Frame, Hour, run }
 
@@ -17,6 +18,7 @@ pub type Game {
   pub readonly cutaway: Plumbing = Plumbing(),
   pub readonly notebook: Notebook = Notebook(),
   pub readonly stage: Stage = :studying,
+  pub readonly picks: Picks = no_picks,
   pub readonly hints: Size = 0,
   pub readonly misses: Size = 0,
   crowds: Size = 0,
@@ -32,7 +34,9 @@ spec fn is_fair_play(before: Game, after: Game) -> Bool {
     and after.hints >= before.hints
     and after.misses >= before.misses
     and match before.stage {
-      :studying => after.stage is not :posted(_, _) and after.misses == before.misses
+      // No crowd comes to find times that were picked for another.
+      :studying => after.misses == before.misses
+        and (after.stage is :studying or (after.stage is :waiting(_) and after.picks == no_picks))
       // The crowd's cups stay as they were poured, and nothing can be learned or mended meanwhile.
       :waiting(pours) => is_untouched
         and after.notebook == before.notebook
@@ -131,7 +135,14 @@ pub fn Game.call_crowd(edit self) {
 
   if not @can_call_crowd() { return }
   @stage = :waiting(mischief(@model, @cutaway, @crowds))
+  @picks = no_picks
   @crowds += 1
+}
+
+pub fn Game.pick(edit self, nth: Int, minute: Pick?) {
+  require 0 <= nth < 3
+
+  if @stage is :waiting(_) { @picks[nth] = minute }
 }
 
 pub fn Game.post(edit self, times: Schedule) {

@@ -6,7 +6,7 @@ import ./game { Game }
 import ./notebook
 import ./plumbing { Plumbing }
 import ./pours { Pour }
-import ./show { Schedule }
+import ./show { Pick, Schedule }
 import ./water { run }
 
 // Undo forgets its steps when another tab saves, or it would erase that tab's work.
@@ -64,6 +64,8 @@ pub fn redraw(cutaway: Plumbing) { @saved.change(it => it.redraw(cutaway)) }
 pub fn drill() { @saved.change(it => it.drill()) }
 
 pub fn call_crowd() { @saved.change(it => it.call_crowd()) }
+
+pub fn pick(nth: Int, minute: Pick?) { @saved.change(it => it.pick(nth, minute)) }
 
 pub fn post(times: Schedule) { @saved.change(it => it.post(times)) }
 

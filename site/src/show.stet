@@ -9,6 +9,11 @@ import ./water { Frame, run }
 
 pub const posting_minute = 15
 
+// The times that the player has picked so far for the first, second and third eruptions.
+pub type Pick = Int where posting_minute < it <= hour
+pub type Picks = List<Pick?> where it.size == 3
+pub const no_picks: Picks = [none, none, none]
+
 pub type Schedule = List<Int> where it.size == 3 and posting_minute < it[0] < it[1] < it[2] <= hour
 
 spec fn is_in_order(minutes: [Int]) -> Bool {

@@ -3,9 +3,9 @@ import ./pen { progress }
 import ./playback
 import ./pours { hour }
 import ./session
-import ./show { Schedule, posting_minute }
+import ./show { Pick, Schedule, posting_minute }
 
-pub var picks: List<Int?> = [none, none, none]
+pub live picks = session.current.picks
 
 // The result is settled as soon as the times are posted, but is kept back while the hour plays.
 pub var is_in_suspense = false
@@ -29,20 +29,18 @@ pub live known_until = if session.is_crowd_waiting or @is_in_suspense {
 }
 
 pub fn begin() {
-  @picks = [none, none, none]
   session.call_crowd()
   playback.play_from(0)
 }
 
-pub fn pick(nth: Int, minute: Int?) { @picks[nth] = minute }
-
 // Chooses a minute for the first time that's still blank, or blanks it if it was chosen already.
 pub fn pin(minute: Int) {
-  if not session.is_crowd_waiting or minute <= posting_minute { return }
-  if @picks.find_where(it => it == minute) is some(nth) {
-    pick(nth, none)
+  if not session.is_crowd_waiting { return }
+  time = Pick.of(minute) else return
+  if @picks.find_where(it => it == time) is some(nth) {
+    session.pick(nth, none)
   } else if @picks.find_where(it => it is none) is some(nth) {
-    pick(nth, minute)
+    session.pick(nth, time)
   }
 }
 
