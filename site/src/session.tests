@@ -127,6 +127,16 @@ test "a hint that's accepted after another tab has called the crowd gives nothin
     == not is_called
 }
 
+test "a hint that was asked of one geyser costs no star in the next, which another tab deals" {
+  (first, second) = (open_game(), open_game())
+  first.click("Stuck? Drill a core sample")
+  second.click("New geyser")
+  second.click("Geologist")
+  second.click("Set it on the table")
+  first.click("Drill")
+  expect player.saved_game(first).stars() == 3
+}
+
 test "a saved model that breaks the rules isn't played" {
   tab = open_game()
   player.pour(tab, "hot", "Sputter", 9)
