@@ -1,4 +1,7 @@
+import json
 import test_tabs { BrowserTab, css, open_blank_tab }
+import ./dealer { Rank, deal }
+import ./game { Game }
 import ./player { choose_tab, draw_true_cutaway, matched_lanes, open_game, open_saved, open_show }
 import ./samples { fooled }
 
@@ -135,6 +138,22 @@ test "a hint that was asked of one geyser costs no star in the next, which anoth
   second.click("Set it on the table")
   first.click("Drill")
   expect player.saved_game(first).stars() == 3
+}
+
+test "whatever is saved while the hint's question is open, only its own geyser is drilled" {
+  set_time_limit(120s)
+  (rank, serial) = each((Rank.ranger, 28), (Rank.ranger, 29), (Rank.junior, 28))
+  var meanwhile = Game(deal(rank, serial))
+  if each(true, false) { _ = meanwhile.begin_trial() }
+  tab = open_saved(Game(deal(:ranger, 28)))
+  tab.click("Stuck? Drill a core sample")
+  tab.store(:local, "game", json.encode(meanwhile))
+  tab.click("Drill")
+
+  is_same_geyser = (rank, serial) == (Rank.ranger, 28)
+  if is_same_geyser { meanwhile.drill() }
+  expect player.saved_game(tab) == meanwhile
+  expect tab.has_text(css("body"), "is now just as it is in the model.") == is_same_geyser
 }
 
 test "a saved model that breaks the rules isn't played" {
