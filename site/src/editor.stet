@@ -63,8 +63,12 @@ pub view Editor() {
 action offer_hint() {
   skip if running
 
+  asked_about = copy session.current.model
   detail = "It puts right the highest site that's wrong. That costs a star, though never your last."
   if not await dialog.confirm("Drill a core sample?", detail: detail, accept: "Drill") { return }
+
+  // Another tab may have dealt a new geyser while the question was open.
+  if session.current.model != asked_about { return }
   if drafting.drill() is some(site) {
     toasts.show("{site.label} is now just as it is in the model.")
   }
