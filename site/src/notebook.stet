@@ -21,6 +21,11 @@ pub fn Trial.is_matched(self, geyser: Plumbing, cutaway: Plumbing) -> Bool {
 pub type Notebook { pub readonly trials: List<Trial> }
   // The untouched hour is always there to compare with.
   claim @trials.size >= 1 and @trials[0].number == untouched and @trials[0].pours.is_empty()
+  // No two trials share a number, so a cup can't go into the wrong one.
+  // allow(slow-guard): the player begins each trial by hand, so there are few.
+  claim every later in 0..@trials.size {
+    every earlier in 0..later { @trials[earlier].number < @trials[later].number }
+  }
 
 pub fn Notebook.new() -> Notebook { Notebook { trials: [Trial { number: untouched }] } }
 
@@ -99,6 +104,11 @@ pub fn Notebook.take_back(edit self, number: Int, minute: Int, vent: Site) {
 }
 
 pub fn Notebook.tear_out(edit self, number: Int) {
+  claim every trial: Trial {
+    @trials.has(trial)
+      == (old @trials.has(trial) and (trial.number != number or number == untouched))
+  }
+
   page = @page_of(number)
   if page > 0 { _ = @trials.remove(page) }
 }
