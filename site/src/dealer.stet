@@ -41,6 +41,8 @@ fn is_noticeable(geyser: Plumbing, site: Site) -> Bool {
 
 // The same rank and number always give the same model.
 pub fn deal(rank: Rank, serial: Serial) -> Model {
+  claim result.rank == rank and result.serial == serial
+
   var rng = random.stream(serial, Int(rank))
   loop {
     geyser = invent(edit rng, rank)

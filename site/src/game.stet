@@ -1,7 +1,7 @@
 // One puzzle from start to finish: study the model, call the crowd, and post the times.
 import json { Json }
 import ./dealer { Model }
-import ./notebook { Notebook, Trial }
+import ./notebook { Notebook, Trial, is_at, untouched }
 import ./plumbing { Chamber, Plumbing, Site }
 import ./pours { Pour, hour }
 import ./readings { look_alike }
@@ -31,7 +31,7 @@ pub type Game {
 spec fn is_fair_play(before: Game, after: Game) -> Bool {
   is_untouched = after.cutaway == before.cutaway and after.hints == before.hints
   after.model == before.model
-    and after.hints >= before.hints
+    and (after.hints == before.hints or is_hint(before, after))
     and after.misses >= before.misses
     and match before.stage {
       // No crowd comes to find times that were picked for another.
@@ -54,6 +54,12 @@ spec fn is_fair_play(before: Game, after: Game) -> Bool {
     }
 }
 
+// A hint is counted once, and only for a site that was wrong and is now right.
+spec fn is_hint(before: Game, after: Game) -> Bool {
+  after.hints == before.hints + 1
+    and any site: Site { not before.is_right_at(site) and after.is_right_at(site) }
+}
+
 fn is_proven(geyser: Plumbing, cutaway: Plumbing, book: Notebook) -> Bool {
   claim result
     == ((any trial in book.trials { trial.pours.size > 0 }) and every trial in book.trials {
@@ -65,24 +71,62 @@ fn is_proven(geyser: Plumbing, cutaway: Plumbing, book: Notebook) -> Bool {
 
 pub fn Game.new(model: Model) -> Game { Game { model } }
 
+// Nothing has changed but the notebook, and in that only the trial with this number.
+spec fn changes_one_trial(before: Game, after: Game, number: Int) -> Bool {
+  identical(after, Game { ..before, notebook: after.notebook }) and every trial: Trial {
+    trial.number == number or after.notebook.trials.has(trial) == before.notebook.trials.has(trial)
+  }
+}
+
 pub fn Game.begin_trial(edit self) -> Int? {
+  claim if old @stage is :studying {
+    result is some(number)
+      and @notebook.trials == old @notebook.trials + [Trial { number }]
+      and changes_one_trial(old self, self, number)
+  }
+
   if @stage is :studying { @notebook.begin([]) } else { none }
 }
 
 // Returns the number of the trial that the cup went into.
 pub fn Game.pour(edit self, trial: Int, pour: Pour) -> Int {
+  claim changes_one_trial(old self, self, result)
+  claim if @stage is :studying {
+    every other: Pour {
+      @cups(result).has(other)
+        == (other == pour
+          or (old self).cups(trial).has(other) and not is_at(other, pour.minute, pour.vent))
+    }
+  }
+
+  // Only a cup for the untouched hour begins a trial.
+  claim if (old self).notebook.trial(trial).number != untouched { result == trial }
+
   if @stage is :studying { @notebook.pour(trial, pour) } else { trial }
 }
 
 pub fn Game.take_back(edit self, trial: Int, pour: Pour) {
+  claim changes_one_trial(old self, self, trial)
+  claim if @stage is :studying {
+    every other: Pour {
+      @cups(trial).has(other)
+        == ((old self).cups(trial).has(other) and not is_at(other, pour.minute, pour.vent))
+    }
+  }
+
   if @stage is :studying { @notebook.take_back(trial, pour.minute, pour.vent) }
 }
 
 pub fn Game.tear_out(edit self, trial: Int) {
+  claim changes_one_trial(old self, self, trial)
+  claim if @stage is :studying { @notebook.trial(trial).number == untouched }
+
   if @stage is :studying { @notebook.tear_out(trial) }
 }
 
 pub fn Game.redraw(edit self, cutaway: Plumbing) {
+  claim if old @stage is :studying { identical(self, Game { ..old self, cutaway }) }
+
   if @stage is :studying { @cutaway = cutaway }
 }
 
@@ -108,6 +152,17 @@ pub fn Game.drill(edit self) {
     identical(self, old self)
   }
 
+  // It spoils none of the player's work, and gives away nothing about another site. It only digs a
+  // plain chamber there if the mended channel needs one to end in.
+  claim identical(self, Game { ..old self, cutaway: @cutaway, hints: @hints })
+  claim if (old self).site_to_drill() is some(site) {
+    every other: Site {
+      was = old @cutaway.at(other)
+      is_new_end = was is none and @cutaway.at(site)?.outlet == other
+      other == site or @cutaway.at(other) == if is_new_end { Chamber {} } else { was }
+    }
+  }
+
   site = @site_to_drill() else return
   @cutaway = corrected(@cutaway, site, @model.geyser.at(site))
   @hints += 1
@@ -125,7 +180,8 @@ pub fn Game.can_call_crowd(self) -> Bool {
 
 // Each crowd pours its own cups, so a show can't be rehearsed by sending the last one away.
 pub fn Game.call_crowd(edit self) {
-  claim if (old self).can_call_crowd() {
+  claim @cutaway == old @cutaway and @notebook == old @notebook and @hints == old @hints
+  claim if old @stage is :studying and is_proven(@model.geyser, @cutaway, @notebook) {
     @stage is :waiting(pours)
       and (pours.is_empty() or next_three(@model.geyser, pours).size == 3)
       and every pour in pours { pour.minute <= 15 }
@@ -141,6 +197,10 @@ pub fn Game.call_crowd(edit self) {
 
 pub fn Game.pick(edit self, nth: Int, minute: Pick?) {
   require 0 <= nth < 3
+  claim identical(self, Game { ..old self, picks: @picks })
+  claim every other in 0..3 {
+    @picks[other] == if other == nth and @stage is :waiting(_) { minute } else { old @picks[other] }
+  }
 
   if @stage is :waiting(_) { @picks[nth] = minute }
 }

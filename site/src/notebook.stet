@@ -60,7 +60,7 @@ pub fn Notebook.begin(edit self, pours: List<Pour>) -> Int {
   number
 }
 
-spec fn is_at(pour: Pour, minute: Int, vent: Site) -> Bool {
+pub spec fn is_at(pour: Pour, minute: Int, vent: Site) -> Bool {
   pour.minute == minute and pour.vent == vent
 }
 
