@@ -19,6 +19,17 @@ It's written in Stet, whose pages are experimental, and it has only been tried i
     stet prove --thorough
     stet test --thorough --scripts    # needs Node 22.15 or later, and Chromium
 
+## Open questions for the owner
+
+- **Should a wrong cutaway be able to win?** It can, if it matches the player's trials and forecasts
+  Old Tardy's three times, even when another lane of the show differs. The crowd could look for cups
+  that show up any lane, and a win could ask for the whole hour to match.
+- **Should "Discard trial" be undoable?** It's for good, and doesn't ask. Undo is only for the cutaway.
+- **Should a reload or another tab keep the suspense?** Once the times are posted, they show the result
+  at once, as "Skip to the result" does. They could play the hour from 10:15.
+- **Should a show wait to be played, if less motion has been asked for?** The clock doesn't start by
+  itself at the bench then, but calling the crowd or posting the times starts it.
+
 ## How the water moves
 
 Each minute, from the top of the hill down, every chamber does this:
@@ -84,25 +95,26 @@ those, and all that it draws, is only tested.
 |-|-|-|
 | Every unit is stored, drained or erupted | After every minute, the whole units counted in are just what the springs and the cups so far give, with 3 for each vent and minute that has a cup. They equal those stored, drained and erupted, and none of those is negative. The drained and erupted totals grow by just what left the drain and the vents | The ledger's figures |
 | The water moves as it's described above | For any plumbing and cups, the hour starts dry, and in every minute each site holds, warms, spills and boils just as those rules say, and the drain takes the rest | That laws.stet, which restates the rules for the prover, reads them rightly. Hours with cups are compared with a separate simulation, and with examples worked by hand |
-| A trial has the cups that were poured | Pouring into the notebook adds that cup, in place of any other at its vent and minute, and the water gets the new one. Taking one back removes just that one. Neither changes another trial | That trials' numbers stay apart, tearing one out, and that the page pours into the chosen trial and lists its cups |
+| A trial has the cups that were poured | Pouring adds that cup to the trial, in place of any other at its vent and minute, and the water gets the new one. Taking one back removes just that one, and discarding a trial removes just that trial. None of them changes another trial or the cutaway, and no two trials share a number | That the page pours into the chosen trial and lists its cups |
 | An experiment repeats | Two runs of a geyser that have had the same cups so far are in the same state, whatever is poured later. If no vent has two cups in a minute, their order makes no difference | That the page draws the same timeline again |
 | A model is dealt only if it's fair | Every model has passed two checks on its untouched hour: Old Tardy erupts at least four times, and filling in any one chamber would change a reading. The readings are the vents, rumbles and drain, and filling in a chamber only joins the channels on either side of it | That those two checks are written rightly, and that dealing ends, which is tried for all 3,996 models |
 | Channels run downhill | Every channel ends in a lower chamber or the drain | |
-| The crowd comes only for a matching cutaway | While a crowd is there, some trial has a cup, and the cutaway gives the model's readings in every trial | That the button is lit just then |
-| A show can be won | A crowd that's called pours only by 10:15, and any cups that it pours leave three eruptions to post | That it pours any, that it finds a wrong cutaway's weak spot, and that hints can finish any game. All 3,996 models have three eruptions to post if it pours nothing |
-| A win is three times marked "on time" | Posting keeps the times that were given. A game is won exactly when they're the model's first three eruptions after 10:15 under the crowd's cups, and exactly when all three are marked "on time" at 11:00. Each mark is right at any minute, down to how early or late, and goes only by what has happened by then | That the form posts the times that were picked, and the words of the list and the sign. One show is played with a cutaway whose forecast is wrong |
-| A result stands | No move changes the model, or a crowd's cups or posted times while it's there. None undoes a win, a hint or a miss, and leaving a failed show adds a miss. The stars are three, less those, and at least one. A hint puts right the highest site that's wrong, and is counted | That a reload takes nothing back |
-| Nothing of the model after 10:15 shows while the crowd waits | The hour that the game gives the page is then blank after 10:15, and it gives no answer and no site for a hint. Otherwise that hour is the model's, under the crowd's or the chosen trial's cups | That no view works the future out from the model itself. Three pairs of models that part at 10:16 give the same words, logbook and sampled pixels, and one game of each rank has its timeline read. That the clock stops and the chalkboard stays up is checked after each event of every page test |
+| The crowd comes only for a matching cutaway | While a crowd is there, some trial has a cup, and the cutaway gives the model's readings in every trial. Whenever that's so, a crowd that's called comes, and leaves the trials and the cutaway as they were | That the button is lit just then |
+| A show can be won | A crowd that's called pours only by 10:15, and any cups that it pours leave three eruptions to post | That it pours any, that it finds the weak spot of one wrong cutaway (it doesn't find every one's), and that hints can finish any game. All 3,996 models have three eruptions to post if it pours nothing |
+| A win is three times marked "on time" | Each crowd comes with no times picked. Posting keeps the times that were given. A game is won exactly when they're the model's first three eruptions after 10:15 under the crowd's cups, and exactly when all three are marked "on time" at 11:00. Each mark is right at any minute, down to how early or late, and goes only by what has happened by then | That the form posts the times that were picked, and the words of the list and the sign. One show is played with a cutaway whose forecast is wrong |
+| A result stands | No move changes the model, or a crowd's cups or posted times while it's there. None undoes a win, a hint or a miss, and leaving a failed show adds a miss. The stars are three, less those, and at least one. A hint puts right the highest site that's wrong, and is counted. It changes no trial and no other site, but to dig a plain chamber for its channel to end in. No move counts a hint without putting a site right | That a reload takes nothing back, and that a hint is given only for the geyser that it was asked about |
+| Nothing of the model after 10:15 shows while the crowd waits | The hour that the game gives the page is then blank after 10:15, and it gives no answer and no site for a hint. Otherwise that hour is the model's, under the crowd's or the chosen trial's cups | That no view works the future out from the model itself. Three pairs of models that part at 10:16 give the same words, logbook and sampled pixels at 10:15, before and after the times are posted, and one game of each rank has its timeline read. That the clock stops and the chalkboard stays up is checked after each event of every page test |
 | A chamber is blamed exactly when its boiling changes Old Tardy's times | A chamber above Old Tardy is found to blame exactly when putting out its flame adds or removes a minute in which Old Tardy erupts in the untouched hour. A chamber whose flame is out fills and spills as usual, and never boils | The paragraph's names, order and figures. All 3,996 models are compared with a separate simulation |
+| The player's work isn't lost by accident | | That after each move of one game, a reload and a second tab show the same work. That a second Enter on a button costs nothing, and that the arrow keys in "Spills into" dig nothing on their way |
 | Models and saved games outlast a release | | That all 3,996 models are the first release's, and that a game which it saved opens |
 
 Page tests play the game through its controls, and read back its words, its figures, where its
 tabs are, and pixels of both canvases. What the canvases' lettering says has only been checked by eye.
 
-A saved game is checked as it's read, for downhill channels, a fair model and a crowd's matching
-cutaway. It holds the model's plumbing, so nothing is hidden from someone who reads the browser's
-storage. Once the times are posted, a reload or another tab shows the result at once, as "Skip to the
-result" does.
+A saved game is checked as it's read, for downhill channels, a fair model, trials in order and a
+crowd's matching cutaway. One that fails is passed over without a word, and Junior ranger No. 1 is
+dealt. A save holds the model's plumbing, so nothing is hidden from someone who reads the browser's
+storage.
 
 ## The code
 
