@@ -99,14 +99,19 @@ pub fn Game.pour(edit self, trial: Int, pour: Pour) -> Int {
     }
   }
 
-  // Only a cup for the untouched hour begins a trial.
-  claim if (old self).notebook.trial(trial).number != untouched { result == trial }
+  // A cup for the untouched hour begins a trial, and no other does.
+  claim if (old self).notebook.trial(trial).number != untouched {
+    result == trial
+  } else {
+    every kept in old @notebook.trials { @notebook.trials.has(kept) }
+  }
 
   if @stage is :studying { @notebook.pour(trial, pour) } else { trial }
 }
 
 pub fn Game.take_back(edit self, trial: Int, pour: Pour) {
   claim changes_one_trial(old self, self, trial)
+  claim @notebook.trials.size == old @notebook.trials.size
   claim if @stage is :studying {
     every other: Pour {
       @cups(trial).has(other)
