@@ -9,6 +9,8 @@ hidden chambers fill, warm and spill into one another. This page is a puzzle abo
    cutaway runs beside the model, and its eruptions are outlined over the real ones.
 3. **Post the schedule.** Once it matches every trial, call the crowd. They pour cups of their own,
    and you post Old Tardy's next three eruptions. If you're right, the chalkboard comes down.
+4. **Make it punctual.** In Clockwork, pour as few cups as you can to keep Old Tardy to the ranger's
+   timetable, and earn a medal.
 
 There are four ranks, with two to five chambers, and 999 numbered models in each. The game is saved
 in the browser.
@@ -18,17 +20,6 @@ It's written in Stet, whose pages are experimental, and it has only been tried i
     stet run --watch                  # serves the page
     stet prove --thorough
     stet test --thorough --scripts    # needs Node 22.15 or later, and Chromium
-
-## Open questions for the owner
-
-- **Should a wrong cutaway be able to win?** It can, if it matches the player's trials and forecasts
-  Old Tardy's three times, even when another lane of the show differs. The crowd could look for cups
-  that show up any lane, and a win could ask for the whole hour to match.
-- **Should "Discard trial" be undoable?** It's for good, and doesn't ask. Undo is only for the cutaway.
-- **Should a reload or another tab keep the suspense?** Once the times are posted, they show the result
-  at once, as "Skip to the result" does. They could play the hour from 10:15.
-- **Should a show wait to be played, if less motion has been asked for?** The clock doesn't start by
-  itself at the bench then, but calling the crowd or posting the times starts it.
 
 ## How the water moves
 
@@ -49,7 +40,9 @@ Each minute, from the top of the hill down, every chamber does this:
 - While the crowd waits, nothing of the model after 10:15 shows, and no hint is given.
 - The first posted time is held to the model's first eruption after 10:15, and so on. A win is just
   three times that are marked "on time". The cutaway's forecast has no part in it.
-- The result is kept back until the clock reaches the third eruption.
+- The result is kept back until the clock reaches the third eruption. A reload or another tab shows it
+  at once.
+- Calling the crowd or posting the times starts the clock, even if less motion has been asked for.
 - Posted times can't be changed. A win is for good, and leaving a failed show counts as a miss.
 
 ## Why the geyser was late
@@ -64,10 +57,31 @@ flame out, a chamber fills and spills as usual, and never boils.
   nothing away, so there's no such figure unless a vent is named.
 - The waits are the shortest and longest between Old Tardy's eruptions in the untouched hour.
 
+## Clockwork
+
+- It's offered once a win has been shown, and never changes the stars, show, trials or cutaway.
+- The timetable is Old Tardy's first untouched eruption, and then one after each shortest wait: five
+  times, or as many as fit by 11:00. It's kept when Old Tardy's first eruptions are exactly those.
+- The panel and the flags mark every time at once, and one whose eruption never comes is "overdue".
+  The sign marks them as the clock passes, as it does at the bench.
+- Par is the fewest cups that can keep the timetable. The tray holds three more. With none left, a
+  pour is refused unless it replaces the cup at that vent and minute.
+- Whenever the cups keep the timetable, they earn gold at par, silver at one over, and otherwise
+  bronze. Every cup on the table counts, and the best medal stays.
+- "Show me how" asks first, and then replaces the cups with a set at par. No medal is earned or
+  bettered afterward in that game.
+- The cups, the medal, having been shown how and being in Clockwork are all saved with the game, so a
+  reload or another tab opens there. A tab whose show is still playing stays in it until the result,
+  and says nothing of Clockwork, even in New geyser's warning.
+- Each visit starts with the clock stopped at 10:00, and "Back to the show" puts it back where it was.
+
 ## The timeline and its tabs
 
 - At the bench, pink lines and their labels show how far each eruption moved from the untouched hour.
-  They're left off from the moment that the crowd is called until you're back at the bench.
+  They're left off from the moment that the crowd is called until you're back at the bench, and in
+  Clockwork. No label covers another, or a cup.
+- A flag is a pennant until its time is marked. It then has a tick for "on time", and a cross for any
+  other mark, "overdue" included.
 - Whenever a trial becomes the chosen one or its cups change, its tab is brought wholly into view,
   and the page doesn't move. The row stays at the window's edge when the page is scrolled past it.
 - When the tabs don't all fit, an arrow at each end scrolls the row, and is lit while there are more
@@ -78,7 +92,7 @@ flame out, a chamber fills and spills as usual, and never boils.
 - "The next three eruption times" are Old Tardy's, after 10:15, and have to be right to the minute.
 - "Matching behavior" means the same eruptions, rumbles and drain flow in every minute of every
   trial in the notebook. The cutaway needn't be the model's own plumbing. A trial can be discarded,
-  but the crowd tries 40 sets of cups for one that the cutaway forecasts wrongly.
+  for good, but the crowd tries 40 sets of cups for one that the cutaway forecasts wrongly.
 - "Erupts repeatedly" means that Old Tardy erupts at least four times in the untouched hour.
 - A vent takes one cup a minute, so a second replaces the first. A cup in a vent that has no chamber
   runs to the drain.
