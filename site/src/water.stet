@@ -63,6 +63,14 @@ fn settled(before: Pool, chamber: Chamber, inflow: Int, cup: Cup?, is_lit: Bool 
   }
 }
 
+// All of a chamber's past that has any bearing on its future.
+pub data Level { water: Int = 0, degrees: Degrees = cold } where 0 <= water <= 9
+
+// The chamber's next minute, for code that tries many and keeps no books.
+pub fn Level.next(self, chamber: Chamber, inflow: Int, cup: Cup?) -> Pool {
+  settled(Pool { water: @water, degrees: @degrees }, chamber, inflow, cup)
+}
+
 // The most that can come in during a minute. It's what shows that no total can overflow.
 const most_inflow = site_count * (2 + cup_units)
 
