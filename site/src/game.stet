@@ -1,7 +1,10 @@
-// One puzzle from start to finish: study the model, call the crowd, and post the times.
+// One puzzle from start to finish: study the model, call the crowd, post the times, and then make
+// it punctual.
 import json { Json }
+import ./clockwork { Clockwork }
 import ./dealer { Model }
 import ./notebook { Notebook, Trial, is_at, untouched }
+import ./par { Par }
 import ./plumbing { Chamber, Plumbing, Site }
 import ./pours { Pour, hour }
 import ./readings { look_alike }
@@ -21,6 +24,8 @@ pub type Game {
   pub readonly picks: Picks = no_picks,
   pub readonly hints: Size = 0,
   pub readonly misses: Size = 0,
+  pub readonly clockwork: Clockwork = Clockwork(),
+  pub readonly is_in_clockwork: Bool = false,
   crowds: Size = 0,
 }
   // A crowd is only ever there for a cutaway that matches every trial.
@@ -33,6 +38,9 @@ spec fn is_fair_play(before: Game, after: Game) -> Bool {
   after.model == before.model
     and (after.hints == before.hints or is_hint(before, after))
     and after.misses >= before.misses
+    // Clockwork is shut until the game is won.
+    and (before.is_won()
+      or (after.clockwork == before.clockwork and after.is_in_clockwork == before.is_in_clockwork))
     and match before.stage {
       // No crowd comes to find times that were picked for another.
       :studying => after.misses == before.misses
@@ -46,12 +54,16 @@ spec fn is_fair_play(before: Game, after: Game) -> Bool {
           :waiting(same) | :posted(same, _) => same == pours
         }
       // A win is for good, and the only way out of a failed show counts as a miss.
-      :posted(_, _) => after == before
+      :posted(_, _) => changes_only_clockwork(before, after)
         or (not before.is_won()
           and is_untouched
           and after.stage is :studying
           and after.misses == before.misses + 1)
     }
+}
+
+spec fn changes_only_clockwork(before: Game, after: Game) -> Bool {
+  after == Game { ..before, clockwork: after.clockwork, is_in_clockwork: after.is_in_clockwork }
 }
 
 // A hint is counted once, and only for a site that was wrong and is now right.
@@ -305,6 +317,31 @@ pub fn Game.stars(self) -> Int {
   claim result == 3 - (@hints + @misses) or (result == 1 and @hints + @misses > 2)
 
   max(3 - @hints - @misses, 1)
+}
+
+pub fn Game.enter_clockwork(edit self) {
+  if @is_won() { @is_in_clockwork = true }
+}
+
+pub fn Game.leave_clockwork(edit self) {
+  if @is_won() { @is_in_clockwork = false }
+}
+
+// Par is slow to find, so the page keeps it, and it may be for a geyser that has since been
+// replaced.
+fn Game.can_play_for(self, par: Par) -> Bool { @is_won() and par.geyser == @model.geyser }
+
+// Returns whether the cup went in.
+pub fn Game.pour_from_tray(edit self, par: Par, pour: Pour) -> Bool {
+  @can_play_for(par) and @clockwork.pour(par, pour)
+}
+
+pub fn Game.return_to_tray(edit self, par: Par, pour: Pour) {
+  if @can_play_for(par) { @clockwork.take_back(par, pour) }
+}
+
+pub fn Game.show_how(edit self, par: Par) {
+  if @can_play_for(par) { @clockwork.show_how(par) }
 }
 
 pub Stage is Json

@@ -1,6 +1,6 @@
 import ./by_hand { work_out }
 import ./dealer { Rank, Serial, deal }
-import ./samples { fooled }
+import ./samples { fooled, won }
 
 const splash = Pour { minute: 5, vent: :pipsqueak, cup: :cold }
 
@@ -94,4 +94,29 @@ test "the times are held to the model, even if the cutaway forecasts others" {
   game.post(if trusts_cutaway { forecast(game) } else { [real[0], real[1], real[2]] })
   expect game.is_won() == not trusts_cutaway
   expect game.verdict(60).all(row => row.outcome is :on_time) == not trusts_cutaway
+}
+
+fn try_clockwork(edit game: Game, par: Par) {
+  game.enter_clockwork()
+  _ = game.pour_from_tray(par, splash)
+  game.return_to_tray(par, Pour { ..splash, minute: 9 })
+  game.show_how(par)
+}
+
+test "Clockwork is shut at the bench, in front of the crowd and after a failed show" {
+  var game = ready()
+  moves = each(0..3)
+  if moves >= 1 { game.call_crowd() }
+  if moves == 2 { game.post([20, 30, 42]) }
+  before = copy game
+  try_clockwork(edit game, Par(game.model.geyser))
+  expect game == before
+}
+
+test "Clockwork changes nothing else of a won game, and takes no other geyser's par" {
+  var game = won(:junior, 1)
+  serial = each(1, 2)
+  try_clockwork(edit game, Par(deal(:junior, serial).geyser))
+  expect game.is_in_clockwork and (game.clockwork == Clockwork()) == (serial == 2)
+  expect Game { ..game, clockwork: Clockwork(), is_in_clockwork: false } == won(:junior, 1)
 }
