@@ -7,11 +7,12 @@ import ./pen {
 }
 import ./pours { Pour, hour }
 import ./readings { Burst, Lane, bursts, times }
+import ./show { Outcome, Posting }
 import ./water { Hour }
 import ./words { clock }
 
 const delay_color = "#ffa9c0"
-const flag_color = "#8fe0a0"
+const flag_size = 15.0
 const margin = 12.0
 pub const ruler_height = 22.0
 
@@ -33,7 +34,8 @@ pub data Chart {
   cups: List<Pour>,
   // In a show, the model's readings after this minute are still a secret.
   known_until: Int,
-  posted: List<Int>,
+  // The posted times in order, with the marks that they've been given so far.
+  flags: List<Posting>,
 }
 
 pub fn minute_at(x: F64, width: F64) -> Int {
@@ -80,6 +82,8 @@ pub fn paint(pen: Pen, width: F64, chart: Chart, now: F64) {
     top += lane_height(lane)
   }
 
+  paint_flags(pen, width, chart.flags)
+
   x = x_of(now, width)
   line(pen, [Point(x, ruler_height), Point(x, height)], "#ffffff99", 1.0)
 }
@@ -98,6 +102,7 @@ fn paint_ruler(pen: Pen, width: F64, height: F64) {
 
 fn paint_lane(pen: Pen, strip: Strip, chart: Chart) {
   line(pen, [Point(0.0, strip.top), Point(strip.width, strip.top)], "#ffffff22", 1.0)
+  if strip.lane == :old_tardy { paint_poles(pen, strip, chart.flags) }
   for burst in bursts(chart.real, chart.untouched, strip.lane) {
     if burst.minute <= chart.known_until { paint_real(pen, strip, burst, chart.marks_delays) }
   }
@@ -111,14 +116,51 @@ fn paint_lane(pen: Pen, strip: Strip, chart: Chart) {
   }
 }
 
-// A flag marks each posted time, and each eruption that the cutaway still expects has its time.
-fn paint_forecast(pen: Pen, strip: Strip, chart: Chart) {
-  for minute in chart.posted {
-    tip = Point(strip.x(minute), ruler_height + 2.0)
-    line(pen, [tip, Point(tip.x, strip.floor())], flag_color, 2.0)
-    shape(pen, [tip, tip + Point(14.0, 6.0), tip + Point(0.0, 12.0)], flag_color)
+table flag_color(outcome: Outcome) -> Str {
+  :awaited or :on_time => "#8fe0a0"
+  else => "#ff9d85"
+}
+
+fn paint_poles(pen: Pen, strip: Strip, flags: [Posting]) {
+  for flag in flags {
+    tip = Point(strip.x(flag.minute), ruler_height + 2.0)
+    line(pen, [tip, Point(tip.x, strip.floor())], flag_color(flag.outcome), 2.0)
+  }
+}
+
+// A flag flies lower if the one before it would hide its mark.
+fn paint_flags(pen: Pen, width: F64, flags: [Posting]) {
+  var above = List<Point>()
+  for flag in flags {
+    var corner = Point(min(x_of(F64(flag.minute), width), width - flag_size), ruler_height + 1.0)
+    while above.any(it => it.y == corner.y and corner.x - it.x <= flag_size) {
+      corner.y += flag_size + 1.0
+    }
+
+    paint_flag(pen, corner, flag.outcome)
+    above.push(corner)
+  }
+}
+
+// It's a pennant until its time is marked, and then has a tick or a cross.
+fn paint_flag(pen: Pen, corner: Point, outcome: Outcome) {
+  color = flag_color(outcome)
+  if outcome is :awaited {
+    shape(pen, [Point(0.0, 1.0), Point(14.0, 7.0), Point(0.0, 13.0)].map(it => corner + it), color)
+    return
   }
 
+  box(pen, corner, flag_size, flag_size, color, radius: 2.0)
+  if outcome is :on_time {
+    line(pen, [Point(3.5, 8.0), Point(6.5, 11.5), Point(12.0, 3.5)].map(it => corner + it), slate, 2.2)
+  } else {
+    line(pen, [corner + Point(3.5, 3.5), corner + Point(11.5, 11.5)], slate, 2.2)
+    line(pen, [corner + Point(3.5, 11.5), corner + Point(11.5, 3.5)], slate, 2.2)
+  }
+}
+
+// Each eruption that the cutaway still expects has its time.
+fn paint_forecast(pen: Pen, strip: Strip, chart: Chart) {
   for minute in times(chart.drawn, :old_tardy).filter(it => it > chart.known_until) {
     label = if strip.is_roomy() { clock(minute) } else { ":{(minute % 60).zero_pad(2)}" }
     at = Point(strip.x(minute) - strip.bar_width() - 2.0, strip.top + 20.0)

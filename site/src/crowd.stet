@@ -1,9 +1,8 @@
 // The panels for calling the crowd, posting the times and hearing how it went.
 import icons { Icon }
-import ./playback
 import ./pours { hour }
 import ./session
-import ./show { posting_minute }
+import ./show { Posting, posting_minute }
 import ./showtime
 import ./words { clock, cup_name }
 
@@ -39,14 +38,14 @@ pub view Show(on.next) {
       <ScheduleForm/>
     } else if showtime.is_in_suspense {
       <h2>"All eyes on Old Tardy"</h2>
-      <Outcomes now={playback.minute}/>
+      <Outcomes marks={showtime.marks}/>
       <button on.click={showtime.skip_to_result()}>"Skip to the result"</button>
     } else if showtime.is_celebrating {
       <Triumph/>
       <button class="primary" on.click={on.next()}>"Try another geyser"</button>
     } else {
       <h2 tabindex="-1" autofocus>"The crowd is not impressed"</h2>
-      <Outcomes now={hour}/>
+      <Outcomes marks={showtime.marks}/>
       <p>
         "That costs a star, though never your last. The visitors' cups will go in your notebook "
         "as a new trial, so you can see what went wrong."
@@ -90,9 +89,9 @@ view ScheduleForm() {
   <button class="ghost" on.click={showtime.end()}>"Send them away for now"</button>
 }
 
-view Outcomes(now: Int) {
+view Outcomes(marks: [Posting]) {
   <ol class="outcomes" aria-live="polite">
-    for row in session.current.verdict(now) key row.minute {
+    for row in marks key row.minute {
       <li class.met={row.outcome is :on_time}>
         <b>{clock(row.minute)}</b> " {words.outcome(row.outcome)}"
       </li>
@@ -105,7 +104,7 @@ view Triumph() {
 
   <h2 tabindex="-1" autofocus>"Right on time!"</h2>
   <div class="stars" role="img" aria-label="{@stars} of 3 stars">{words.stars(@stars)}</div>
-  <Outcomes now={hour}/>
+  <Outcomes marks={showtime.marks}/>
   <h3>"Why the geyser was late"</h3>
   <p class="why">{words.why_late(session.current.model)}</p>
 }

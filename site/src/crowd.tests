@@ -3,8 +3,8 @@
 import test_tabs { BrowserTab, TestColor, css, role, wait }
 import ./dealer { Rank, Serial }
 import ./player {
-  draw_true_cutaway, is_water, matched_lanes, minutes_painted, open_game, open_saved, open_show,
-  post, pour, sign, tabletop_color, time_shown, timeline_x,
+  draw_true_cutaway, flag, is_water, matched_lanes, minutes_painted, open_game, open_saved,
+  open_show, post, pour, sign, tabletop_color, time_shown, timeline_x,
 }
 import ./samples { fooled, solved, won }
 
@@ -88,6 +88,31 @@ test "a click on the timeline plants a flag or pulls it up, but not in the past 
   for minute in [15, 20, 25, 42, 50, 25, 32] { click_minute(tab, minute) }
   expect sign(tab) == "10:20, 10:32, 10:42" and tab.value("Second") == "32"
   expect minutes_painted(tab, 30.0, color => color.g > 200 and color.b < 180) == [20, 32, 42]
+}
+
+test "a flag shows a hit or a miss once its time is marked, and never before" {
+  tab = open_show()
+  post(tab, ["10:20", "10:30", "10:42"])
+  for (minute, looks) in [
+    (15, ["pennant", "pennant", "pennant"]), (19, ["pennant", "pennant", "pennant"]),
+    (20, ["tick", "pennant", "pennant"]), (30, ["tick", "pennant", "pennant"]),
+    (31, ["tick", "cross", "pennant"]), (41, ["tick", "cross", "pennant"]),
+    (16, ["pennant", "pennant", "pennant"]), (42, ["tick", "cross", "tick"]),
+  ] {
+    tab.type("Time", "{minute}")
+    expect [20, 30, 42].map(posted => flag(tab, posted)).join(" ") == looks.join(" ")
+    expect outcomes(tab).map(row => row.size > 5) == looks.map(look => look != "pennant")
+  }
+
+  corners = [20, 30, 42].map(it => tab.color_at(css("#timeline"), timeline_x(tab, it) + 7.0, 24.5))
+  expect corners.map(color => color.g > color.r) == [true, false, true]
+}
+
+test "flags a minute apart, or at 11:00, don't hide each other's marks" {
+  tab = open_show()
+  post(tab, ["10:20", "10:21", "11:00"])
+  tab.click("Skip to the result")
+  expect [flag(tab, 20), flag(tab, 21, drop: 1), flag(tab, 60)] == ["tick", "cross", "cross"]
 }
 
 test "a crowd that's sent away takes its cups and the chosen times with it" {

@@ -52,6 +52,23 @@ pub fn minutes_painted(tab: BrowserTab, y: F64, is_wanted: fn(TestColor) -> Bool
   found
 }
 
+// How the flag at a minute looks, going by the shapes on it and not by its color. `drop` is how many
+// flags it has had to fly below.
+pub fn flag(tab: BrowserTab, minute: Int, drop: Int = 0) -> Text {
+  left = min(timeline_x(tab, minute), tab.bounding_box(css("#timeline")).width - 15.0)
+  top = 23.0 + 16.0 * F64(drop)
+  is_light = [(13.0, 13.5), (4.0, 4.0), (6.5, 11.0), (3.0, 7.0)].map(((x, y)) => {
+    tab.color_at(css("#timeline"), left + x, top + y).g > 120
+  })
+
+  match is_light {
+    [false, true, _, true] => "pennant"
+    [true, true, false, _] => "tick"
+    [true, false, _, _] => "cross"
+    else => "none"
+  }
+}
+
 pub fn is_water(color: TestColor) -> Bool { color.r < 120 and color.b > 200 }
 
 // The color at a point of the tabletop's picture, which is 960 across whatever its size on screen.

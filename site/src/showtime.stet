@@ -3,7 +3,7 @@ import ./pen { progress }
 import ./playback
 import ./pours { hour }
 import ./session
-import ./show { Pick, Schedule, posting_minute }
+import ./show { Pick, Posting, Schedule, posting_minute }
 
 pub live picks = session.current.picks
 
@@ -26,6 +26,13 @@ pub live known_until = if session.is_crowd_waiting or @is_in_suspense {
   max(playback.minute, posting_minute)
 } else {
   hour
+}
+
+// The times, marked by as much of the hour as has been seen.
+pub live marks = if session.is_crowd_waiting {
+  @times.map(minute => Posting { minute, outcome: :awaited })
+} else {
+  session.current.verdict(@known_until)
 }
 
 pub fn begin() {

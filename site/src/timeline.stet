@@ -69,7 +69,7 @@ view Plot() {
     marks_delays: session.is_studying,
     cups: session.cups,
     known_until: showtime.known_until,
-    posted: showtime.times,
+    flags: showtime.marks,
   }
 
   fn press(minute: Int) {
