@@ -11,9 +11,11 @@ import ./guide { Guide }
 import ./keys
 import ./logbook { Ledger, Logbook }
 import ./picker { Picker }
+import ./punctual { Punctual }
 import ./session
 import ./tabletop { Tabletop }
 import ./timeline { Timeline }
+import ./tray
 import ./trials { TrialTabs }
 
 type Popup = guide | logbook | picker
@@ -47,6 +49,8 @@ view Page() {
         <Experiment/>
         <Editor/>
         <CallCrowd/>
+      } else if tray.par is some(par) {
+        <Punctual par={par}/>
       } else {
         <Show on.next={@popup = :picker}/>
       }
@@ -68,9 +72,16 @@ view Bench() {
   <div class="bench">
     <Tabletop/>
     <div class="caption">
-      if session.is_studying { <TrialTabs/> } else { <b>"The show"</b> }
+      if session.is_studying {
+        <TrialTabs/>
+      } else if session.is_in_clockwork {
+        <b>"Clockwork"</b>
+      } else {
+        <b>"The show"</b>
+      }
       <p class="legend">
-        <span class="real">"the model"</span><span class="drawn">"your cutaway"</span>
+        <span class="real">"the model"</span>
+        if not session.is_in_clockwork { <span class="drawn">"your cutaway"</span> }
       </p>
     </div>
     if session.is_studying {

@@ -14,7 +14,12 @@ import ./words { clock }
 const delay_color = "#ffa9c0"
 const flag_size = 15.0
 const margin = 12.0
-pub const ruler_height = 22.0
+const ruler_height = 22.0
+
+// In Clockwork a cup can be poured at any flag's minute, so the flags fly above the lanes.
+pub fn lanes_top(is_clockwork: Bool) -> F64 {
+  ruler_height + (if is_clockwork { flag_size + 3.0 } else { 0.0 })
+}
 
 // A chart that's narrower than this, as on a phone, has fewer labels.
 const roomy_width = 480.0
@@ -31,6 +36,7 @@ pub data Chart {
   untouched: Hour,
   // In a show, the delays from the untouched hour would read as a verdict on the posted times.
   marks_delays: Bool,
+  lanes_top: F64,
   cups: List<Pour>,
   // In a show, the model's readings after this minute are still a secret.
   known_until: Int,
@@ -62,7 +68,7 @@ fn Strip.bar_height(self, amount: Int) -> F64 {
 }
 
 pub fn paint(pen: Pen, width: F64, chart: Chart, now: F64) {
-  height = ruler_height + Lane.all.sum(lane_height)
+  height = chart.lanes_top + Lane.all.sum(lane_height)
   box(pen, Point(0.0, 0.0), width, height, slate)
   if chart.known_until < hour {
     box(
@@ -76,12 +82,9 @@ pub fn paint(pen: Pen, width: F64, chart: Chart, now: F64) {
 
   paint_ruler(pen, width, height)
 
-  var top = ruler_height
-  for lane in Lane.all {
-    paint_lane(pen, Strip { lane, top, width }, chart)
-    top += lane_height(lane)
-  }
-
+  strips = Lane.all.map(lane => Strip { lane, top: chart.lanes_top + Lane.all[..Int(lane)].sum(lane_height), width })
+  paint_poles(pen, strips[Int(Lane.old_tardy)], chart.flags)
+  for strip in strips { paint_lane(pen, strip, chart) }
   paint_flags(pen, width, chart.flags)
 
   x = x_of(now, width)
@@ -102,7 +105,6 @@ fn paint_ruler(pen: Pen, width: F64, height: F64) {
 
 fn paint_lane(pen: Pen, strip: Strip, chart: Chart) {
   line(pen, [Point(0.0, strip.top), Point(strip.width, strip.top)], "#ffffff22", 1.0)
-  if strip.lane == :old_tardy { paint_poles(pen, strip, chart.flags) }
   for burst in bursts(chart.real, chart.untouched, strip.lane) {
     if burst.minute <= chart.known_until { paint_real(pen, strip, burst, chart.marks_delays) }
   }
@@ -118,7 +120,7 @@ fn paint_lane(pen: Pen, strip: Strip, chart: Chart) {
 
 table flag_color(outcome: Outcome) -> Str {
   :awaited or :on_time => "#8fe0a0"
-  else => "#ff9d85"
+  else                 => "#ff9d85"
 }
 
 fn paint_poles(pen: Pen, strip: Strip, flags: [Posting]) {
@@ -152,7 +154,12 @@ fn paint_flag(pen: Pen, corner: Point, outcome: Outcome) {
 
   box(pen, corner, flag_size, flag_size, color, radius: 2.0)
   if outcome is :on_time {
-    line(pen, [Point(3.5, 8.0), Point(6.5, 11.5), Point(12.0, 3.5)].map(it => corner + it), slate, 2.2)
+    line(
+      pen,
+      [Point(3.5, 8.0), Point(6.5, 11.5), Point(12.0, 3.5)].map(it => corner + it),
+      slate,
+      2.2,
+    )
   } else {
     line(pen, [corner + Point(3.5, 3.5), corner + Point(11.5, 11.5)], slate, 2.2)
     line(pen, [corner + Point(3.5, 11.5), corner + Point(11.5, 3.5)], slate, 2.2)

@@ -14,7 +14,9 @@ form > :not(label) { grid-column: 1 / -1; justify-self: stretch; }
 .outcomes { padding: 0.7rem 1rem; border: 4px solid #96643a; border-radius: var(--radius); background: #4a2e1c; }
 .outcomes li { display: flex; align-items: baseline; justify-content: space-between; color: #ffb199; font-weight: 600; }
 .outcomes .met { color: #a5eeb0; }
+.outcomes:has(:nth-child(4)) { gap: 0; padding-block: 0.4rem; line-height: 1.3; }
 .outcomes b { color: var(--chalk); font-size: 1.35rem; }
 
+.honors { display: flex; align-items: center; gap: 0.6rem; color: var(--pine); line-height: 1.2; }
 .stars { color: #d98e04; font-size: 2.6rem; line-height: 1; }
 h3 { margin: 0 0 -0.4rem; font-size: 1rem; }

@@ -1,9 +1,11 @@
 // The panels for calling the crowd, posting the times and hearing how it went.
 import icons { Icon }
+import ./medals { Prize }
 import ./pours { hour }
 import ./session
 import ./show { Posting, posting_minute }
 import ./showtime
+import ./tray
 import ./words { clock, cup_name }
 
 pub view CallCrowd() {
@@ -42,7 +44,10 @@ pub view Show(on.next) {
       <button on.click={showtime.skip_to_result()}>"Skip to the result"</button>
     } else if showtime.is_celebrating {
       <Triumph/>
-      <button class="primary" on.click={on.next()}>"Try another geyser"</button>
+      <button class="primary" on.click={tray.enter()}>
+        <Icon name={icons.alarm_clock}/>"Make it punctual"
+      </button>
+      <button on.click={on.next()}>"Try another geyser"</button>
     } else {
       <h2 tabindex="-1" autofocus>"The crowd is not impressed"</h2>
       <Outcomes marks={showtime.marks}/>
@@ -89,7 +94,7 @@ view ScheduleForm() {
   <button class="ghost" on.click={showtime.end()}>"Send them away for now"</button>
 }
 
-view Outcomes(marks: [Posting]) {
+pub view Outcomes(marks: [Posting]) {
   <ol class="outcomes" aria-live="polite">
     for row in marks key row.minute {
       <li class.met={row.outcome is :on_time}>
@@ -103,7 +108,13 @@ view Triumph() {
   live stars = session.current.stars()
 
   <h2 tabindex="-1" autofocus>"Right on time!"</h2>
-  <div class="stars" role="img" aria-label="{@stars} of 3 stars">{words.stars(@stars)}</div>
+  <div class="honors">
+    <div class="stars" role="img" aria-label="{@stars} of 3 stars">{words.stars(@stars)}</div>
+    if session.current.clockwork.medal is some(medal) {
+      <Prize medal={medal}/>
+      <b aria-hidden="true">"{medal.title} medal"</b>
+    }
+  </div>
   <Outcomes marks={showtime.marks}/>
   <h3>"Why the geyser was late"</h3>
   <p class="why">{words.why_late(session.current.model)}</p>

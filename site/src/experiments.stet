@@ -1,4 +1,4 @@
-// The controls for pouring water, and the list of a trial's cups.
+// The controls for pouring water, and the list of the cups that are on the table.
 import icons { Icon }
 import ./layout
 import ./notebook
@@ -6,6 +6,7 @@ import ./playback
 import ./plumbing { Site }
 import ./pours { Cup, Pour }
 import ./session
+import ./tray
 import ./words { cup_name }
 
 pub view VentPlates() {
@@ -20,7 +21,8 @@ view VentPlate(vent: Site) {
 
   // Nothing happens before 10:01, so that's when a cup that's poured at the start goes in.
   fn pour(cup: Cup) {
-    session.pour(Pour { minute: max(playback.minute, 1), vent, cup })
+    poured = Pour { minute: max(playback.minute, 1), vent, cup }
+    if session.is_in_clockwork { tray.pour(poured) } else { session.pour(poured) }
   }
 
   <div
@@ -33,7 +35,7 @@ view VentPlate(vent: Site) {
       <button
         class="plain {cup.name}"
         aria-label="Pour {cup.name} water into {vent.label}"
-        disabled={not session.is_studying}
+        disabled={not (session.is_studying or session.is_in_clockwork)}
         on.click={pour(cup)}
       >
         {cup.name}
@@ -56,21 +58,21 @@ pub view Experiment() {
         " into a vent. Any other geyser that shifts is fed by that one."
       </p>
     } else {
-      <ul class="cups" aria-label="Cups in this trial">
-        for pour in session.cups key cup_name(pour) {
-          <li class={pour.cup.name}>
-            {cup_name(pour)}
-            <button
-              class="plain"
-              aria-label="Take back {cup_name(pour)}"
-              on.click={session.take_back(pour)}
-            >
-              <Icon name={icons.x}/>
-            </button>
-          </li>
-        }
-      </ul>
+      <Cups label="Cups in this trial" on.take_back={session.take_back(value)}/>
       <p class="muted">"Pink lines show how far each eruption moved."</p>
     }
   </section>
+}
+
+pub view Cups(label: Str, on.take_back: Pour) {
+  <ul class="cups" aria-label={label}>
+    for pour in session.cups key cup_name(pour) {
+      <li class={pour.cup.name}>
+        {cup_name(pour)}
+        <button class="plain" aria-label="Take back {cup_name(pour)}" on.click={on.take_back(pour)}>
+          <Icon name={icons.x}/>
+        </button>
+      </li>
+    }
+  </ul>
 }

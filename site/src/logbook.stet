@@ -55,7 +55,7 @@ pub view Logbook() {
     data_table.column("place", "Where", filter: true),
     data_table.column("model", "The model", sortable: false),
     data_table.column("cutaway", "Your cutaway", sortable: false),
-  ]
+  ][..if session.is_in_clockwork { 3 } else { 4 }]
   live rows = entries(session.real_hour, session.drawn_hour, showtime.known_until)
   live table = data_table.table(@rows, entry => "{entry.time} {entry.place}", @columns)
 

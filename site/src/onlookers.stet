@@ -32,11 +32,13 @@ table outcome_color(outcome: Outcome) -> Str {
 
 fn paint_sign(pen: Pen, schedule: [Posting]) {
   for x in [818.0, 928.0] { box(pen, Point(x, 120.0), 7.0, 70.0, "#4a2e1c") }
-  box(pen, Point(800.0, 34.0), 152.0, 106.0, "#96643a", radius: 9.0)
-  box(pen, Point(804.0, 38.0), 144.0, 98.0, "#4a2e1c", radius: 6.0)
-  write(pen, "OLD TARDY ERUPTS", Point(876.0, 54.0), 12.5, "#f0c987")
+  height = 40.0 + 22.0 * F64(max(schedule.size, 3))
+  top = max(140.0 - height, 4.0)
+  box(pen, Point(800.0, top), 152.0, height, "#96643a", radius: 9.0)
+  box(pen, Point(804.0, top + 4.0), 144.0, height - 8.0, "#4a2e1c", radius: 6.0)
+  write(pen, "OLD TARDY ERUPTS", Point(876.0, top + 20.0), 12.5, "#f0c987")
   for nth, posting in schedule {
-    (y, color) = (77.0 + 22.0 * F64(nth), outcome_color(posting.outcome))
+    (y, color) = (top + 43.0 + 22.0 * F64(nth), outcome_color(posting.outcome))
     write(pen, clock(posting.minute), Point(813.0, y), 17.0, chalk, align: :left)
     write(pen, words.outcome(posting.outcome), Point(940.0, y), 12.5, color, align: :right)
   }

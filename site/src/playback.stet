@@ -8,7 +8,7 @@ pub var is_playing = not prefers_stillness()
 
 // The clock can't go past 10:15 until the crowd has been given its times.
 live last_minute = if session.is_crowd_waiting { posting_minute } else { hour }
-live minutes_a_second = if session.is_studying { 1.5 } else { 2.5 }
+live minutes_a_second = if session.is_studying or session.is_in_clockwork { 1.5 } else { 2.5 }
 
 pub live now = min(@position, F64(@last_minute))
 pub live minute = @now.round().to_int_clamped(0, hour)

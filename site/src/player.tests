@@ -7,7 +7,9 @@
 // minute, which fills Old Tardy in minute 6. That erupts in minutes 12, 22, 34, 44 and 54.
 import json
 import test_tabs { BrowserTab, TestColor, css, open_blank_tab, open_tab, role }
+import ./dealer { Rank, Serial }
 import ./game { Game }
+import ./samples { won }
 
 // The page with its clock stopped at 10:00.
 pub fn open_game() -> BrowserTab {
@@ -52,8 +54,8 @@ pub fn minutes_painted(tab: BrowserTab, y: F64, is_wanted: fn(TestColor) -> Bool
   found
 }
 
-// How the flag at a minute looks, going by the shapes on it and not by its color. `drop` is how many
-// flags it has had to fly below.
+// How the flag at a minute looks, going by the shapes on it and not by its color. `drop` is how
+// many flags it has had to fly below.
 pub fn flag(tab: BrowserTab, minute: Int, drop: Int = 0) -> Text {
   left = min(timeline_x(tab, minute), tab.bounding_box(css("#timeline")).width - 15.0)
   top = 23.0 + 16.0 * F64(drop)
@@ -114,4 +116,11 @@ pub fn open_show() -> BrowserTab {
 pub fn post(tab: BrowserTab, times: [Str]) {
   for nth, field in ["First", "Second", "Third"] { tab.type(field, times[nth]) }
   tab.click("Post these times")
+}
+
+// A won game, just after "Make it punctual".
+pub fn open_clockwork(rank: Rank = :junior, serial: Serial = 1) -> BrowserTab {
+  tab = open_saved(won(rank, serial))
+  tab.click("Make it punctual")
+  tab
 }

@@ -10,25 +10,33 @@ import ./pen { Pen, Point, write }
 import ./playback
 import ./plumbing { Site }
 import ./plumes
+import ./pours { hour }
 import ./readings { times }
 import ./section { Section }
 import ./session
 import ./show { judge }
 import ./showtime
+import ./tray
 import ./words
 
 live posted_times: List<Int> = match session.current.stage {
   :studying => rangers_schedule(session.untouched_hour)
+  :posted(_, _) if session.is_in_clockwork => tray.marks.map(row => row.minute)
   :waiting(_) | :posted(_, _) => showtime.times
 }
 
-live eruptions = if session.is_studying {
+live eruptions = if session.is_studying or session.is_in_clockwork {
   times(session.real_hour, :old_tardy)
 } else {
   showtime.eruptions
 }
 
-live schedule = judge(@posted_times, @eruptions, playback.minute)
+// The clock can't pass 11:00, so that's when Clockwork's sign gives up on a time at 11:00.
+live schedule = if session.is_in_clockwork and playback.minute == hour {
+  tray.marks
+} else {
+  judge(@posted_times, @eruptions, playback.minute)
+}
 
 pub live description = "The model geyser. The sign says: {@schedule.map(words.posting).join(", ")}"
 

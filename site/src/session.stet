@@ -4,9 +4,11 @@ import ./dealer { Rank, Serial, deal }
 import ./drafting
 import ./game { Game }
 import ./notebook
+import ./par { Par }
 import ./plumbing { Plumbing }
 import ./pours { Pour }
 import ./show { Pick, Schedule }
+import ./showtime
 import ./water { run }
 
 // Undo forgets its steps when another tab saves, or it would erase that tab's work.
@@ -21,10 +23,28 @@ pub live trial = @current.notebook.trial(@chosen_trial)
 pub live is_studying = @current.stage is :studying
 pub live is_crowd_waiting = @current.stage is :waiting(_)
 
-pub live cups = @current.cups(@chosen_trial)
+// Another tab can enter Clockwork while this one is still keeping the result back.
+pub live is_in_clockwork = @current.is_in_clockwork and showtime.is_celebrating
 
-pub live real_hour = @current.shown_hour(@chosen_trial)
-pub live drawn_hour = run(@current.cutaway, @cups)
+pub live cups = if @is_in_clockwork {
+  @current.clockwork.cups
+} else {
+  @current.cups(@chosen_trial)
+}
+
+pub live real_hour = if @is_in_clockwork {
+  run(@current.model.geyser, @cups)
+} else {
+  @current.shown_hour(@chosen_trial)
+}
+
+// Clockwork puts the cutaway away, and solid rock has no eruptions to outline.
+pub live drawn_hour = if @is_in_clockwork {
+  run(Plumbing(), [])
+} else {
+  run(@current.cutaway, @cups)
+}
+
 pub live untouched_hour = run(@current.model.geyser, [])
 
 // The numbers of the trials that the cutaway gets wrong.
@@ -72,3 +92,13 @@ pub fn post(times: Schedule) { @saved.change(it => it.post(times)) }
 pub fn return_to_bench() {
   if @saved.change(it => it.return_to_bench()) is some(number) { @chosen_trial = number }
 }
+
+pub fn enter_clockwork() { @saved.change(it => it.enter_clockwork()) }
+
+pub fn leave_clockwork() { @saved.change(it => it.leave_clockwork()) }
+
+pub fn pour_from_tray(par: Par, cup: Pour) -> Bool {
+  @saved.change(it => it.pour_from_tray(par, cup))
+}
+
+pub fn return_to_tray(par: Par, cup: Pour) { @saved.change(it => it.return_to_tray(par, cup)) }

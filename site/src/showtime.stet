@@ -75,7 +75,13 @@ pub fn end() {
 // How far the chalkboard has dropped to uncover the real chambers, from 0 to 1.
 var board_drop = 0.0
 
-pub live uncovered = if @is_celebrating { @board_drop } else { 0.0 }
+pub live uncovered = if session.is_in_clockwork {
+  1.0
+} else if @is_celebrating {
+  @board_drop
+} else {
+  0.0
+}
 
 task drop_board {
   restart on @is_celebrating
@@ -92,3 +98,5 @@ task drop_board {
 tested claim if session.is_crowd_waiting {
   playback.now <= 15.0 and @known_until == 15 and @uncovered == 0.0
 }
+
+tested claim if @is_in_suspense or not session.current.is_won() { not session.is_in_clockwork }

@@ -9,7 +9,10 @@ import ./readings { Lane, first_difference }
 import ./session
 import ./showtime
 import ./tick { Tick }
+import ./tray
 import ./words { clock }
+
+live lanes_top = chart.lanes_top(session.is_in_clockwork)
 
 pub view Timeline() {
   <div class="timeline">
@@ -23,7 +26,7 @@ pub view Timeline() {
       value={playback.minute}
       on.input={playback.seek(value)}
     />
-    <ul class="lanes" style.padding-top="{chart.ruler_height}px">
+    <ul class="lanes" style.padding-top="{@lanes_top}px">
       for lane in Lane.all { <LaneName lane={lane}/> }
     </ul>
     <Plot/>
@@ -50,7 +53,7 @@ view LaneName(lane: Lane) {
   <li style.height="{chart.lane_height(lane)}px">
     {lane.label}
     // A tick would give away whether the forecast is right.
-    if showtime.known_until == hour {
+    if showtime.known_until == hour and not session.is_in_clockwork {
       <Tick is_matched={first_difference(session.real_hour, session.drawn_hour, lane) is none}/>
     }
   </li>
@@ -67,9 +70,10 @@ view Plot() {
     drawn: session.drawn_hour,
     untouched: session.untouched_hour,
     marks_delays: session.is_studying,
+    lanes_top: @lanes_top,
     cups: session.cups,
     known_until: showtime.known_until,
-    flags: showtime.marks,
+    flags: if session.is_in_clockwork { tray.marks } else { showtime.marks },
   }
 
   fn press(minute: Int) {

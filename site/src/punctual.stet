@@ -1,0 +1,56 @@
+// Clockwork's panel.
+import icons { Icon }
+import ./crowd { Outcomes }
+import ./experiments { Cups }
+import ./medals { Prize }
+import ./par { Par }
+import ./session
+import ./tray
+
+pub view Punctual(par: Par) {
+  live played = session.current.clockwork
+
+  <section class="step clockwork" tabindex="-1">
+    <div class="row">
+      <h2 tabindex="-1" autofocus>"Clockwork"</h2>
+      <button class="link end" on.click={tray.leave()}>"Back to the show"</button>
+    </div>
+    <p>"Pour as few cups as you can to make Old Tardy's first eruptions keep this timetable."</p>
+    <Outcomes marks={tray.marks}/>
+    <Standing par={par.cups.size}/>
+    <Tray par={par.cups.size} left={@played.cups_left(par)}/>
+    if not session.cups.is_empty() {
+      <Cups label="Cups on the table" on.take_back={tray.take_back(value)}/>
+    }
+  </section>
+}
+
+view Standing(par: Int) {
+  live medal = session.current.clockwork.medal
+
+  <div class="standing" role="status">
+    <Prize medal={@medal}/>
+    <p>
+      <b>
+        if @medal is some(medal) { "{medal.title} medal" } else { "No medal yet" }
+      </b>
+      if @medal == :gold {
+        "Like clockwork! Nobody could do it with fewer cups."
+      } else {
+        "Gold takes {par.with_noun("cup", "cups")}, silver {par + 1}, and bronze any more."
+      }
+    </p>
+  </div>
+}
+
+view Tray(par: Int, left: Int) {
+  <div class="tray">
+    <b class="par">"Par {par}"</b>
+    <span class="mugs" aria-hidden="true">
+      for nth in 0..left + session.cups.size {
+        <span class.poured={nth >= left}><Icon name={icons.coffee}/></span>
+      }
+    </span>
+    <b class="left" role="status">"{left.with_noun("cup", "cups")} left"</b>
+  </div>
+}
