@@ -1,6 +1,8 @@
 import json
 import test_tabs { BrowserTab, css, open_blank_tab, role, wait }
-import ./player { choose_tab, dig, open_game, open_saved, open_show, saved_game, time_shown }
+import ./player {
+  choose_tab, dig, open_clockwork, open_game, open_saved, open_show, saved_game, time_shown,
+}
 import ./samples { solved }
 
 with test_tabs
@@ -18,6 +20,14 @@ test "the keys move the clock and undo the cutaway, but not from behind the guid
   expect time_shown(tab) == "10:02"
   tab.press("r")
   expect time_shown(tab) == "10:00"
+}
+
+test "How to play explains Clockwork" {
+  tab = open_game()
+  tab.click("How to play")
+  for word in ["Make it punctual", "timetable", "Par", "tray", "gold", "Show me how"] {
+    expect tab.has_text(css("dialog .last-act"), word)
+  }
 }
 
 test "Undo's key does nothing in front of the crowd" {
@@ -88,6 +98,11 @@ test "the page fits a phone, even with five sites and many trials" {
 
 test "clicking about at random breaks nothing" {
   set_time_limit(120s)
-  tab = if each(true, false) { open_show() } else { open_game() }
+  tab = match each(0..3) {
+    0 => open_show()
+    1 => open_game()
+    else => open_clockwork()
+  }
+
   tab.run_random_steps(60)
 }

@@ -12,6 +12,17 @@ fn suggested_rank() -> Rank {
   if showtime.is_celebrating { Rank.all.get(Int(rank) + 1) else rank } else { rank }
 }
 
+// Until a win has been shown, a word about Clockwork would give it away.
+fn warning() -> Text? {
+  if not showtime.is_celebrating { return "This wipes your trials and your cutaway." }
+  played = session.current.clockwork
+  medal = played.medal else {
+    return if played.cups.is_empty() { none } else { "This wipes your cups in Clockwork." }
+  }
+
+  "This wipes your {medal.name} medal{if played.cups.is_empty() { "" } else { " and your cups" }} in Clockwork."
+}
+
 pub view Picker(on.close) {
   var rank = suggested_rank()
   var serial: Serial? = Serial.of(1 + Random.below(999))
@@ -27,7 +38,7 @@ pub view Picker(on.close) {
     <form on.submit={start()}>
       // With the focus in a field, one Enter too many would wipe the game.
       <h2 tabindex="-1" autofocus>"New geyser"</h2>
-      if not showtime.is_celebrating { <p>"This wipes your trials and your cutaway."</p> }
+      if warning() is some(said) { <p>{said}</p> }
       <div class="ranks" role="radiogroup" aria-label="Rank">
         for choice in Rank.all {
           <label>

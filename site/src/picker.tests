@@ -1,5 +1,5 @@
-import test_tabs { css }
-import ./player { open_game, open_show, post, pour }
+import test_tabs { BrowserTab, css }
+import ./player { open_clockwork, open_game, open_show, post, pour }
 
 with test_tabs
 
@@ -50,4 +50,29 @@ test "the dialog doesn't tell of a win while the hour is still playing" {
   tab.click("New geyser")
   expect tab.is_checked("Junior ranger")
   expect tab.is_visible("This wipes your trials and your cutaway.")
+}
+
+fn warning_in(tab: BrowserTab) -> List<Text> {
+  tab.click("New geyser")
+  said = tab.texts(css("dialog p"))
+  tab.click("Cancel")
+  said
+}
+
+test "New geyser warns of Clockwork's cups and medal, and then wipes them" {
+  tab = open_clockwork()
+  expect warning_in(tab) == []
+  pour(tab, "cold", "Pipsqueak", 26)
+  expect warning_in(tab) == ["This wipes your cups in Clockwork."]
+  pour(tab, "hot", "Pipsqueak", 26)
+  expect warning_in(tab) == ["This wipes your gold medal and your cups in Clockwork."]
+  tab.click("Take back hot in Pipsqueak at 10:26")
+  tab.click("Back to the show")
+  expect warning_in(tab) == ["This wipes your gold medal in Clockwork."]
+
+  tab.click("Make it punctual")
+  tab.click("New geyser")
+  tab.click("Set it on the table")
+  expect tab.is_visible("Experiment") and player.saved_game(tab).clockwork.medal is none
+  expect not player.saved_game(tab).is_in_clockwork
 }

@@ -22,19 +22,31 @@ pub view Punctual(par: Par) {
     if not session.cups.is_empty() {
       <Cups label="Cups on the table" on.take_back={tray.take_back(value)}/>
     }
+    <button class="ghost small" on.click={tray.offer_answer()}>
+      <Icon name={icons.lightbulb}/>"Show me how"
+    </button>
   </section>
 }
 
 view Standing(par: Int) {
   live medal = session.current.clockwork.medal
+  live was_shown_how = session.current.clockwork.was_shown_how
 
-  <div class="standing" role="status">
+  <div class="standing">
     <Prize medal={@medal}/>
     <p>
       <b>
-        if @medal is some(medal) { "{medal.title} medal" } else { "No medal yet" }
+        if @medal is some(medal) {
+          "{medal.title} medal"
+        } else if @was_shown_how {
+          "No medal"
+        } else {
+          "No medal yet"
+        }
       </b>
-      if @medal == :gold {
+      if @was_shown_how {
+        "You've been shown how, so no medal can be earned or bettered in this game."
+      } else if @medal == :gold {
         "Like clockwork! Nobody could do it with fewer cups."
       } else {
         "Gold takes {par.with_noun("cup", "cups")}, silver {par + 1}, and bronze any more."

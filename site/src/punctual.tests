@@ -1,4 +1,5 @@
 // Junior ranger No. 1's timetable is 10:12, 10:22, 10:32, 10:42 and 10:52, and its par is 1.
+import json
 import test_tabs { BrowserTab, css, role, wait }
 import ./player {
   flag, is_water, minutes_painted, open_clockwork, open_game, open_saved, open_show, post, pour,
@@ -201,5 +202,66 @@ test "two tabs pour from one tray" {
   for tab in [first, second] {
     expect tab.count(css(".cups li")) == 4 and not cups(tab).contains("10:57")
     expect tray_says(tab) == "Par 1, 0 cups left" and medal(tab) == "Silver medal"
+  }
+}
+
+const no_more_medals = "You've been shown how, so no medal can be earned or bettered in this game."
+
+test "being shown how asks first, pours a set at par, and leaves the medal as it was for good" {
+  has_silver = each(true, false)
+  tab = open_clockwork()
+  if has_silver { earn_silver(tab) }
+  before = saved_game(tab)
+  tab.click("Show me how")
+  tab.click("Cancel")
+  expect saved_game(tab) == before and not tab.screen().contains(no_more_medals)
+
+  tab.click("Show me how")
+  tab.click("Show me")
+  kept = if has_silver { "Silver medal" } else { "No medal" }
+  expect cups(tab) == "hot in Pipsqueak at 10:26"
+    and marks(tab) == all_on_time
+    and medal(tab) == kept
+
+  tab.click("Take back hot in Pipsqueak at 10:26")
+  tab.reload()
+  pour(tab, "hot", "Pipsqueak", 26)
+  for shown in [tab, open_game()] {
+    expect marks(shown) == all_on_time and medal(shown) == kept
+    expect shown.screen().contains(no_more_medals)
+  }
+}
+
+test "Enter, pressed twice on any of Clockwork's buttons, costs no cup or medal" {
+  tab = open_clockwork()
+  earn_silver(tab)
+  before = saved_game(tab)
+  for name in ["Show me how", "Back to the show", "Make it punctual", "New geyser"] {
+    tab.press_in(name, "enter")
+    tab.press("enter")
+    tab.press("escape")
+    expect saved_game(tab).clockwork == before.clockwork
+  }
+
+  tab.press_in("Take back cold in Old Tardy at 10:23", "enter")
+  tab.press("enter")
+  expect cups(tab) == "cold in Old Tardy at 10:33" and not tab.is_visible(role(:dialog))
+}
+
+test "an answer that was asked of one geyser isn't given in the next, which another tab deals" {
+  tab = open_clockwork()
+  tab.click("Show me how")
+  meanwhile = each(won(:junior, 2), solved(:junior, 1))
+  tab.store(:local, "game", json.encode(meanwhile))
+  tab.click("Show me")
+  expect saved_game(tab) == meanwhile
+}
+
+test "a medal is announced when it's earned or bettered, and only then" {
+  tab = open_clockwork()
+  for (minute, is_earned) in [(23, false), (33, true), (55, false)] {
+    pour(tab, "cold", "Old Tardy", minute)
+    expect tab.screen().contains("Old Tardy keeps time! You've earned silver.") == is_earned
+    wait(10s)
   }
 }

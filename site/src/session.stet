@@ -102,3 +102,5 @@ pub fn pour_from_tray(par: Par, cup: Pour) -> Bool {
 }
 
 pub fn return_to_tray(par: Par, cup: Pour) { @saved.change(it => it.return_to_tray(par, cup)) }
+
+pub fn show_how(par: Par) { @saved.change(it => it.show_how(par)) }

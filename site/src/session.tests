@@ -55,6 +55,8 @@ test "a game that the first release saved still opens" {
   tab.store(:local, "game", text)
   tab.visit("/")
   expect tab.is_visible("Right on time!")
+  tab.click("Make it punctual")
+  expect tab.is_visible("4 cups left")
 }
 
 test "two tabs work on one game, and neither can undo the other's work" {

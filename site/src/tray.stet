@@ -1,5 +1,7 @@
 // The state of Clockwork: its par, its marks, and the moves that are made with the tray's cups.
+import widgets/dialog
 import widgets/toasts
+import ./clockwork { Medal }
 import ./par { Par }
 import ./playback
 import ./pours { Pour, hour }
@@ -34,11 +36,36 @@ pub fn leave() {
 
 pub fn pour(cup: Pour) {
   known = @par else return
+  before = session.current.clockwork.medal
   if not session.pour_from_tray(known, cup) {
     toasts.show("The tray has no cups left. Take one back to pour another.", kind: :warning)
   }
+
+  announce_medal(before)
 }
 
 pub fn take_back(cup: Pour) {
-  if @par is some(par) { session.return_to_tray(par, cup) }
+  known = @par else return
+  before = session.current.clockwork.medal
+  session.return_to_tray(known, cup)
+  announce_medal(before)
+}
+
+// On a phone, the panel's medal is out of sight while a cup is poured.
+fn announce_medal(before: Medal?) {
+  if session.current.clockwork.medal is some(medal) and medal != before {
+    toasts.show("Old Tardy keeps time! You've earned {medal.name}.", kind: :success)
+  }
+}
+
+pub action offer_answer() {
+  skip if running
+
+  // The game refuses this par if another tab deals a new geyser while the question is open.
+  asked_about = copy @par else return
+  detail = "It replaces your cups with a set that keeps the timetable at par. "
+    + "You can go on pouring, but can't earn or better a medal in this game afterward."
+  if await dialog.confirm("Show you how?", detail: detail, accept: "Show me", is_destructive: true) {
+    session.show_how(asked_about)
+  }
 }
