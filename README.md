@@ -82,6 +82,8 @@ flame out, a chamber fills and spills as usual, and never boils.
   Clockwork. No label covers another, or a cup.
 - A flag is a pennant until its time is marked. It then has a tick for "on time", and a cross for any
   other mark, "overdue" included.
+- On a phone, each lane has its name in a row above it, and the picture has more sky, to hold a larger
+  sign. The chambers' figures are larger too.
 - Whenever a trial becomes the chosen one or its cups change, its tab is brought wholly into view,
   and the page doesn't move. The row stays at the window's edge when the page is scrolled past it.
 - When the tabs don't all fit, an arrow at each end scrolls the row, and is lit while there are more

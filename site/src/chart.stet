@@ -67,8 +67,7 @@ fn Strip.bar_height(self, amount: Int) -> F64 {
   }
 }
 
-pub fn paint(pen: Pen, width: F64, chart: Chart, now: F64) {
-  height = chart.lanes_top + Lane.all.sum(lane_height)
+pub fn paint(pen: Pen, width: F64, height: F64, chart: Chart, now: F64) {
   box(pen, Point(0.0, 0.0), width, height, slate)
   if chart.known_until < hour {
     box(
@@ -82,13 +81,21 @@ pub fn paint(pen: Pen, width: F64, chart: Chart, now: F64) {
 
   paint_ruler(pen, width, height)
 
-  strips = Lane.all.map(lane => Strip { lane, top: chart.lanes_top + Lane.all[..Int(lane)].sum(lane_height), width })
+  // On a phone the canvas is taller, since each lane has its name in a row above it.
+  name_height = (height - chart.lanes_top - Lane.all.sum(lane_height)) / F64(Lane.all.size)
+  var strips = List<Strip>(), top = chart.lanes_top
+  for lane in Lane.all {
+    line(pen, [Point(0.0, top), Point(width, top)], "#ffffff22", 1.0)
+    strips.push(Strip { lane, top: top + name_height, width })
+    top += name_height + lane_height(lane)
+  }
+
   paint_poles(pen, strips[Int(Lane.old_tardy)], chart.flags)
   for strip in strips { paint_lane(pen, strip, chart) }
-  paint_flags(pen, width, chart.flags)
 
   x = x_of(now, width)
   line(pen, [Point(x, ruler_height), Point(x, height)], "#ffffff99", 1.0)
+  paint_flags(pen, width, chart.flags)
 }
 
 fn paint_ruler(pen: Pen, width: F64, height: F64) {
@@ -104,7 +111,6 @@ fn paint_ruler(pen: Pen, width: F64, height: F64) {
 }
 
 fn paint_lane(pen: Pen, strip: Strip, chart: Chart) {
-  line(pen, [Point(0.0, strip.top), Point(strip.width, strip.top)], "#ffffff22", 1.0)
   for burst in bursts(chart.real, chart.untouched, strip.lane) {
     if burst.minute <= chart.known_until { paint_real(pen, strip, burst, chart.marks_delays) }
   }

@@ -52,7 +52,9 @@ pub view Guide() {
   <section class="last-act">
     <h3>"Clockwork"</h3>
     <p>
-      "Once you've won, choose " <b>"Make it punctual"</b> ", and pour into the real plumbing until Old Tardy keeps the "
+      "Once you've won, choose "
+      <b>"Make it punctual"</b>
+      ", and pour into the real plumbing until Old Tardy keeps the "
       <b>"timetable"</b> ": its first untouched eruption, and then one after each shortest wait. "
       "Its first eruptions have to come at just those times, with no extra one among them."
     </p>
@@ -60,7 +62,8 @@ pub view Guide() {
       <b>"Par"</b> " is the fewest cups that can do it, and the tray holds three more. "
       "Keep the timetable at par for gold, at one over for silver, or with any more for bronze. "
       "Every cup on the table counts, and your best medal stays. "
-      <b>"Show me how"</b> " pours an answer for you, but after that no medal can be earned or bettered."
+      <b>"Show me how"</b>
+      " pours an answer for you, but after that no medal can be earned or bettered."
     </p>
   </section>
   <details>

@@ -4,13 +4,13 @@ import ./layout { below_ground, ground_at, height, mouth, table_top, width }
 import ./pen { Pen, Point, box, disc, line, scatter, shape, write }
 import ./plumbing { Site }
 
-pub fn paint_backdrop(pen: Pen) {
+pub fn paint_backdrop(pen: Pen, headroom: F64) {
   sky = pen.create_linear_gradient(0, 0, 0, 190)
   sky.add_color_stop(0, "#3f8fb0")
   sky.add_color_stop(0.6, "#8fc0bd")
   sky.add_color_stop(1, "#f2d49b")
   pen.fill_style = sky
-  pen.fill_rect(0, 0, width, height)
+  pen.fill_rect(0, -headroom, width, height + headroom)
   disc(pen, Point(520.0, 52.0), 38.0, "#ffeab033")
   disc(pen, Point(520.0, 52.0), 25.0, "#ffe9ac")
 

@@ -6,6 +6,14 @@ pub const width = 960.0
 pub const height = 480.0
 pub const table_top = 468.0
 
+// On a phone the canvas is taller than the picture, and has this much more sky above it.
+pub fn headroom(canvas_width: F64, canvas_height: F64) -> F64 {
+  extra = canvas_height * width / canvas_width - height
+
+  // A canvas is a whole number of pixels, so it's seldom just the picture's shape.
+  if extra > 10.0 { extra } else { 0.0 }
+}
+
 // How thick the ground is, above the board that hides the chambers.
 pub const crust = 40.0
 

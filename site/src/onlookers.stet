@@ -11,8 +11,7 @@ const skins = ["#f3c9a5", "#8d5a3b", "#d9a066", "#5e3b28", "#eab892"]
 const hairs = ["#2b1d16", "#b5651d", "#d8d4cc", "#4a2e1c"]
 
 // `cheer` runs from 0 to 1, and lifts their arms.
-pub fn paint(pen: Pen, schedule: [Posting], visitors: Int, cheer: F64, now: F64) {
-  paint_sign(pen, schedule)
+pub fn paint(pen: Pen, visitors: Int, cheer: F64, now: F64) {
   box(pen, Point(738.0, feet_y - 6.0), layout.width - 738.0, 22.0, "#a87b4f", radius: 2.0)
   box(pen, Point(738.0, feet_y + 14.0), layout.width - 738.0, 5.0, "#6d4428")
   paint_ranger(pen, Point(756.0, feet_y + 6.0))
@@ -30,17 +29,59 @@ table outcome_color(outcome: Outcome) -> Str {
   else     => "#ffb199"
 }
 
-fn paint_sign(pen: Pen, schedule: [Posting]) {
-  for x in [818.0, 928.0] { box(pen, Point(x, 120.0), 7.0, 70.0, "#4a2e1c") }
-  height = 40.0 + 22.0 * F64(max(schedule.size, 3))
-  top = max(140.0 - height, 4.0)
-  box(pen, Point(800.0, top), 152.0, height, "#96643a", radius: 9.0)
-  box(pen, Point(804.0, top + 4.0), 144.0, height - 8.0, "#4a2e1c", radius: 6.0)
-  write(pen, "OLD TARDY ERUPTS", Point(876.0, top + 20.0), 12.5, "#f0c987")
+// The sign's board grows upward from `bottom`, as far as `ceiling`.
+data Sign {
+  left: F64,
+  width: F64,
+  bottom: F64,
+  ceiling: F64,
+  row_height: F64,
+  time_size: F64,
+  word_size: F64,
+}
+
+const desk_sign = Sign {
+  left: 800.0,
+  width: 152.0,
+  bottom: 140.0,
+  ceiling: 4.0,
+  row_height: 22.0,
+  time_size: 17.0,
+  word_size: 12.5,
+}
+
+const phone_sign = Sign {
+  left: 688.0,
+  width: 268.0,
+  bottom: 90.0,
+  ceiling: -116.0,
+  row_height: 31.0,
+  time_size: 31.0,
+  word_size: 24.0,
+}
+
+pub fn paint_sign(pen: Pen, schedule: [Posting], is_phone: Bool) {
+  sign = if is_phone { phone_sign } else { desk_sign }
+  height = 18.0 + sign.row_height * F64(1 + max(schedule.size, 3))
+  corner = Point(sign.left, max(sign.bottom - height, sign.ceiling))
+  for x in [818.0, 928.0] { box(pen, Point(x, 80.0), 7.0, 110.0, "#4a2e1c") }
+  box(pen, corner, sign.width, height, "#96643a", radius: 9.0)
+  box(pen, corner + Point(4.0, 4.0), sign.width - 8.0, height - 8.0, "#4a2e1c", radius: 6.0)
+
+  title = corner + Point(sign.width / 2.0, 9.0 + sign.row_height / 2.0)
+  write(pen, "OLD TARDY ERUPTS", title, sign.word_size, "#f0c987")
   for nth, posting in schedule {
-    (y, color) = (top + 43.0 + 22.0 * F64(nth), outcome_color(posting.outcome))
-    write(pen, clock(posting.minute), Point(813.0, y), 17.0, chalk, align: :left)
-    write(pen, words.outcome(posting.outcome), Point(940.0, y), 12.5, color, align: :right)
+    (y, color) = (title.y + 1.0 + sign.row_height * F64(1 + nth), outcome_color(posting.outcome))
+    write(
+      pen,
+      clock(posting.minute),
+      Point(sign.left + 13.0, y),
+      sign.time_size,
+      chalk,
+      align: :left,
+    )
+    mark = Point(sign.left + sign.width - 12.0, y)
+    write(pen, words.outcome(posting.outcome), mark, sign.word_size, color, align: :right)
   }
 }
 

@@ -42,23 +42,25 @@ pub live description = "The model geyser. The sign says: {@schedule.map(words.po
 
 fn strength(site: Site) -> F64 { plumes.strength_at(session.real_hour, site, playback.now) }
 
-pub fn paint(pen: Pen) {
-  paint_surface(pen)
-  if showtime.uncovered > 0.0 { paint_real_chambers(pen) }
+pub fn paint(pen: Pen, headroom: F64) {
+  is_phone = headroom > 0.0
+  landscape.paint_backdrop(pen, headroom)
+  paint_surface(pen, is_phone)
+  if showtime.uncovered > 0.0 { paint_real_chambers(pen, is_phone) }
   pen.save()
   pen.translate(0, showtime.uncovered * layout.height)
-  paint_cutaway(pen)
+  paint_cutaway(pen, is_phone)
   pen.restore()
   landscape.paint_table(pen)
 }
 
-fn paint_surface(pen: Pen) {
-  landscape.paint_backdrop(pen)
+fn paint_surface(pen: Pen, is_phone: Bool) {
   plumes.paint(pen, session.real_hour, session.drawn_hour, playback.now)
   for cup in session.cups { plumes.paint_cup(pen, cup, playback.now) }
   landscape.paint_ground(pen)
   visitors = if session.is_studying { 3 } else { 18 }
-  onlookers.paint(pen, @schedule, visitors, strength(:old_tardy), playback.now)
+  onlookers.paint_sign(pen, @schedule, is_phone)
+  onlookers.paint(pen, visitors, strength(:old_tardy), playback.now)
   onlookers.paint_remark(pen, words.remark(@schedule, playback.minute))
   paint_rumble(pen)
 }
@@ -78,13 +80,13 @@ fn paint_rumble(pen: Pen) {
   }
 }
 
-fn paint_real_chambers(pen: Pen) {
+fn paint_real_chambers(pen: Pen, is_phone: Bool) {
   geyser = session.current.model.geyser
   landscape.paint_bedrock(pen)
-  Section { geyser, frames: session.real_hour, now: playback.now }.paint(pen)
+  Section { geyser, frames: session.real_hour, now: playback.now, is_phone }.paint(pen)
 }
 
-fn paint_cutaway(pen: Pen) {
+fn paint_cutaway(pen: Pen, is_phone: Bool) {
   cutaway = session.current.cutaway
   chalkboard.paint(
     pen,
@@ -92,6 +94,6 @@ fn paint_cutaway(pen: Pen) {
     drafting.sites,
     if session.is_studying { drafting.site } else { none },
   )
-  Section { geyser: cutaway, frames: session.drawn_hour, now: playback.now }.paint(pen)
+  Section { geyser: cutaway, frames: session.drawn_hour, now: playback.now, is_phone }.paint(pen)
   if session.is_studying { chalkboard.paint_advice(pen, cutaway) }
 }

@@ -10,7 +10,7 @@ import ./water { Frame, Hour, boiling, cold }
 
 const hollow = "#152228"
 
-pub data Section { geyser: Plumbing, frames: Hour, now: F64 }
+pub data Section { geyser: Plumbing, frames: Hour, now: F64, is_phone: Bool }
 
 fn Section.frame_at(self, minute: F64) -> read Frame { @frames[minute.to_int_clamped(0, hour)] }
 
@@ -73,15 +73,16 @@ fn Section.paint_chamber(self, pen: Pen, site: Site, chamber: Chamber) {
 
   follow_walls(pen, space)
   outline(pen, chalk, 2.5)
-  write(pen, "{pool.water}/{chamber.capacity}", space.center(), 16.0, "white")
+  size = if @is_phone { 31.0 } else { 16.0 }
+  write(pen, "{pool.water}/{chamber.capacity}", space.center(), size, "white")
 
   hearth = Point(space.center().x, space.bottom() + 16.0)
   paint_flames(pen, hearth, Int(chamber.flame) + 1, @now)
   write(
     pen,
     if pool.boiled > 0 { "boils!" } else { "{pool.degrees}°" },
-    hearth + Point(0.0, 19.0),
-    15.0,
+    hearth + Point(0.0, if @is_phone { 22.0 } else { 19.0 }),
+    size - 1.0,
     chalk,
   )
   paint_spring(pen, Point(space.left - 14.0, space.center().y + 3.0), chamber.spring)

@@ -18,7 +18,10 @@ data Pull { pointer: Int, from: Site, to: Point }
 var pull: Pull? = none
 var hovered: Site? = none
 
-fn point_of(event: PointerEvent) -> Point { Point(event.x, event.y) * (layout.width / event.width) }
+fn point_of(event: PointerEvent) -> Point {
+  Point(event.x, event.y) * (layout.width / event.width)
+    - Point(0.0, layout.headroom(event.width, event.height))
+}
 
 fn site_under(event: PointerEvent) -> Site? {
   if session.is_studying { layout.site_at(point_of(event), drafting.sites) } else { none }
@@ -70,8 +73,11 @@ pub view Tabletop() {
 
     await next_draw()
     loop {
-      if fitted(document.element("canvas#tabletop"), layout.width) is some(pen) {
-        scene.paint(pen)
+      canvas = document.element("canvas#tabletop")
+      if fitted(canvas, layout.width) is some(pen) {
+        headroom = layout.headroom(F64(canvas.client_width), F64(canvas.client_height))
+        pen.translate(0, headroom)
+        scene.paint(pen, headroom)
         paint_pointer(pen)
       }
 

@@ -1,5 +1,5 @@
 import test_tabs { BrowserTab, css }
-import ./player { dig, draw_true_cutaway, open_game, sign, tabletop_color }
+import ./player { dig, draw_true_cutaway, open_clockwork, open_game, sign, tabletop_color }
 
 with test_tabs
 
@@ -59,10 +59,16 @@ test "a channel is drawn to the chamber that it feeds, and is wet only while it 
 
 fn scale(tab: BrowserTab) -> F64 { tab.bounding_box(css("#tabletop")).width / 960.0 }
 
+// Where a point of the picture is on its canvas, which has more sky above it on a phone.
+fn on_canvas(tab: BrowserTab, x: F64, y: F64) -> (F64, F64) {
+  (x * scale(tab), tab.bounding_box(css("#tabletop")).height - (480.0 - y) * scale(tab))
+}
+
 fn pull_between(tab: BrowserTab, from: (F64, F64), to: (F64, F64)) {
-  tab.point_at(css("#tabletop"), from.0 * scale(tab), from.1 * scale(tab))
+  (start, end) = (on_canvas(tab, from.0, from.1), on_canvas(tab, to.0, to.1))
+  tab.point_at(css("#tabletop"), start.0, start.1)
   tab.pointer_down()
-  tab.point_at(css("#tabletop"), to.0 * scale(tab), to.1 * scale(tab))
+  tab.point_at(css("#tabletop"), end.0, end.1)
   tab.pointer_up()
 }
 
@@ -80,6 +86,7 @@ test "a click digs a chamber, and a second click leaves it as it was set" {
 
 test "a drag cuts a channel to a chamber or the drain, and one that ends nowhere does nothing" {
   tab = open_game()
+  if each(false, true) { tab.resize(390, 800) }
   pull_between(tab, pipsqueak_spot, sputter_spot)
   pull_between(tab, pipsqueak_spot, (500.0, 60.0))
   pull_between(tab, pipsqueak_spot, (300.0, 600.0))
@@ -110,4 +117,43 @@ test "Old Tardy embarrasses the ranger's schedule" {
   expect sign(tab) == "10:12 on time, 10:22 on time, 10:32 overdue"
   tab.type("Time", "34")
   expect sign(tab) == "10:12 on time, 10:22 on time, 10:32 2 min late"
+}
+
+// The height on screen, in pixels, of each line of white lettering in a part of the picture.
+fn lettering(tab: BrowserTab, left: F64, right: F64, top: F64, bottom: F64) -> List<Int> {
+  (start, end) = (on_canvas(tab, left, top), on_canvas(tab, right, bottom))
+  across = (end.0 - start.0).to_int_clamped(0, 960)
+  var heights: List<Int> = [0]
+  for down in 0..(end.1 - start.1).to_int_clamped(0, 480) {
+    has_ink = any x in 0..across {
+      tab.color_at(css("#tabletop"), start.0 + F64(x), start.1 + F64(down)).r > 170
+    }
+
+    if has_ink { heights[heights.size - 1] += 1 } else { heights.push(0) }
+  }
+
+  heights.filter(height => height > 0)
+}
+
+// Figures that are 8 pixels tall are those of an 11-pixel font.
+test "on a phone, each chamber's figures and the sign's five times are large enough to read" {
+  set_time_limit(120s)
+  tab = open_clockwork(:geologist, 28)
+  tab.resize(390, 800)
+  expect sign(tab) == "10:10, 10:17, 10:24, 10:31, 10:38"
+  expect not tab.overflows_horizontally(css("html"))
+  times = lettering(tab, 702.0, 734.0, -72.0, 82.0)
+  expect times.size == 5 and times.all(height => height >= 8)
+
+  for (x, top, floor) in [
+    (100.0, 204.0, 254.0),
+    (240.0, 232.0, 275.0),
+    (380.0, 260.0, 317.0),
+    (520.0, 288.0, 352.0),
+    (660.0, 316.0, 387.0),
+  ] {
+    water = lettering(tab, x - 20.0, x - 6.0, top + 6.0, floor - 6.0)
+    degrees = lettering(tab, x - 20.0, x - 6.0, floor + 25.0, floor + 53.0)
+    expect (water + degrees).map(height => height >= 8) == [true, true]
+  }
 }

@@ -33,6 +33,9 @@ canvas { grid-area: 2 / 2; width: 100%; height: 0; min-height: 100%; cursor: col
 
 @media (max-width: 640px) {
   canvas { grid-column: 1 / 3; }
-  .lanes { z-index: 1; pointer-events: none; font-size: 0.62rem; }
-  .lanes li { align-items: start; justify-content: start; gap: 0.2rem; padding: 0; border: 0; }
+  .lanes { z-index: 1; pointer-events: none; font-size: 0.75rem; line-height: 16px; }
+
+  /* Each name gets a row of its own, and the canvas grows to match. */
+  .lanes li { box-sizing: content-box; align-items: start; justify-content: start; padding: 1px 0 15px; border: 0; }
+  .name { padding-right: 0.2rem; background: var(--slate); }
 }

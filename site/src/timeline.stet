@@ -51,7 +51,7 @@ view Transport() {
 
 view LaneName(lane: Lane) {
   <li style.height="{chart.lane_height(lane)}px">
-    {lane.label}
+    <span class="name">{lane.label}</span>
     // A tick would give away whether the forecast is right.
     if showtime.known_until == hour and not session.is_in_clockwork {
       <Tick is_matched={first_difference(session.real_hour, session.drawn_hour, lane) is none}/>
@@ -91,8 +91,11 @@ view Plot() {
     await next_draw()
     loop {
       canvas = document.element("canvas#timeline")
-      width = F64(canvas.client_width)
-      if fitted(canvas, width) is some(pen) { chart.paint(pen, width, @shown, playback.now) }
+      (width, height) = (F64(canvas.client_width), F64(canvas.client_height))
+      if fitted(canvas, width) is some(pen) {
+        chart.paint(pen, width, height, @shown, playback.now)
+      }
+
       await Window.wait_for(["resize"])
     }
   }

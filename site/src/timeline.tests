@@ -1,5 +1,5 @@
 import test_tabs { css, wait }
-import ./player { is_water, minutes_painted, open_game, time_shown, timeline_x }
+import ./player { is_water, minutes_painted, open_game, open_show, time_shown, timeline_x }
 
 with test_tabs
 
@@ -36,4 +36,16 @@ test "dragging on the timeline moves the clock, until the button is let go" {
   tab.pointer_up()
   tab.point_at(css("#timeline"), timeline_x(tab, 5), 80.0)
   expect time_shown(tab) == "10:41"
+}
+
+test "on a phone, a cup at 10:01 is clear of its lane's name" {
+  tab = open_show()
+  tab.resize(390, 800)
+  top = tab.bounding_box(css("#timeline")).y
+  name = tab.bounding_box(css(".lanes .name", text: "Old Tardy"))
+  next = tab.bounding_box(css(".lanes .name", text: "Rumbles"))
+  cup = List
+    .filled_by(270, y => top + F64(y))
+    .filter(y => tab.color_at(css("#timeline"), timeline_x(tab, 1), y - top).b > 250)
+  expect cup.size >= 12 and cup.all(y => name.y + name.height <= y < next.y)
 }

@@ -65,7 +65,12 @@ pub action offer_answer() {
   asked_about = copy @par else return
   detail = "It replaces your cups with a set that keeps the timetable at par. "
     + "You can go on pouring, but can't earn or better a medal in this game afterward."
-  if await dialog.confirm("Show you how?", detail: detail, accept: "Show me", is_destructive: true) {
+  if await dialog.confirm(
+    "Show you how?",
+    detail: detail,
+    accept: "Show me",
+    is_destructive: true,
+  ) {
     session.show_how(asked_about)
   }
 }
