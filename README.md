@@ -79,7 +79,9 @@ flame out, a chamber fills and spills as usual, and never boils.
 
 - At the bench, pink lines and their labels show how far each eruption moved from the untouched hour.
   They're left off from the moment that the crowd is called until you're back at the bench, and in
-  Clockwork. No label covers another, or a cup.
+  Clockwork. No label covers another, or a cup: where "2 late" doesn't fit before the next eruption it's
+  "+2", and where that doesn't fit either there's just the line.
+- Beside the picture, a long list of cups scrolls, and shows the one that was just poured.
 - A flag is a pennant until its time is marked. It then has a tick for "on time", and a cross for any
   other mark, "overdue" included.
 - On a phone, each lane has its name in a row above it, and the picture has more sky, to hold a larger

@@ -3,7 +3,7 @@
 import browser
 import ./pen {
   Pen, Point, box, chalk, cup_color, faint_chalk, line, outline, shape, slate, teardrop, water_blue,
-  write, yellow_chalk,
+  width_of, write, yellow_chalk,
 }
 import ./pours { Pour, hour }
 import ./readings { Burst, Lane, bursts, times }
@@ -111,15 +111,20 @@ fn paint_ruler(pen: Pen, width: F64, height: F64) {
 }
 
 fn paint_lane(pen: Pen, strip: Strip, chart: Chart) {
-  for burst in bursts(chart.real, chart.untouched, strip.lane) {
-    if burst.minute <= chart.known_until { paint_real(pen, strip, burst, chart.marks_delays) }
+  real =
+    bursts(chart.real, chart.untouched, strip.lane).filter(it => it.minute <= chart.known_until)
+  for nth, burst in real {
+    paint_real(pen, strip, burst)
+    if chart.marks_delays and strip.lane.vent is not none {
+      paint_delay(pen, strip, burst, real.get(nth + 1)?.minute)
+    }
   }
 
   for burst in bursts(chart.drawn, chart.untouched, strip.lane) { paint_drawn(pen, strip, burst) }
   if strip.lane == :old_tardy { paint_forecast(pen, strip, chart) }
   for pour in chart.cups {
     if pour.vent == strip.lane.vent {
-      teardrop(pen, Point(strip.x(pour.minute), strip.top + 12.0), 5.0, cup_color(pour.cup))
+      teardrop(pen, Point(strip.x(pour.minute), strip.top + 10.0), 5.0, cup_color(pour.cup))
     }
   }
 }
@@ -187,26 +192,31 @@ table bar_color(lane: Lane) -> Str {
   else     => water_blue
 }
 
-fn paint_real(pen: Pen, strip: Strip, burst: Burst, marks_delay: Bool) {
+fn paint_real(pen: Pen, strip: Strip, burst: Burst) {
   (width, height) = (strip.bar_width(), strip.bar_height(burst.amount))
   corner = Point(strip.x(burst.minute) - width / 2.0, strip.floor() - height)
   box(pen, corner, width, height, bar_color(strip.lane), radius: 1.5)
   if strip.lane.vent is not none {
     beside = Point(corner.x - 5.0, strip.floor() - 14.0)
     write(pen, "{burst.amount}", beside, 11.0, chalk, align: :right)
-    if marks_delay { paint_delay(pen, strip, burst) }
   }
 }
 
 // A line from where the eruption would have been, had nothing been poured.
-fn paint_delay(pen: Pen, strip: Strip, burst: Burst) {
+fn paint_delay(pen: Pen, strip: Strip, burst: Burst, next: Int?) {
   delay = burst.delay else return
   if delay == 0 { return }
 
   (usual, x, y) = (strip.x(burst.minute - delay), strip.x(burst.minute), strip.floor() + 1.0)
   line(pen, [Point(usual, y - 7.0), Point(usual, y), Point(x, y)], delay_color, 2.0)
-  if strip.is_roomy() and x < strip.width - 46.0 {
-    write(pen, words.delay(delay), Point(x + 8.0, y - 14.0), 10.0, delay_color, align: :left)
+  if not strip.is_roomy() { return }
+
+  // The label goes below the cups, and has to end before the next eruption's figure.
+  start = Point(x + 8.0, y - 12.0)
+  end = next.map(minute => strip.x(minute) - strip.bar_width() / 2.0 - 14.0) else strip.width
+  labels = [words.delay(delay), words.short_delay(delay)]
+  if labels.first_where(it => start.x + width_of(pen, it, 10.0) <= end) is some(label) {
+    write(pen, label, start, 10.0, delay_color, align: :left)
   }
 }
 

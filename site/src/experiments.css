@@ -26,6 +26,19 @@
 
 .cups { display: flex; flex-wrap: wrap; gap: 4px; margin: 0; padding: 0; list-style: none; }
 
+/* Beside the picture, a long list scrolls, so that the controls below it stay in the window. A
+   shadow shows at each end that has more. */
+@media (min-width: 981px) {
+  .cups {
+    max-height: max(4.75rem, 100dvh - 36rem);
+    overflow-y: auto;
+    background:
+      linear-gradient(#fffbf1 0 0) top / 100% 10px no-repeat local,
+      linear-gradient(#fffbf1 0 0) bottom / 100% 10px no-repeat local,
+      linear-gradient(#96643a66, transparent 8px calc(100% - 8px), #96643a66);
+  }
+}
+
 .cups li {
   display: flex;
   align-items: center;

@@ -1,4 +1,5 @@
 // The controls for pouring water, and the list of the cups that are on the table.
+import browser
 import icons { Icon }
 import ./layout
 import ./notebook
@@ -64,7 +65,25 @@ pub view Experiment() {
   </section>
 }
 
+// This scrolls only the list, where `scroll_into_view` could move the page too.
+fn show_cup(nth: Int) {
+  list = document.element(".cups")
+  room = list.get_bounding_client_rect()
+  cup = document.element(".cups li:nth-child({nth + 1})").get_bounding_client_rect()
+  list.scroll_by(top: min(cup.top - room.top, max(cup.bottom - room.bottom, 0.0)))
+}
+
 pub view Cups(label: Str, on.take_back: Pour) {
+  var listed = List<Pour>()
+
+  task follow_pouring {
+    restart on session.cups
+
+    await next_draw()
+    if session.cups.find_where(pour => not @listed.has(pour)) is some(nth) { show_cup(nth) }
+    @listed = session.cups
+  }
+
   <ul class="cups" aria-label={label}>
     for pour in session.cups key cup_name(pour) {
       <li class={pour.cup.name}>

@@ -1,5 +1,6 @@
-import test_tabs { BrowserTab, css }
-import ./player { choose_tab, is_water, minutes_painted, open_game, pour }
+import test_tabs { BrowserTab, TestColor, css }
+import ./player { choose_tab, is_water, minutes_painted, open_game, open_saved, pour, timeline_x }
+import ./samples { solved }
 
 with test_tabs
 
@@ -53,4 +54,59 @@ test "a cup can be taken back, and a trial discarded" {
   expect cups(tab) == ["cold in Pipsqueak at 10:05"]
   tab.click("Discard trial")
   expect trials(tab) == ["Untouched"] and not tab.is_visible("Discard trial")
+}
+
+// Geologist No. 28, with a trial that has hot water in Pipsqueak at each of these minutes.
+fn open_trial(minutes: [pours.Minute]) -> BrowserTab {
+  var played = solved(:geologist, 28)
+  trial = played.begin_trial() else panic("no trial was begun")
+  for minute in minutes {
+    _ = played.pour(trial, Pour { minute, vent: :pipsqueak, cup: :hot })
+  }
+
+  tab = open_saved(played)
+  choose_tab(tab, "Trial {trial}")
+  tab
+}
+
+test "a long list of cups scrolls to the one that's poured, and the cutaway's controls stay in view" {
+  (width, height) = each((1280, 720), (1366, 650))
+  tab = open_trial(List.filled_by(20, nth => 3 * nth + 1))
+  tab.resize(width, height)
+  for minute in [59, 12, 30] {
+    pour(tab, "cold", "Sputter", minute)
+    list = tab.bounding_box(css(".cups"))
+    cup = tab.bounding_box(css(".cups li", text: "cold in Sputter at 10:{minute}"))
+    expect list.y <= cup.y + 1.0 and cup.y + cup.height <= list.y + list.height + 1.0
+    editor = tab.bounding_box(css(".editor"))
+    expect tab.bounding_box(css("h1")).y >= 0.0 and editor.y + editor.height <= F64(height)
+  }
+}
+
+fn is_pink(color: TestColor) -> Bool { color.r > 120 and color.r > color.b > color.g + 5 }
+
+// Whether Pipsqueak's lane has pink between two places, `y` pixels down the timeline.
+fn has_pink(tab: BrowserTab, from: F64, to: F64, y: F64) -> Bool {
+  any step in 0..(to - from).to_int_clamped(0, 999) {
+    is_pink(tab.color_at(css("#timeline"), from + F64(step), y))
+  }
+}
+
+test "pink labels keep below the cups, and stop short of the next eruption" {
+  set_time_limit(120s)
+  tab = open_trial([3, 7, 11, 13, 14, 15, 16, 17])
+  tab.resize(1280, 720)
+
+  // The cups reach down to y = 37. There's no room for a label between 10:15 and 10:18.
+  for (minute, next, has_label) in [
+    (6, 11, true), (11, 15, true), (15, 18, false), (18, 26, true),
+  ] {
+    expect is_water(tab.color_at(css("#timeline"), timeline_x(tab, minute), 52.0))
+    (start, end) = (timeline_x(tab, minute) + 6.0, timeline_x(tab, next) - 15.0)
+    expect has_pink(tab, start, end, 45.0) == has_label
+    expect not has_pink(tab, start, end, 38.0) and not has_pink(tab, end, end + 20.0, 45.0)
+  }
+
+  expect minutes_painted(tab, 35.0, color => color.r > 250)[..3] == [3, 7, 11]
+  expect minutes_painted(tab, 38.0, color => color.r > 250) == []
 }

@@ -94,6 +94,15 @@ pub fn teardrop(pen: Pen, at: Point, radius: F64, color: Str, height: F64 = 2.0)
   pen.fill()
 }
 
+fn font(size: F64) -> Text {
+  "600 {size}px 'Avenir Next', 'Segoe UI', Helvetica, Arial, sans-serif"
+}
+
+pub fn width_of(pen: Pen, text: Str, size: F64) -> F64 {
+  pen.font = font(size)
+  pen.measure_text(text).width
+}
+
 pub fn write(
   pen: Pen,
   text: Str,
@@ -102,7 +111,7 @@ pub fn write(
   color: Str,
   align: CanvasTextAlign = :center,
 ) {
-  pen.font = "600 {size}px 'Avenir Next', 'Segoe UI', Helvetica, Arial, sans-serif"
+  pen.font = font(size)
   pen.text_align = align
   pen.text_baseline = :middle
   pen.fill_style = color

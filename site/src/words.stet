@@ -22,6 +22,12 @@ pub fn delay(minutes: Int) -> Text {
 
 expect [-2, 3].map(delay) == ["2 early", "3 late"]
 
+pub fn short_delay(minutes: Int) -> Text {
+  if minutes < 0 { "−{-minutes}" } else { "+{minutes}" }
+}
+
+expect [-2, 3].map(short_delay) == ["−2", "+3"]
+
 pub fn amount(lane: Lane, reading: Int) -> Text {
   if reading == 0 { return "nothing" }
   if lane == :rumbles {
