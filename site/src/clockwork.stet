@@ -1,5 +1,6 @@
 // The last act: the cups that the player pours to keep the timetable, and the medal that they earn.
 import json { Json }
+import ./notebook { is_at }
 import ./par { Par }
 import ./pours { Pour, cup_at }
 import ./timetable { is_kept }
@@ -21,10 +22,52 @@ pub type Clockwork {
 
 pub fn Clockwork.new() -> Clockwork { Clockwork {} }
 
+pub spec fn worth(medal: Medal?) -> Int {
+  match medal {
+    none => 0
+    some(:bronze) => 1
+    some(:silver) => 2
+    some(:gold) => 3
+  }
+}
+
+// The medal is the better of the old one and what the cups now earn, unless they were shown.
+spec fn is_judged(before: Clockwork, after: Clockwork, par: Par) -> Bool {
+  over = after.cups.size - par.cups.size
+  earned = if over == 0 { 3 } else if over == 1 { 2 } else { 1 }
+  counts = not before.was_shown_how and is_kept(par.geyser, after.cups)
+  after.was_shown_how == before.was_shown_how
+    and worth(after.medal) == max(worth(before.medal), if counts { earned } else { 0 })
+}
+
+// The cup takes the place of any other at its vent and minute, or else of one from the tray.
+pub spec fn is_poured(before: Clockwork, after: Clockwork, par: Par, pour: Pour) -> Bool {
+  is_judged(before, after, par)
+    and after.cups.size <= max(before.cups.size, par.cups.size + 3)
+    and after.cups.count(other => is_at(other, pour.minute, pour.vent)) == 1
+    and every other: Pour {
+      after.cups.has(other)
+        == (other == pour or before.cups.has(other) and not is_at(other, pour.minute, pour.vent))
+    }
+}
+
+pub spec fn has_room(played: Clockwork, par: Par, pour: Pour) -> Bool {
+  played.cups.size < par.cups.size + 3
+    or any other in played.cups { is_at(other, pour.minute, pour.vent) }
+}
+
+pub spec fn is_taken_back(before: Clockwork, after: Clockwork, par: Par, pour: Pour) -> Bool {
+  is_judged(before, after, par)
+    and after.cups == before.cups.filter(other => not is_at(other, pour.minute, pour.vent))
+}
+
 pub fn Clockwork.cups_left(self, par: Par) -> Int { par.cups.size + spare_cups - @cups.size }
 
 // Adds a cup, in place of any other at that vent and minute. Returns false if the tray is empty.
 pub fn Clockwork.pour(edit self, par: Par, pour: Pour) -> Bool {
+  claim result == has_room(old self, par, pour)
+  claim if result { is_poured(old self, self, par, pour) } else { identical(self, old self) }
+
   if @cups_left(par) <= 0 and cup_at(@cups, pour.minute, pour.vent) is none { return false }
 
   @cups.retain(other => other.minute != pour.minute or other.vent != pour.vent)
@@ -35,6 +78,8 @@ pub fn Clockwork.pour(edit self, par: Par, pour: Pour) -> Bool {
 }
 
 pub fn Clockwork.take_back(edit self, par: Par, pour: Pour) {
+  claim is_taken_back(old self, self, par, pour)
+
   @cups.retain(other => other.minute != pour.minute or other.vent != pour.vent)
   @award(par)
 }

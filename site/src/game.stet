@@ -1,7 +1,7 @@
 // One puzzle from start to finish: study the model, call the crowd, post the times, and then make
 // it punctual.
 import json { Json }
-import ./clockwork { Clockwork }
+import ./clockwork { Clockwork, has_room, is_poured, is_taken_back, worth }
 import ./dealer { Model }
 import ./notebook { Notebook, Trial, is_at, untouched }
 import ./par { Par }
@@ -12,6 +12,7 @@ import ./show {
   Pick, Picks, Posting, Schedule, are_next, has_one_answer, is_fair, judge, mischief, next_three,
   no_picks, posting_minute,
 }
+import ./timetable { is_kept }
 import ./water { Frame, Hour, run }
 
 pub type Stage = studying | waiting(pours: List<Pour>) | posted(pours: List<Pour>, times: Schedule)
@@ -41,6 +42,7 @@ spec fn is_fair_play(before: Game, after: Game) -> Bool {
     // Clockwork is shut until the game is won.
     and (before.is_won()
       or (after.clockwork == before.clockwork and after.is_in_clockwork == before.is_in_clockwork))
+    and is_fair_medal(before.clockwork, after.clockwork, before.model.geyser)
     and match before.stage {
       // No crowd comes to find times that were picked for another.
       :studying => after.misses == before.misses
@@ -60,6 +62,15 @@ spec fn is_fair_play(before: Game, after: Game) -> Bool {
           and after.stage is :studying
           and after.misses == before.misses + 1)
     }
+}
+
+// A medal only gets better, and only for the player's own cups that keep this model's timetable.
+spec fn is_fair_medal(before: Clockwork, after: Clockwork, geyser: Plumbing) -> Bool {
+  (after.was_shown_how or not before.was_shown_how)
+    and (after.medal == before.medal
+      or (worth(after.medal) > worth(before.medal)
+        and not after.was_shown_how
+        and is_kept(geyser, after.cups)))
 }
 
 spec fn changes_only_clockwork(before: Game, after: Game) -> Bool {
@@ -320,10 +331,14 @@ pub fn Game.stars(self) -> Int {
 }
 
 pub fn Game.enter_clockwork(edit self) {
+  claim @clockwork == old @clockwork and (@is_in_clockwork or not @is_won())
+
   if @is_won() { @is_in_clockwork = true }
 }
 
 pub fn Game.leave_clockwork(edit self) {
+  claim @clockwork == old @clockwork and not (@is_in_clockwork and @is_won())
+
   if @is_won() { @is_in_clockwork = false }
 }
 
@@ -333,14 +348,29 @@ fn Game.can_play_for(self, par: Par) -> Bool { @is_won() and par.geyser == @mode
 
 // Returns whether the cup went in.
 pub fn Game.pour_from_tray(edit self, par: Par, pour: Pour) -> Bool {
+  claim result == ((old self).can_play_for(par) and has_room(old @clockwork, par, pour))
+  claim if result { is_poured(old @clockwork, @clockwork, par, pour) } else { self == old self }
+
   @can_play_for(par) and @clockwork.pour(par, pour)
 }
 
 pub fn Game.return_to_tray(edit self, par: Par, pour: Pour) {
+  claim if (old self).can_play_for(par) {
+    is_taken_back(old @clockwork, @clockwork, par, pour)
+  } else {
+    self == old self
+  }
+
   if @can_play_for(par) { @clockwork.take_back(par, pour) }
 }
 
 pub fn Game.show_how(edit self, par: Par) {
+  claim if (old self).can_play_for(par) {
+    @clockwork.cups == par.cups and @clockwork.was_shown_how
+  } else {
+    self == old self
+  }
+
   if @can_play_for(par) { @clockwork.show_how(par) }
 }
 

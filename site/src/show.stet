@@ -16,7 +16,7 @@ pub const no_picks: Picks = [none, none, none]
 
 pub type Schedule = List<Int> where it.size == 3 and posting_minute < it[0] < it[1] < it[2] <= hour
 
-spec fn is_in_order(minutes: [Int]) -> Bool {
+pub spec fn is_in_order(minutes: [Int]) -> Bool {
   every later in 0..minutes.size {
     every earlier in 0..later { minutes[earlier] < minutes[later] }
   }
