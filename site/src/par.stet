@@ -17,7 +17,8 @@ pub fn Par.new(geyser: Plumbing) -> Par {
   due = timetable(geyser)
   var dead_ends = Map<Position, Int>(), allowed = 0
   loop {
-    invariant allowed >= 0 and are_dead_ends(dead_ends, geyser, due)
+    // What each search learns is still true for the next, and no fewer cups will do.
+    invariant are_dead_ends(dead_ends, geyser, due)
     invariant is_dead_end(geyser, due, dry_start, allowed - 1)
 
     if search(edit dead_ends, geyser, due, dry_start, allowed) is some(cups) {
@@ -137,6 +138,8 @@ fn search(
   proof rounds_are_complete()
   for at, round in rounds {
     invariant are_dead_ends(dead_ends, geyser, due)
+
+    // Any cups that would do go on with a round that hasn't been tried yet.
     invariant every pours: List<Pour> {
       not gets_through(geyser, due, pours, from, allowed)
         or every tried in rounds[..at] { not is_round_of(tried, pours, minute) }
@@ -152,6 +155,8 @@ fn search(
   dead_ends[from] = allowed
   none
 }
+
+// The rest is the proof that the search misses nothing.
 
 spec fn is_level(level: Level, pool: Pool) -> Bool {
   level.water == pool.water and level.degrees == pool.degrees
@@ -247,15 +252,9 @@ proof fn uses_up_cups(round: Round, pours: [Pour], minute: Int) {
     cup_at(pours, minute, vent) is none
       or pours.count(pour => pour.minute == minute and pour.vent == vent) >= 1
   }
-
-  prove cup_at(pours, minute, :pipsqueak) is none
-    or pours.count(pour => pour.minute == minute and pour.vent == :pipsqueak) >= 1
-  prove cup_at(pours, minute, :sputter) is none
-    or pours.count(pour => pour.minute == minute and pour.vent == :sputter) >= 1
-  prove cup_at(pours, minute, :old_tardy) is none
-    or pours.count(pour => pour.minute == minute and pour.vent == :old_tardy) >= 1
 }
 
+// The smaller rounds come first, and every minute of any cups is one of them.
 proof fn rounds_are_complete() {
   claim every later in 0..rounds.size {
     every earlier in 0..later { rounds[earlier].size <= rounds[later].size }

@@ -62,12 +62,7 @@ proof fn agree_in_turn(due: [Int], eruptions: [Int], count: Int) {
   require every minute in eruptions { minute > (due.last() else 0) or due.has(minute) }
   claim every nth in 0..count { eruptions.get(nth) == due[nth] }
 
-  if count > 0 {
-    agree_in_turn(due, eruptions, count - 1)
-    prove eruptions.has(due[count - 1]) and eruptions.size >= count
-    prove eruptions[count - 1] <= due[count - 1]
-    prove due.has(eruptions[count - 1])
-  }
+  if count > 0 { agree_in_turn(due, eruptions, count - 1) }
 }
 
 // Every time's mark once the hour is over, when even one at 11:00 is overdue if nothing came.
