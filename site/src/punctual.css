@@ -5,6 +5,6 @@ h2 { outline: none; }
 
 .tray { display: flex; align-items: center; gap: 0.5rem; padding: 0.35rem 0.6rem; border-radius: 7px; background: var(--paper); font-size: 0.92rem; }
 .tray b { white-space: nowrap; }
-.mugs { flex: 1; display: flex; flex-wrap: wrap; justify-content: center; color: #96643a; }
-.mugs span { display: flex; }
+.mugs { flex: 1; display: flex; min-width: 0; justify-content: center; color: #96643a; }
+.mugs span { display: flex; min-width: 0; }
 .poured { opacity: 0.25; }
