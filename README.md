@@ -121,29 +121,35 @@ those, and all that it draws, is only tested.
 | A show can be won | A crowd that's called pours only by 10:15, and any cups that it pours leave three eruptions to post | That it pours any, that it finds the weak spot of one wrong cutaway (it doesn't find every one's), and that hints can finish any game. All 3,996 models have three eruptions to post if it pours nothing |
 | A win is three times marked "on time" | Each crowd comes with no times picked. Posting keeps the times that were given. A game is won exactly when they're the model's first three eruptions after 10:15 under the crowd's cups, and exactly when all three are marked "on time" at 11:00. Each mark is right at any minute, down to how early or late, and goes only by what has happened by then | That the form posts the times that were picked, and the words of the list and the sign. One show is played with a cutaway whose forecast is wrong |
 | A result stands | No move changes the model, or a crowd's cups or posted times while it's there. None undoes a win, a hint or a miss, and leaving a failed show adds a miss. The stars are three, less those, and at least one. A hint puts right the highest site that's wrong, and is counted. It changes no trial and no other site, but to dig a plain chamber for its channel to end in. No move counts a hint without putting a site right | That a reload takes nothing back, and that a hint is given only for the geyser that it was asked about |
+| The timetable is the ranger's sign, carried on | It starts at Old Tardy's first untouched eruption, goes up by the shortest wait, and has five times or as many as fit by 11:00. It's kept exactly when, up to its last time, Old Tardy erupts at those minutes and no others, and exactly when every time is marked "on time". Each mark is right, down to how early or late | The words of the panel and the sign, and the flags' ticks and crosses |
+| Par is true | No fewer cups than par, in any vents and minutes, can keep the timetable. That par's own cups keep it is checked each time that they're found | That the search ends and passes that check, which is tried for all 3,996 models against a separate simulation and the ticket's sums. Its speed was measured by hand: 0.7 seconds at worst in Chromium, for Naturalist No. 38 |
+| The tray holds par plus three | In a won game, a pour is refused exactly when the table has that many cups and none at its vent and minute, and then nothing changes. Otherwise it adds just that cup, in place of any other there. Taking one back removes just that one | The count that the panel shows, and the words of a refusal |
+| A medal is earned, and stays | After a pour or taking a cup back, the medal is the better of the old one and what the table's cups earn. No move makes it worse, or betters it unless those cups keep this model's timetable and the player hasn't been shown how. Being shown how puts par's cups on the table, and no move undoes having been shown | That it asks first, and that a reload and a second tab have the same cups and medal |
+| Clockwork gives nothing away, and changes nothing else | Until the game is won, no move opens Clockwork or changes its cups or medal. Once it's won, no move changes anything but Clockwork | That the page says nothing of it until the win has been shown. That it stays shut until then is checked after each event of every page test |
 | Nothing of the model after 10:15 shows while the crowd waits | The hour that the game gives the page is then blank after 10:15, and it gives no answer and no site for a hint. Otherwise that hour is the model's, under the crowd's or the chosen trial's cups | That no view works the future out from the model itself. Three pairs of models that part at 10:16 give the same words, logbook and sampled pixels at 10:15, before and after the times are posted, and one game of each rank has its timeline read. That the clock stops and the chalkboard stays up is checked after each event of every page test |
 | A chamber is blamed exactly when its boiling changes Old Tardy's times | A chamber above Old Tardy is found to blame exactly when putting out its flame adds or removes a minute in which Old Tardy erupts in the untouched hour. A chamber whose flame is out fills and spills as usual, and never boils | The paragraph's names, order and figures. All 3,996 models are compared with a separate simulation |
 | The player's work isn't lost by accident | | That after each move of one game, a reload and a second tab show the same work. That a second Enter on a button costs nothing, and that the arrow keys in "Spills into" dig nothing on their way |
 | Models and saved games outlast a release | | That all 3,996 models are the first release's, and that a game which it saved opens |
 
 Page tests play the game through its controls, and read back its words, its figures, where its
-tabs are, and pixels of both canvases. What the canvases' lettering says has only been checked by eye.
+tabs are, and pixels of both canvases. They measure the lettering on a phone, but what the canvases'
+lettering says has only been checked by eye.
 
 A saved game is checked as it's read, for downhill channels, a fair model, trials in order and a
 crowd's matching cutaway. One that fails is passed over without a word, and Junior ranger No. 1 is
-dealt. A save holds the model's plumbing, so nothing is hidden from someone who reads the browser's
-storage.
+dealt. A save holds the model's plumbing and the medal, so nothing is hidden from someone who reads
+the browser's storage, and a medal that's written there by hand is believed.
 
 ## The code
 
 It's all in site/src, with each file's tests beside it.
 
-- **Rules:** plumbing, pours, water, readings, dealer, notebook, show, blame and game. words has the
-  phrasing, and laws has the water's rules for the prover.
-- **State:** session, playback, drafting and showtime.
+- **Rules:** plumbing, pours, water, readings, dealer, notebook, show, blame, timetable, par,
+  clockwork and game. words has the phrasing, and laws has the water's rules for the prover.
+- **State:** session, playback, drafting, showtime and tray.
 - **Painting:** chart for the timeline, and scene, which uses layout, landscape, plumes, onlookers,
   chalkboard and section. Both draw with pen.
-- **Views:** app, and the files that it draws.
+- **Views:** app, and the files that it draws. Clockwork's are punctual and medals.
 
 The page uses Stet's look, icons, dialog, toasts, tabs, shortcuts, data_table and undo. It leaves
 out extra/zoomable, since a drag on the picture cuts a channel, and widgets/menus and combobox,
