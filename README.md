@@ -75,17 +75,34 @@ flame out, a chamber fills and spills as usual, and never boils.
   and says nothing of Clockwork, even in New geyser's warning.
 - Each visit starts with the clock stopped at 10:00, and "Back to the show" puts it back where it was.
 
+### Undo and Redo
+
+- A move is anything that changes the cups on the table, "Show me how" included. A refused pour isn't
+  one, and nor is pouring a cup that's already there, so those leave Redo as it was.
+- Undo brings back the cups from before the last move, as far back as the moves go. Redo makes an
+  undone move again, and a new move leaves nothing to redo. Neither moves the clock.
+- They change only the cups. The ticket has Undo put Clockwork "back as it was", but the best medal
+  stays, and so does having been shown how. Otherwise a player could look at the answer, undo it and
+  pour it for gold.
+- Each tab has its own moves. They're kept across "Back to the show", where the keys do nothing, and
+  forgotten on a reload, on a new geyser and when another tab changes the game, even if it only
+  enters or leaves Clockwork.
+- Undo and then Redo leaves the very same cups, and neither ever erases another tab's move, even one
+  that this tab hasn't heard of yet.
+
 ## The timeline and its tabs
 
 - At the bench, pink lines and their labels show how far each eruption moved from the untouched hour.
   They're left off from the moment that the crowd is called until you're back at the bench, and in
   Clockwork. No label covers another, or a cup: where "2 late" doesn't fit before the next eruption it's
-  "+2", and where that doesn't fit either there's just the line.
+  "+2", and where that doesn't fit either there's just the line. That goes for a phone too.
 - Beside the picture, a long list of cups scrolls, and shows the one that was just poured.
 - A flag is a pennant until its time is marked. It then has a tick for "on time", and a cross for any
-  other mark, "overdue" included.
+  other mark, "overdue" included. Its pole has a gap wherever it would cross an eruption's figure or
+  forecast time.
 - On a phone, each lane has its name in a row above it, and the picture has more sky, to hold a larger
-  sign. The chambers' figures are larger too.
+  sign. The chambers' figures, the chalkboard's instructions and legend, and the ranger's words are
+  larger too.
 - Whenever a trial becomes the chosen one or its cups change, its tab is brought wholly into view,
   and the page doesn't move. The row stays at the window's edge when the page is scrolled past it.
 - When the tabs don't all fit, an arrow at each end scrolls the row, and is lit while there are more
