@@ -89,6 +89,8 @@ pub fn Clockwork.show_how(edit self, par: Par) {
   @was_shown_how = true
 }
 
+pub fn Clockwork.put_back(edit self, cups: List<Pour>) { @cups = cups }
+
 fn Clockwork.award(edit self, par: Par) {
   if @was_shown_how or not is_kept(par.geyser, @cups) { return }
   earned = medal_for(@cups.size - par.cups.size)

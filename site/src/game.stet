@@ -374,5 +374,10 @@ pub fn Game.show_how(edit self, par: Par) {
   if @can_play_for(par) { @clockwork.show_how(par) }
 }
 
+// For Undo and Redo. These cups were judged when they were first on the table.
+pub fn Game.put_back(edit self, cups: List<Pour>) {
+  if @is_won() { @clockwork.put_back(cups) }
+}
+
 pub Stage is Json
 pub Game is Json
