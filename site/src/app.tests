@@ -25,7 +25,9 @@ test "the keys move the clock and undo the cutaway, but not from behind the guid
 test "How to play explains Clockwork" {
   tab = open_game()
   tab.click("How to play")
-  for word in ["Make it punctual", "timetable", "Par", "tray", "gold", "Show me how"] {
+  for word in [
+    "Make it punctual", "timetable", "Par", "tray", "gold", "Show me how", "Undo", "Redo",
+  ] {
     expect tab.has_text(css("dialog .last-act"), word)
   }
 }

@@ -9,6 +9,7 @@ import ./playback
 import ./plumbing { Chamber, Flame, Site }
 import ./readings { first_mismatch }
 import ./session
+import ./undo_redo { UndoRedo }
 import ./water
 import ./words
 
@@ -16,22 +17,12 @@ pub view Editor() {
   <section class="step editor">
     <div class="heading">
       <h2>"Build the cutaway"</h2>
-      <button
-        class="ghost icon small"
-        aria-label="Undo"
-        disabled={not drafting.can_undo}
-        on.click={drafting.step_back()}
-      >
-        <Icon name={icons.undo_2}/>
-      </button>
-      <button
-        class="ghost icon small"
-        aria-label="Redo"
-        disabled={not drafting.can_redo}
-        on.click={drafting.step_forward()}
-      >
-        <Icon name={icons.redo_2}/>
-      </button>
+      <UndoRedo
+        can_undo={drafting.can_undo}
+        can_redo={drafting.can_redo}
+        on.undo={drafting.step_back()}
+        on.redo={drafting.step_forward()}
+      />
     </div>
     <tabs.Tabs
       id="sites"

@@ -65,6 +65,11 @@ pub view Guide() {
       <b>"Show me how"</b>
       " pours an answer for you, but after that no medal can be earned or bettered."
     </p>
+    <p>
+      <b>"Undo"</b> " and " <b>"Redo"</b>
+      " go back and forth through your moves, with the same keys as for the cutaway. "
+      "They change only the cups, and never take back a medal or having been shown how."
+    </p>
   </section>
   <details>
     <summary>"Keyboard shortcuts"</summary>

@@ -11,7 +11,7 @@ pub live commands: List<Command<Action>> = [
   Command { id: Action.rewind, label: "Rewind", keys: "r" },
   Command { id: Action.earlier, label: "A minute earlier", keys: "," },
   Command { id: Action.later, label: "A minute later", keys: "." },
-  Command { id: Action.undo, label: "Undo a change to the cutaway", keys: "mod+z" },
+  Command { id: Action.undo, label: "Undo a change to the cutaway, or a move in Clockwork", keys: "mod+z" },
   Command { id: Action.redo, label: "Redo it", keys: "mod+shift+z" },
 ]
 
@@ -21,6 +21,8 @@ pub fn perform(chosen: Action) {
     :rewind => playback.seek(0)
     :earlier => playback.seek(playback.minute - 1)
     :later => playback.seek(playback.minute + 1)
+    :undo if session.is_in_clockwork => session.step_through_moves(:back)
+    :redo if session.is_in_clockwork => session.step_through_moves(:forward)
     :undo => if session.is_studying { drafting.step_back() }
     :redo => if session.is_studying { drafting.step_forward() }
   }

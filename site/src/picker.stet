@@ -1,7 +1,6 @@
 // The dialog for choosing another model.
 import widgets/dialog
 import ./dealer { Rank, Serial }
-import ./drafting
 import ./playback
 import ./session
 import ./showtime
@@ -29,7 +28,6 @@ pub view Picker(on.close) {
 
   fn start() {
     session.start(@rank, @serial else return)
-    drafting.forget_history()
     playback.start_over()
     on.close()
   }

@@ -1,4 +1,5 @@
 h2 { outline: none; }
+.row { margin-block: -0.25rem; }
 
 .standing { display: flex; align-items: center; gap: 0.75rem; }
 .standing b { display: block; color: var(--pine); font-family: var(--font-heading); font-size: 1.15rem; }

@@ -6,6 +6,7 @@ import ./medals { Prize }
 import ./par { Par }
 import ./session
 import ./tray
+import ./undo_redo { UndoRedo }
 
 pub view Punctual(par: Par) {
   live played = session.current.clockwork
@@ -14,6 +15,12 @@ pub view Punctual(par: Par) {
     <div class="row">
       <h2 tabindex="-1" autofocus>"Clockwork"</h2>
       <button class="link end" on.click={tray.leave()}>"Back to the show"</button>
+      <UndoRedo
+        can_undo={session.clockwork_moves.can_step(:back)}
+        can_redo={session.clockwork_moves.can_step(:forward)}
+        on.undo={session.step_through_moves(:back)}
+        on.redo={session.step_through_moves(:forward)}
+      />
     </div>
     <p>"Pour as few cups as you can to make Old Tardy's first eruptions keep this timetable."</p>
     <Outcomes marks={tray.marks}/>

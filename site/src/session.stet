@@ -3,6 +3,7 @@ import storage
 import ./dealer { Rank, Serial, deal }
 import ./drafting
 import ./game { Game }
+import ./moves { Moves, Way }
 import ./notebook
 import ./par { Par }
 import ./plumbing { Plumbing }
@@ -12,10 +13,11 @@ import ./showtime
 import ./water { run }
 
 // Undo forgets its steps when another tab saves, or it would erase that tab's work.
-live saved =
-  storage.slot("game", Game(deal(:junior, 1)), on.outside_change: drafting.forget_history())
+live saved = storage.slot("game", Game(deal(:junior, 1)), on.outside_change: forget_history())
 
 pub live current = @saved.value
+
+pub var clockwork_moves = Moves()
 
 var chosen_trial = notebook.untouched
 pub live trial = @current.notebook.trial(@chosen_trial)
@@ -52,9 +54,15 @@ pub live unmatched_trials = @current.notebook.trials
   .filter(trial => not trial.is_matched(@current.model.geyser, @current.cutaway))
   .map(trial => trial.number)
 
+fn forget_history() {
+  drafting.forget_history()
+  @clockwork_moves = Moves()
+}
+
 pub fn start(rank: Rank, serial: Serial) {
   @saved.set(Game(deal(rank, serial)))
   @chosen_trial = notebook.untouched
+  forget_history()
 }
 
 pub fn choose_trial(number: Int) { @chosen_trial = number }
@@ -97,10 +105,22 @@ pub fn enter_clockwork() { @saved.change(it => it.enter_clockwork()) }
 
 pub fn leave_clockwork() { @saved.change(it => it.leave_clockwork()) }
 
-pub fn pour_from_tray(par: Par, cup: Pour) -> Bool {
-  @saved.change(it => it.pour_from_tray(par, cup))
+// The move is made on the newest save, which may be another tab's that this one hasn't heard of.
+fn make_move<R: Owned>(move: pure fn(edit Game) -> R) -> R {
+  (before, answer) = @saved.change(it => (copy it, move(edit it)))
+  @clockwork_moves.note(before, @current)
+  answer
 }
 
-pub fn return_to_tray(par: Par, cup: Pour) { @saved.change(it => it.return_to_tray(par, cup)) }
+pub fn pour_from_tray(par: Par, cup: Pour) -> Bool { make_move(it => it.pour_from_tray(par, cup)) }
 
-pub fn show_how(par: Par) { @saved.change(it => it.show_how(par)) }
+pub fn return_to_tray(par: Par, cup: Pour) { make_move(it => it.return_to_tray(par, cup)) }
+
+pub fn show_how(par: Par) { make_move(it => it.show_how(par)) }
+
+pub fn step_through_moves(way: Way) {
+  made = copy @clockwork_moves
+  if made.can_step(way) {
+    @clockwork_moves = @saved.change(it => made.stepped(way, edit it))
+  }
+}
