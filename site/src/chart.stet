@@ -12,6 +12,7 @@ import ./water { Hour }
 import ./words { clock }
 
 const delay_color = "#ffa9c0"
+const figure_size = 11.0
 const flag_size = 15.0
 const margin = 12.0
 const ruler_height = 22.0
@@ -90,7 +91,7 @@ pub fn paint(pen: Pen, width: F64, height: F64, chart: Chart, now: F64) {
     top += name_height + lane_height(lane)
   }
 
-  paint_poles(pen, strips[Int(Lane.old_tardy)], chart.flags)
+  paint_poles(pen, strips, chart)
   for strip in strips { paint_lane(pen, strip, chart) }
 
   x = x_of(now, width)
@@ -110,9 +111,33 @@ fn paint_ruler(pen: Pen, width: F64, height: F64) {
   }
 }
 
+fn Chart.known_bursts(self, lane: Lane) -> List<Burst> {
+  bursts(@real, @untouched, lane).filter(it => it.minute <= @known_until)
+}
+
+// The lettering to the left of an eruption, which ends at `end`.
+data Figure { text: Text, end: Point, color: Text }
+
+// Each of the model's eruptions has its size, and each that the cutaway still expects has its time.
+fn figures(strip: Strip, chart: Chart) -> List<Figure> {
+  if strip.lane.vent is none { return [] }
+
+  // Any higher, and a show's flags would touch those in the top lane.
+  y = strip.floor() - 12.0
+  sizes = chart.known_bursts(strip.lane).map(burst => {
+    end = Point(strip.x(burst.minute) - strip.bar_width() / 2.0 - 5.0, y)
+    Figure { text: "{burst.amount}", end, color: chalk }
+  })
+
+  if strip.lane != :old_tardy { return sizes }
+  sizes + times(chart.drawn, :old_tardy).filter(it => it > chart.known_until).map(minute => {
+    text = if strip.is_roomy() { clock(minute) } else { ":{(minute % 60).zero_pad(2)}" }
+    Figure { text, end: Point(strip.x(minute) - strip.bar_width() - 2.0, y), color: yellow_chalk }
+  })
+}
+
 fn paint_lane(pen: Pen, strip: Strip, chart: Chart) {
-  real =
-    bursts(chart.real, chart.untouched, strip.lane).filter(it => it.minute <= chart.known_until)
+  real = chart.known_bursts(strip.lane)
   for nth, burst in real {
     paint_real(pen, strip, burst)
     if chart.marks_delays and strip.lane.vent is not none {
@@ -121,7 +146,10 @@ fn paint_lane(pen: Pen, strip: Strip, chart: Chart) {
   }
 
   for burst in bursts(chart.drawn, chart.untouched, strip.lane) { paint_drawn(pen, strip, burst) }
-  if strip.lane == :old_tardy { paint_forecast(pen, strip, chart) }
+  for figure in figures(strip, chart) {
+    write(pen, figure.text, figure.end, figure_size, figure.color, align: :right)
+  }
+
   for pour in chart.cups {
     if pour.vent == strip.lane.vent {
       teardrop(pen, Point(strip.x(pour.minute), strip.top + 10.0), 5.0, cup_color(pour.cup))
@@ -134,11 +162,26 @@ table flag_color(outcome: Outcome) -> Str {
   else                 => "#ff9d85"
 }
 
-fn paint_poles(pen: Pen, strip: Strip, flags: [Posting]) {
-  for flag in flags {
-    tip = Point(strip.x(flag.minute), ruler_height + 2.0)
-    line(pen, [tip, Point(tip.x, strip.floor())], flag_color(flag.outcome), 2.0)
+// A pole stops short of each figure in its way, and goes on below it.
+fn paint_poles(pen: Pen, strips: [Strip], chart: Chart) {
+  if chart.flags.is_empty() { return }
+  lettering = strips.flat_map(strip => figures(strip, chart))
+  last = strips[Int(Lane.old_tardy)]
+  for flag in chart.flags {
+    (x, color) = (last.x(flag.minute), flag_color(flag.outcome))
+    var top = ruler_height + 2.0
+    for figure in lettering.filter(it => is_in_the_way(pen, it, x)) {
+      above = figure.end.y - 9.0
+      if top < above { line(pen, [Point(x, top), Point(x, above)], color, 2.0) }
+      top = figure.end.y + 8.0
+    }
+
+    line(pen, [Point(x, top), Point(x, last.floor())], color, 2.0)
   }
+}
+
+fn is_in_the_way(pen: Pen, figure: Figure, pole: F64) -> Bool {
+  -2.5 < figure.end.x - pole < width_of(pen, figure.text, figure_size) + 2.5
 }
 
 // A flag flies lower if the one before it would hide its mark.
@@ -177,15 +220,6 @@ fn paint_flag(pen: Pen, corner: Point, outcome: Outcome) {
   }
 }
 
-// Each eruption that the cutaway still expects has its time.
-fn paint_forecast(pen: Pen, strip: Strip, chart: Chart) {
-  for minute in times(chart.drawn, :old_tardy).filter(it => it > chart.known_until) {
-    label = if strip.is_roomy() { clock(minute) } else { ":{(minute % 60).zero_pad(2)}" }
-    at = Point(strip.x(minute) - strip.bar_width() - 2.0, strip.top + 20.0)
-    write(pen, label, at, 11.0, yellow_chalk, align: :right)
-  }
-}
-
 table bar_color(lane: Lane) -> Str {
   :rumbles => "#c9a0f0"
   :drain   => "#5a93a8"
@@ -196,10 +230,6 @@ fn paint_real(pen: Pen, strip: Strip, burst: Burst) {
   (width, height) = (strip.bar_width(), strip.bar_height(burst.amount))
   corner = Point(strip.x(burst.minute) - width / 2.0, strip.floor() - height)
   box(pen, corner, width, height, bar_color(strip.lane), radius: 1.5)
-  if strip.lane.vent is not none {
-    beside = Point(corner.x - 5.0, strip.floor() - 14.0)
-    write(pen, "{burst.amount}", beside, 11.0, chalk, align: :right)
-  }
 }
 
 // A line from where the eruption would have been, had nothing been poured.

@@ -1,5 +1,8 @@
-import test_tabs { css, wait }
-import ./player { is_water, minutes_painted, open_game, open_show, time_shown, timeline_x }
+import test_tabs { BrowserTab, TestColor, css, wait }
+import ./player {
+  is_water, minutes_painted, open_clockwork, open_game, open_show, post, pour, time_shown,
+  timeline_x,
+}
 
 with test_tabs
 
@@ -48,4 +51,47 @@ test "on a phone, a cup at 10:01 is clear of its lane's name" {
     .filled_by(270, y => top + F64(y))
     .filter(y => tab.color_at(css("#timeline"), timeline_x(tab, 1), y - top).b > 250)
   expect cup.size >= 12 and cup.all(y => name.y + name.height <= y < next.y)
+}
+
+// A pole is green or salmon, where the figures are white or yellow.
+fn is_pole(color: TestColor) -> Bool {
+  is_green = color.g > 170 and color.g > color.r + 40 and color.g > color.b + 30
+  is_green or (color.r > 190 and color.r > color.g + 60)
+}
+
+// Whether the pole at this minute shows above a figure, over any of its height, and below it.
+fn pole_around(tab: BrowserTab, minute: Int, figure_y: Int) -> List<Bool> {
+  x = timeline_x(tab, minute)
+  [(-12, -11), (-5, 5), (10, 11)].map(((from, to)) => {
+    any down in from..=to {
+      is_pole(tab.color_at(css("#timeline"), x, F64(figure_y + down)))
+    }
+  })
+}
+
+const broken = [true, false, true]
+const whole = [true, true, true]
+
+test "on a phone, a pole leaves the figure of Old Tardy's next eruption clear" {
+  tab = open_clockwork(:geologist, 28)
+  tab.resize(390, 800)
+  pour(tab, "hot", "Pipsqueak", 1)
+  expect is_water(tab.color_at(css("#timeline"), timeline_x(tab, 33), 184.0))
+  expect pole_around(tab, 31, 186) == broken and pole_around(tab, 31, 78) == whole
+}
+
+test "a pole leaves another vent's figure clear, but has no gap for one that's still a secret" {
+  tab = open_show()
+  post(tab, ["10:20", "10:32", "10:42"])
+  tab.type("Time", "16")
+  expect pole_around(tab, 20, 44) == whole
+  tab.click("Skip to the result")
+  expect is_water(tab.color_at(css("#timeline"), timeline_x(tab, 21), 52.0))
+  expect pole_around(tab, 20, 44) == broken and pole_around(tab, 20, 82) == whole
+}
+
+test "a pole leaves the time of a forecast eruption clear" {
+  tab = open_show()
+  tab.type("First", "10:30")
+  expect pole_around(tab, 30, 120) == broken
 }
