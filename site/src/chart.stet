@@ -239,10 +239,9 @@ fn paint_delay(pen: Pen, strip: Strip, burst: Burst, next: Int?) {
 
   (usual, x, y) = (strip.x(burst.minute - delay), strip.x(burst.minute), strip.floor() + 1.0)
   line(pen, [Point(usual, y - 7.0), Point(usual, y), Point(x, y)], delay_color, 2.0)
-  if not strip.is_roomy() { return }
 
   // The label goes below the cups, and has to end before the next eruption's figure.
-  start = Point(x + 8.0, y - 12.0)
+  start = Point(x + (if strip.is_roomy() { 8.0 } else { 5.0 }), y - 12.0)
   end = next.map(minute => strip.x(minute) - strip.bar_width() / 2.0 - 14.0) else strip.width
   labels = [words.delay(delay), words.short_delay(delay)]
   if labels.first_where(it => start.x + width_of(pen, it, 10.0) <= end) is some(label) {

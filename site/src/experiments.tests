@@ -110,3 +110,27 @@ test "pink labels keep below the cups, and stop short of the next eruption" {
   expect minutes_painted(tab, 35.0, color => color.r > 250)[..3] == [3, 7, 11]
   expect minutes_painted(tab, 38.0, color => color.r > 250) == []
 }
+
+// How far the pink lettering reaches between two eruptions, if its middle is `y` pixels down.
+fn label_width(tab: BrowserTab, minute: Int, next: Int, y: F64) -> Int {
+  (from, to) = (timeline_x(tab, minute), timeline_x(tab, next))
+  inked = List
+    .filled_by((to - from).to_int_clamped(0, 999), step => step)
+    .filter(step => any row in -3..=2 {
+      is_pink(tab.color_at(css("#timeline"), from + F64(step), y + F64(row)))
+    })
+
+  (inked.last() else 0) - (inked.first() else 0)
+}
+
+test "on a phone, a pink line has the longest label that fits" {
+  tab = open_game()
+  tab.resize(390, 800)
+  pour(tab, "cold", "Old Tardy", 3)
+  tab.type("Time", "20")
+
+  // "2 early" is some 32 pixels wide, and "−2" is some 11.
+  expect 25 <= label_width(tab, 10, 20, 169.0) <= 35
+  pour(tab, "hot", "Pipsqueak", 4)
+  expect 7 <= label_width(tab, 6, 14, 61.0) <= 12
+}
