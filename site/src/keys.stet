@@ -11,7 +11,11 @@ pub live commands: List<Command<Action>> = [
   Command { id: Action.rewind, label: "Rewind", keys: "r" },
   Command { id: Action.earlier, label: "A minute earlier", keys: "," },
   Command { id: Action.later, label: "A minute later", keys: "." },
-  Command { id: Action.undo, label: "Undo a change to the cutaway, or a move in Clockwork", keys: "mod+z" },
+  Command {
+    id: Action.undo,
+    label: "Undo a change to the cutaway, or a move in Clockwork",
+    keys: "mod+z",
+  },
   Command { id: Action.redo, label: "Redo it", keys: "mod+shift+z" },
 ]
 

@@ -14,6 +14,9 @@ pub fn headroom(canvas_width: F64, canvas_height: F64) -> F64 {
   if extra > 10.0 { extra } else { 0.0 }
 }
 
+// Lettering of this size comes out at 11 pixels on a phone that's 390 across.
+pub const phone_lettering = 29.0
+
 // How thick the ground is, above the board that hides the chambers.
 pub const crust = 40.0
 

@@ -117,11 +117,42 @@ fn paint_ranger(pen: Pen, feet: Point) {
   line(pen, [head + Point(-11.0, -3.5), head + Point(11.0, -3.5)], "#e0b872", 2.5)
 }
 
-pub fn paint_remark(pen: Pen, lines: [Text]) {
+data Bubble {
+  corner: Point,
+  width: F64,
+  height: F64,
+  tail: [Point; 3],
+  word_size: F64,
+  row_height: F64,
+}
+
+const desk_bubble = Bubble {
+  corner: Point(702.0, 94.0),
+  width: 94.0,
+  height: 42.0,
+  tail: [Point(746.0, 135.0), Point(755.0, 146.0), Point(759.0, 135.0)],
+  word_size: 12.5,
+  row_height: 15.0,
+}
+
+// It fits between the sign and the crowd, and clear of Old Tardy's plume.
+const phone_bubble = Bubble {
+  corner: Point(768.0, 90.0),
+  width: 188.0,
+  height: 61.0,
+  tail: [Point(769.0, 120.0), Point(753.0, 148.0), Point(769.0, 138.0)],
+  word_size: layout.phone_lettering,
+  row_height: 28.0,
+}
+
+pub fn paint_remark(pen: Pen, lines: [Text], is_phone: Bool) {
   if lines.is_empty() { return }
-  box(pen, Point(702.0, 94.0), 94.0, 42.0, "#fffbf1", radius: 10.0)
-  shape(pen, [Point(746.0, 135.0), Point(755.0, 146.0), Point(759.0, 135.0)], "#fffbf1")
+  bubble = if is_phone { phone_bubble } else { desk_bubble }
+  box(pen, bubble.corner, bubble.width, bubble.height, "#fffbf1", radius: 10.0)
+  shape(pen, bubble.tail, "#fffbf1")
+  middle = bubble.corner + Point(bubble.width, bubble.height + 1.0) * 0.5
   for nth, said in lines {
-    write(pen, said, Point(749.0, 108.0 + 15.0 * F64(nth)), 12.5, "#33200f")
+    at = middle + Point(0.0, bubble.row_height * (F64(nth) - 0.5))
+    write(pen, said, at, bubble.word_size, "#33200f")
   }
 }

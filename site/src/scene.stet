@@ -61,7 +61,7 @@ fn paint_surface(pen: Pen, is_phone: Bool) {
   visitors = if session.is_studying { 3 } else { 18 }
   onlookers.paint_sign(pen, @schedule, is_phone)
   onlookers.paint(pen, visitors, strength(:old_tardy), playback.now)
-  onlookers.paint_remark(pen, words.remark(@schedule, playback.minute))
+  onlookers.paint_remark(pen, words.remark(@schedule, playback.minute), is_phone)
   paint_rumble(pen)
 }
 
@@ -93,7 +93,8 @@ fn paint_cutaway(pen: Pen, is_phone: Bool) {
     cutaway,
     drafting.sites,
     if session.is_studying { drafting.site } else { none },
+    is_phone,
   )
   Section { geyser: cutaway, frames: session.drawn_hour, now: playback.now, is_phone }.paint(pen)
-  if session.is_studying { chalkboard.paint_advice(pen, cutaway) }
+  if session.is_studying { chalkboard.paint_advice(pen, cutaway, is_phone) }
 }

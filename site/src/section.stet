@@ -30,7 +30,8 @@ pub fn Section.paint(self, pen: Pen) {
   }
 
   paint_pipe(pen, [Point(130.0, gutter_y), Point(layout.width, gutter_y)], @frame().runoff, @now)
-  write(pen, "drain", Point(100.0, gutter_y), 14.0, chalk)
+  label_size = if @is_phone { layout.phone_lettering } else { 14.0 }
+  write(pen, "drain", Point(117.0, gutter_y), label_size, chalk, align: :right)
   for site in Site.all {
     if @geyser.at(site) is some(chamber) { @paint_chamber(pen, site, chamber) }
   }

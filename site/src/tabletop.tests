@@ -1,5 +1,5 @@
 import test_tabs { BrowserTab, css }
-import ./player { dig, draw_true_cutaway, open_clockwork, open_game, sign, tabletop_color }
+import ./player { dig, draw_true_cutaway, open_clockwork, open_game, pour, sign, tabletop_color }
 
 with test_tabs
 
@@ -119,14 +119,22 @@ test "Old Tardy embarrasses the ranger's schedule" {
   expect sign(tab) == "10:12 on time, 10:22 on time, 10:32 2 min late"
 }
 
-// The height on screen, in pixels, of each line of white lettering in a part of the picture.
-fn lettering(tab: BrowserTab, left: F64, right: F64, top: F64, bottom: F64) -> List<Int> {
+// The height on screen, in pixels, of each line of lettering in a part of the picture. It's light
+// on dark, unless `is_dark`.
+fn lettering(
+  tab: BrowserTab,
+  left: F64,
+  right: F64,
+  top: F64,
+  bottom: F64,
+  is_dark: Bool = false,
+) -> List<Int> {
   (start, end) = (on_canvas(tab, left, top), on_canvas(tab, right, bottom))
   across = (end.0 - start.0).to_int_clamped(0, 960)
   var heights: List<Int> = [0]
   for down in 0..(end.1 - start.1).to_int_clamped(0, 480) {
     has_ink = any x in 0..across {
-      tab.color_at(css("#tabletop"), start.0 + F64(x), start.1 + F64(down)).r > 170
+      (tab.color_at(css("#tabletop"), start.0 + F64(x), start.1 + F64(down)).r > 170) != is_dark
     }
 
     if has_ink { heights[heights.size - 1] += 1 } else { heights.push(0) }
@@ -156,4 +164,23 @@ test "on a phone, each chamber's figures and the sign's five times are large eno
     degrees = lettering(tab, x - 20.0, x - 6.0, floor + 25.0, floor + 53.0)
     expect (water + degrees).map(height => height >= 8) == [true, true]
   }
+}
+
+fn are_legible(heights: [Int], lines: Int) -> Bool {
+  heights.size == lines and heights.all(height => height >= 8)
+}
+
+test "on a phone, the chalkboard's instructions and legend and the ranger's words can be read" {
+  set_time_limit(120s)
+  tab = open_game()
+  tab.resize(390, 800)
+  expect are_legible(lettering(tab, 14.0, 70.0, 340.0, 440.0), 3)
+  expect are_legible(lettering(tab, 762.0, 915.0, 310.0, 440.0), 3)
+
+  pour(tab, "cold", "Old Tardy", 3)
+  tab.type("Time", "20")
+  expect are_legible(lettering(tab, 800.0, 850.0, 93.0, 149.0, is_dark: true), 2)
+
+  dig(tab, "Old Tardy", [])
+  expect are_legible(lettering(tab, 14.0, 100.0, 340.0, 440.0), 3)
 }
