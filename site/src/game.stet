@@ -376,6 +376,9 @@ pub fn Game.show_how(edit self, par: Par) {
 
 // For Undo and Redo. These cups were judged when they were first on the table.
 pub fn Game.put_back(edit self, cups: List<Pour>) {
+  claim identical(self, Game { ..old self, clockwork: @clockwork })
+  claim @clockwork.cups == if (old self).is_won() { cups } else { old @clockwork.cups }
+
   if @is_won() { @clockwork.put_back(cups) }
 }
 
