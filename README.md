@@ -21,6 +21,12 @@ It's written in Stet, whose pages are experimental, and it has only been tried i
     stet prove --thorough
     stet test --thorough --scripts    # needs Node 22.15 or later, and Chromium
 
+## An open question
+
+Should Undo take back a medal, or having been shown how? The ticket has it put Clockwork "back as it
+was", but doesn't name the rules that both are for good. They're kept, since otherwise a player could
+look at the answer, undo it and pour it for gold.
+
 ## How the water moves
 
 Each minute, from the top of the hill down, every chamber does this:
@@ -81,9 +87,7 @@ flame out, a chamber fills and spills as usual, and never boils.
   one, and nor is pouring a cup that's already there, so those leave Redo as it was.
 - Undo brings back the cups from before the last move, as far back as the moves go. Redo makes an
   undone move again, and a new move leaves nothing to redo. Neither moves the clock.
-- They change only the cups. The ticket has Undo put Clockwork "back as it was", but the best medal
-  stays, and so does having been shown how. Otherwise a player could look at the answer, undo it and
-  pour it for gold.
+- They change only the cups. The best medal stays, and so does having been shown how.
 - Each tab has its own moves. They're kept across "Back to the show", where the keys do nothing, and
   forgotten on a reload, on a new geyser and when another tab changes the game, even if it only
   enters or leaves Clockwork.
@@ -101,8 +105,8 @@ flame out, a chamber fills and spills as usual, and never boils.
   other mark, "overdue" included. Its pole has a gap wherever it would cross an eruption's figure or
   forecast time.
 - On a phone, each lane has its name in a row above it, and the picture has more sky, to hold a larger
-  sign. The chambers' figures, the chalkboard's instructions and legend, and the ranger's words are
-  larger too.
+  sign. The chambers' figures, the chalkboard's instructions and legend, the drain's name and the
+  ranger's words are larger too.
 - Whenever a trial becomes the chosen one or its cups change, its tab is brought wholly into view,
   and the page doesn't move. The row stays at the window's edge when the page is scrolled past it.
 - When the tabs don't all fit, an arrow at each end scrolls the row, and is lit while there are more
@@ -142,6 +146,8 @@ those, and all that it draws, is only tested.
 | Par is true | No fewer cups than par, in any vents and minutes, can keep the timetable. That par's own cups keep it is checked each time that they're found | That the search ends and passes that check, which is tried for all 3,996 models against a separate simulation and the ticket's sums. Its speed was measured by hand: 0.7 seconds at worst in Chromium, for Naturalist No. 38 |
 | The tray holds par plus three | In a won game, a pour is refused exactly when the table has that many cups and none at its vent and minute, and then nothing changes. Otherwise it adds just that cup, in place of any other there. Taking one back removes just that one | The count that the panel shows, and the words of a refusal |
 | A medal is earned, and stays | After a pour or taking a cup back, the medal is the better of the old one and what the table's cups earn. No move makes it worse, or betters it unless those cups keep this model's timetable and the player hasn't been shown how. Being shown how puts par's cups on the table, and no move undoes having been shown | That it asks first, and that a reload and a second tab have the same cups and medal |
+| Undo and then Redo leaves the same cups | Whenever there's a move to undo, Undo and then Redo leaves the very same game. Undo just after a move brings back the cups from before it. A move leaves something to undo and nothing to redo, and anything else of this tab's that leaves the cups alone leaves both as they were. Neither changes the medal or having been shown how, or does anything when it has no step to take | That Undo goes on back through the earlier moves in order, and so keeps within the tray. The buttons, the keys, that the page notes every move, and when the moves are forgotten |
+| Neither erases another tab's move | If the game's cups or geyser aren't as this tab's last move, Undo or Redo left them, neither changes that game. After a move on top of another tab's, Undo goes back through that one and no further | That they're given the newest save, even one that this tab hasn't heard of. A browser has no lock on its storage, so of two saves within a few milliseconds, one can still be lost |
 | Clockwork gives nothing away, and changes nothing else | Until the game is won, no move opens Clockwork or changes its cups or medal. Once it's won, no move changes anything but Clockwork | That the page says nothing of it until the win has been shown. That it stays shut until then is checked after each event of every page test |
 | Nothing of the model after 10:15 shows while the crowd waits | The hour that the game gives the page is then blank after 10:15, and it gives no answer and no site for a hint. Otherwise that hour is the model's, under the crowd's or the chosen trial's cups | That no view works the future out from the model itself. Three pairs of models that part at 10:16 give the same words, logbook and sampled pixels at 10:15, before and after the times are posted, and one game of each rank has its timeline read. That the clock stops and the chalkboard stays up is checked after each event of every page test |
 | A chamber is blamed exactly when its boiling changes Old Tardy's times | A chamber above Old Tardy is found to blame exactly when putting out its flame adds or removes a minute in which Old Tardy erupts in the untouched hour. A chamber whose flame is out fills and spills as usual, and never boils | The paragraph's names, order and figures. All 3,996 models are compared with a separate simulation |
@@ -162,11 +168,12 @@ the browser's storage, and a medal that's written there by hand is believed.
 It's all in site/src, with each file's tests beside it.
 
 - **Rules:** plumbing, pours, water, readings, dealer, notebook, show, blame, timetable, par,
-  clockwork and game. words has the phrasing, and laws has the water's rules for the prover.
+  clockwork, game and moves. words has the phrasing, and laws has the water's rules for the prover.
 - **State:** session, playback, drafting, showtime and tray.
 - **Painting:** chart for the timeline, and scene, which uses layout, landscape, plumes, onlookers,
   chalkboard and section. Both draw with pen.
-- **Views:** app, and the files that it draws. Clockwork's are punctual and medals.
+- **Views:** app, and the files that it draws. Clockwork's are punctual and medals, and it shares
+  undo_redo with the editor.
 
 The page uses Stet's look, icons, dialog, toasts, tabs, shortcuts, data_table and undo. It leaves
 out extra/zoomable, since a drag on the picture cuts a channel, and widgets/menus and combobox,
