@@ -1,0 +1,64 @@
+# Reviews
+
+## 2027-01-09, of 60b52f4
+
+I played the built page in Chromium, by mouse, keys and emulated touch, from 390 to 1920 pixels wide.
+Fifteen games, of all four ranks, went from hints to a win and through 600 random pours, Undos and
+Redos in Clockwork. Their marks, medals, stars and cups agreed with a separate simulation, their
+ledgers added up, and brute force found the same par wherever it was 1 or 2, and none below a higher
+one. I also tried double clicks, repeated Enters, drags that end off the canvas, odd model numbers,
+101 trials, 180 cups in one trial, two tabs, a frozen tab, the browser's Back button, a save cut short
+and a save that fails. Nothing panicked, and no proved rule failed.
+
+### Bugs, worst first
+
+All are on Junior ranger No. 1.
+
+1. **On a phone, scrolling the page moves the clock, so a cup goes in at the wrong minute.**
+   - Input: by touch at 390 by 800, in Clockwork, scroll to the foot of the page. Tap 10:26 on the
+     timeline. Swipe straight down from the timeline, about 300 pixels from the left, to bring the
+     vents' buttons back. Tap Pipsqueak's "hot".
+   - Right: the cup goes in at 10:26, for gold. That minute was picked, and the swipe only scrolled.
+   - Seen: the page scrolls, and the clock jumps to where the finger landed. The cup is "hot in
+     Pipsqueak at 10:52", and there's no medal. The bench's clock jumps in the same way.
+   - It also throws away the show. Post 10:20, 10:32 and 10:42 to the first crowd, which leaves the
+     picture above the window, and make the same swipe to watch it. The hour should play on, but the
+     clock goes from 10:16 to 10:49, and "Right on time!" shows at once.
+   - Likewise, a swipe that scrolls the page from Old Tardy's chamber on the chalkboard switches the
+     cutaway's settings from Pipsqueak to Old Tardy.
+
+2. **Clockwork's clock runs by itself after a reload, and in a second tab.**
+   - Input: win, choose "Make it punctual", and then reload, or open the page in another tab.
+   - Right: the clock is stopped at 10:00. README.md says that a reload or another tab opens in
+     Clockwork, and that "each visit starts with the clock stopped at 10:00".
+   - Seen: it's playing, and says 10:05 three seconds later, so a cup goes in at whatever minute has
+     come. A tab that was already open on the win, at 10:42, follows into Clockwork still at 10:42.
+
+3. **Undo digs a chamber at an outlet that was only passed in "Spills into".**
+   - Input: in a new game, dig Pipsqueak. In "Spills into", press Down twice, from the drain past
+     Sputter to Old Tardy. Press Tab, and then click Undo.
+   - Right: Pipsqueak spills into the drain again, and is the only chamber. README.md says that only
+     the outlet that the list is left on digs one.
+   - Seen: Sputter has a chamber, and Pipsqueak spills into it. A second Undo removes it.
+
+4. **A flag can hide an eruption's figure.** The last ticket's closing note saw this, and left it.
+   - Input: at 1366 by 768, post 10:18, 10:19 and 10:42 to the first crowd, and skip to the result.
+   - Right: Pipsqueak's 10:21 eruption has its 3, which that ticket's case 8 keeps clear of a pole.
+   - Seen: the 10:19 flag flies lower, and covers the 3 wholly.
+
+### For the owner to decide
+
+README.md names the first three gaps. I saw each of these.
+
+- **A save that can't be read is dropped without a word.** With its last 20 characters cut off, a won
+  Geologist No. 28 opened as a new Junior ranger No. 1, and the first move saved over it. The page
+  offers no way back.
+- **New geyser can wipe a medal without naming it.** Pause a winning show in one tab, and earn gold in
+  another. The first tab's warning is only "This wipes your trials and your cutaway."
+- **Of two cups poured in two tabs at the same instant, one is lost,** in 10 tries of 10. None was
+  lost at a tenth of a second apart, so one player is unlikely to meet it.
+- **A tab can miss its own win.** In the two tabs above, the first one's "Skip to the result" goes
+  straight to Clockwork, and the stars and the blame are seen only by "Back to the show".
+- **The cutaway's Undo takes back what a hint put right, and the star stays lost.**
+- **A finger can't drag a channel straight down to the drain,** since that scrolls the page. A drag
+  that's mostly sideways works, and so does the list.
