@@ -127,29 +127,32 @@ flame out, a chamber fills and spills as usual, and never boils.
 
 ## The rules, and how they're checked
 
-The proofs are about calls that return. They stop at the files of rules, so what the page passes to
-those, and all that it draws, is only tested.
+The proofs cover the game's rules, and not the page. That each control makes the right move, that the
+game is saved, and all that's drawn or said, are only tested. Nor do the proofs show that working
+something out ever ends. They're about one game at a time: New geyser starts another, and wipes the
+old one's win, stars and medal.
 
 | Rule | Proved | Only tested |
 |-|-|-|
-| Every unit is stored, drained or erupted | After every minute, the whole units counted in are just what the springs and the cups so far give, with 3 for each vent and minute that has a cup. They equal those stored, drained and erupted, and none of those is negative. The drained and erupted totals grow by just what left the drain and the vents | The ledger's figures |
+| Every unit is stored, drained or erupted | After every minute, the units stored, drained and erupted add up to just what the springs and cups have given, at 3 a cup. None of the three is negative, and only what left by the drain or a vent counts as drained or erupted | The ledger's figures |
 | The water moves as it's described above | For any plumbing and cups, the hour starts dry, and in every minute each site holds, warms, spills and boils just as those rules say, and the drain takes the rest | That laws.stet, which restates the rules for the prover, reads them rightly. Hours with cups are compared with a separate simulation, and with examples worked by hand |
 | A trial has the cups that were poured | Pouring adds that cup to the trial, in place of any other at its vent and minute, and the water gets the new one. Taking one back removes just that one, and discarding a trial removes just that trial. None of them changes another trial or the cutaway, and no two trials share a number | That the page pours into the chosen trial and lists its cups |
 | An experiment repeats | Two runs of a geyser that have had the same cups so far are in the same state, whatever is poured later. If no vent has two cups in a minute, their order makes no difference | That the page draws the same timeline again |
-| A model is dealt only if it's fair | Every model has passed two checks on its untouched hour: Old Tardy erupts at least four times, and filling in any one chamber would change a reading. The readings are the vents, rumbles and drain, and filling in a chamber only joins the channels on either side of it | That those two checks are written rightly, and that dealing ends, which is tried for all 3,996 models |
+| A model is dealt only if it's fair | Every model has passed two checks on its untouched hour. Old Tardy erupts at least four times. And filling in any one chamber, and joining the channels on either side of it, would change a reading: an eruption, a rumble or the drain's flow | That those two checks are written rightly, and that dealing ends, which is tried for all 3,996 models |
 | Channels run downhill | Every channel ends in a lower chamber or the drain | |
 | The crowd comes only for a matching cutaway | While a crowd is there, some trial has a cup, and the cutaway gives the model's readings in every trial. Whenever that's so, a crowd that's called comes, and leaves the trials and the cutaway as they were | That the button is lit just then |
 | A show can be won | A crowd that's called pours only by 10:15, and any cups that it pours leave three eruptions to post | That it pours any, that it finds the weak spot of one wrong cutaway (it doesn't find every one's), and that hints can finish any game. All 3,996 models have three eruptions to post if it pours nothing |
 | A win is three times marked "on time" | Each crowd comes with no times picked. Posting keeps the times that were given. A game is won exactly when they're the model's first three eruptions after 10:15 under the crowd's cups, and exactly when all three are marked "on time" at 11:00. Each mark is right at any minute, down to how early or late, and goes only by what has happened by then | That the form posts the times that were picked, and the words of the list and the sign. One show is played with a cutaway whose forecast is wrong |
-| A result stands | No move changes the model, or a crowd's cups or posted times while it's there. None undoes a win, a hint or a miss, and leaving a failed show adds a miss. The stars are three, less those, and at least one. A hint puts right the highest site that's wrong, and is counted. It changes no trial and no other site, but to dig a plain chamber for its channel to end in. No move counts a hint without putting a site right | That a reload takes nothing back, and that a hint is given only for the geyser that it was asked about |
+| A result stands | Nothing changes the model, a crowd's cups or the times posted for it. A win is for good, and leaving a failed show counts as a miss. The stars are three, less one for each hint and miss, and at least one. A lost star never comes back | That a reload takes nothing back |
+| A hint puts one site right | It mends the highest site that's wrong, and a hint is counted only when a site is mended. It changes no trial and no other site, except to dig a plain chamber for its channel to end in. The site needn't stay right: the cutaway's Undo takes the mend back, and the hint still counts | That a hint is given only for the geyser that it was asked about |
 | The timetable is the ranger's sign, carried on | It starts at Old Tardy's first untouched eruption, goes up by the shortest wait, and has five times or as many as fit by 11:00. It's kept exactly when, up to its last time, Old Tardy erupts at those minutes and no others, and exactly when every time is marked "on time". Each mark is right, down to how early or late | The words of the panel and the sign, and the flags' ticks and crosses |
 | Par is true | No fewer cups than par, in any vents and minutes, can keep the timetable. That par's own cups keep it is checked each time that they're found | That the search ends and passes that check, which is tried for all 3,996 models against a separate simulation and the ticket's sums. Its speed was measured by hand: 0.7 seconds at worst in Chromium, for Naturalist No. 38 |
-| The tray holds par plus three | In a won game, a pour is refused exactly when the table has that many cups and none at its vent and minute, and then nothing changes. Otherwise it adds just that cup, in place of any other there. Taking one back removes just that one | The count that the panel shows, and the words of a refusal |
-| A medal is earned, and stays | After a pour or taking a cup back, the medal is the better of the old one and what the table's cups earn. No move makes it worse, or betters it unless those cups keep this model's timetable and the player hasn't been shown how. Being shown how puts par's cups on the table, and no move undoes having been shown | That it asks first, and that a reload and a second tab have the same cups and medal |
-| Undo and then Redo leaves the same cups | Whenever there's a move to undo, Undo and then Redo leaves the very same game. Undo just after a move brings back the cups from before it. A move leaves something to undo and nothing to redo, and anything else of this tab's that leaves the cups alone leaves both as they were. Neither changes the medal or having been shown how, or does anything when it has no step to take | That Undo goes on back through the earlier moves in order, and so keeps within the tray. The buttons, the keys, that the page notes every move, and when the moves are forgotten |
-| Neither erases another tab's move | If the game's cups or geyser aren't as this tab's last move, Undo or Redo left them, neither changes that game. After a move on top of another tab's, Undo goes back through that one and no further | That they're given the newest save, even one that this tab hasn't heard of. A browser has no lock on its storage, so of two saves within a few milliseconds, one can still be lost |
+| The tray holds par plus three | In a won game, a pour is refused exactly when the tray is empty and there's no cup to replace at that vent and minute, and then nothing changes. Otherwise it adds just that cup, in place of any other there. Taking one back removes just that one | The count that the panel shows, and the words of a refusal |
+| A medal is earned, and stays | A medal never gets worse, and is earned or bettered only by cups that keep this model's timetable. Each pour or taking back awards what the table's cups earn, until the player is shown how. Being shown puts par's cups on the table, and after that the medal never changes | That "Show me how" asks first, and that a reload and a second tab have the same cups and medal |
+| Undo and then Redo leaves the same cups | Whenever there's a move to undo, Undo and then Redo leaves the very same game. Undo just after a move brings back the cups from before it. A move leaves something to undo and nothing to redo, and a refused pour isn't a move. Neither Undo nor Redo changes the medal or having been shown how, or does anything when it has no step to take | That pouring a cup that's already there isn't a move. That Undo and Redo go through several moves in order, and so keep within the tray. The buttons, the keys, that the page notes every move, and when the moves are forgotten |
+| Clockwork's Undo and Redo don't erase another tab's move | They do nothing if another tab has left the cups or the geyser different from how this one left them. If this tab then makes a move of its own, Undo takes back that move and stops | That they're given the newest save, even one that this tab hasn't heard of. A browser has no lock on its storage, so of two saves within a few milliseconds, one can still be lost |
 | Clockwork gives nothing away, and changes nothing else | Until the game is won, no move opens Clockwork or changes its cups or medal. Once it's won, no move changes anything but Clockwork | That the page says nothing of it until the win has been shown. That it stays shut until then is checked after each event of every page test |
-| Nothing of the model after 10:15 shows while the crowd waits | The hour that the game gives the page is then blank after 10:15, and it gives no answer and no site for a hint. Otherwise that hour is the model's, under the crowd's or the chosen trial's cups | That no view works the future out from the model itself. Three pairs of models that part at 10:16 give the same words, logbook and sampled pixels at 10:15, before and after the times are posted, and one game of each rank has its timeline read. That the clock stops and the chalkboard stays up is checked after each event of every page test |
+| Nothing of the model after 10:15 shows while the crowd waits | While they wait, the page is handed an hour that's blank after 10:15, and no answer or hint. At the bench, and once the times are posted, it's handed the model's whole hour, under the trial's or the crowd's cups | That the page doesn't work out the future for itself, and that it keeps the result back while the hour plays. Three pairs of models that part at 10:16 give the same words, logbook and sampled pixels at 10:15, before and after the times are posted, and one game of each rank has its timeline read. That the clock stops and the chalkboard stays up is checked after each event of every page test |
 | A chamber is blamed exactly when its boiling changes Old Tardy's times | A chamber above Old Tardy is found to blame exactly when putting out its flame adds or removes a minute in which Old Tardy erupts in the untouched hour. A chamber whose flame is out fills and spills as usual, and never boils | The paragraph's names, order and figures. All 3,996 models are compared with a separate simulation |
 | The player's work isn't lost by accident | | That after each move of one game, a reload and a second tab show the same work. That a second Enter on a button costs nothing, and that the arrow keys in "Spills into" dig nothing on their way |
 | Models and saved games outlast a release | | That all 3,996 models are the first release's, and that a game which it saved opens |
