@@ -62,3 +62,53 @@ README.md names the first three gaps. I saw each of these.
 - **The cutaway's Undo takes back what a hint put right, and the star stays lost.**
 - **A finger can't drag a channel straight down to the drain,** since that scrolls the page. A drag
   that's mostly sideways works, and so does the list.
+
+## 2027-01-09, again, of ae81407
+
+The code is as it was, so the four bugs above are still open. I looked where that review didn't.
+
+- **The bench and the show,** by 5,700 random clicks, taps, drags, keys and resizes in two tabs.
+  Nothing panicked, and the trials' ticks and "Call the crowd" agreed with a separate simulation.
+- **The canvases' lettering,** read as it was drawn for 80 models at five widths. The eruptions'
+  sizes, pink labels, forecast times and chambers' figures all said what that simulation did.
+- **All 3,996 models.** Each one's first crowd pours cups that move the answer, and the answer is
+  right. The guide's tip for measuring a flame holds for every untouched eruption up to 10:56.
+- **The page:** the logbook's search, a dialog that's open as the show ends, posting by keys alone,
+  shortcuts from a list, the slider or a dialog, storage that's blocked or cleared, a window 320
+  pixels wide, a phone on its side, large type, dark mode and forced colors.
+
+No proved rule failed, and I found no wrong answer. The one bug is of looks.
+
+### Bug
+
+1. **The cutaway's outlines strike through the pink labels, and a forecast time can lie over a bar.**
+   - Input: at 1366 by 768, in a new game of Junior ranger No. 1, dig Pipsqueak, choose "Holds 3",
+     and pour hot into it at 10:04.
+   - Right: each "2 early" is clear. It's the experiment's result, and the last ticket counted a pole
+     through a figure as a fault.
+   - Seen: yellow outlines run through the first three labels, and through the 2 of the first. On a
+     phone they run into the "−2". It comes with a cutaway that doesn't match yet, as most don't.
+   - Likewise, draw Naturalist No. 662's own plumbing and call the first crowd. The forecast "10:16"
+     is written over the bar of the 10:13 eruption. So is Ranger No. 9's "10:17", at 700 pixels wide.
+
+### For the owner to decide
+
+README.md allows each of these, and I saw each.
+
+- **A hint can take a star to remove a pocket that behaves just right.** In 529 of the 999
+  Naturalist models, the pocket could be at either site, and no experiment can tell which. On No. 2,
+  draw the chambers below, which are right but for Old Tardy's flame. Pipsqueak, Sputter and Rumbles
+  have ticks. A hint fills in the pocket, since the model's is the lower one, and Rumbles loses its
+  tick. A second digs the same pocket lower down, and only the third mends Old Tardy.
+
+  | Site | Holds | Spring | Boils in | Spills into |
+  |-|-|-|-|-|
+  | Pipsqueak | 5 | 2 | 9 min | Old Tardy |
+  | Upper pocket | 6 | 1 | 9 min | Old Tardy |
+  | Sputter | 4 | 2 | 9 min | The drain |
+  | Old Tardy | 7 | 1 | 9 min, where the model has 6 | The drain |
+
+- **"Discard trial" wipes a trial's cups at one click, without asking.** Ctrl+Z just afterward
+  doesn't bring them back, and undoes the last change to the cutaway instead.
+- **Junior ranger's 999 numbers are only 153 different geysers.** No. 17 is No. 1 again, as are nine
+  others, and one geyser has 18 numbers. The other ranks have 952, 998 and 999.
