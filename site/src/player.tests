@@ -29,6 +29,18 @@ pub fn open_saved(saved: Game) -> BrowserTab {
   tab
 }
 
+// The same on a phone, which is worked by touch.
+pub fn open_phone(saved: Game) -> BrowserTab {
+  tab = open_blank_tab()
+  tab.add_touch_screen()
+  tab.resize(390, 800)
+  tab.store(:local, "game", json.encode(saved))
+  tab.set_frame_rate(5)
+  tab.visit("/")
+  tab.tap("Rewind")
+  tab
+}
+
 pub fn saved_game(tab: BrowserTab) -> Game {
   text = tab.stored(:local, "game") else panic("nothing was saved")
   json.try_decode<Game>(text) else panic("the saved game can't be read")
