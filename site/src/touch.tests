@@ -121,3 +121,86 @@ test "a tap on the chalkboard digs a site, and a sideways drag chooses one and c
   tab.finger_up()
   expect tab.value("Spills into") == "old_tardy"
 }
+
+type Scene = bench | waiting | playing | clockwork
+
+// A scene with its clock running, or about to be. The cups and flags give it more to touch.
+fn open_scene(scene: Scene) -> BrowserTab {
+  tab = open_phone(if scene is :clockwork { won(:geologist, 1) } else { solved(:geologist, 1) })
+  match scene {
+    :bench => tab.tap(css("[role=tab]", text: "Trial 1"))
+    :waiting | :playing => tab.tap("Call the crowd")
+    :clockwork => {
+      tab.tap("Make it punctual")
+      tab.tap("Pour hot water into Sputter")
+    }
+  }
+
+  if scene is :playing { post(tab, ["10:20", "10:32", "10:42"]) }
+  if scene is :bench | :clockwork { tab.tap("Play") }
+  tab
+}
+
+// Four points along each canvas and the slider, and the middle of one control of each height. They
+// go down the page, and are measured from its corner.
+fn places_to_touch(tab: BrowserTab) -> List<(F64, F64)> {
+  top = scrolled(tab)
+  var places = List<(F64, F64)>(), heights = List<F64>()
+  for part in tab.bounding_boxes(css("canvas, input")) {
+    for share in [0.1, 0.4, 0.55, 0.7] {
+      places.push((part.x + share * part.width, top + part.y + 0.7 * part.height))
+    }
+  }
+
+  for part in tab.bounding_boxes(css("button, select")) {
+    if heights.has(part.height) { continue }
+    heights.push(part.height)
+    places.push((part.x + part.width / 2.0, top + part.y + part.height / 2.0))
+  }
+
+  places
+}
+
+// Real fingers slant, slip sideways before they set off, and veer once the page is moving.
+const strokes: List<List<(F64, F64)>> = [
+  [(0.0, 90.0)],
+  [(90.0, 90.0)],
+  [(10.0, 0.0), (10.0, 96.0)],
+  [(0.0, 40.0), (90.0, 50.0)],
+]
+
+test "wherever a swipe begins, and whatever its path, it only scrolls the page" {
+  set_time_limit(120s)
+  scene = each(0..Scene.all.size)
+  tab = open_scene(Scene.all[scene])
+  before = (saved_game(tab), tab.screen())
+  for nth, (x, y) in places_to_touch(tab) {
+    if not 150.0 < y - scrolled(tab) < 650.0 {
+      tab.scroll_by(css("html"), 0.0, y - 400.0 - scrolled(tab))
+    }
+
+    start = scrolled(tab)
+    (right, down) = (if x < 200.0 { 1.0 } else { -1.0 }, if start > 0.0 { 1.0 } else { -1.0 })
+    tab.finger_down(css("main"), x, y)
+    for (across, along) in strokes[(nth + scene) % strokes.size] {
+      tab.finger_move(css("main"), x + right * across, y + down * along + scrolled(tab) - start)
+    }
+
+    tab.finger_up()
+    expect scrolled(tab) != start
+    expect (saved_game(tab), tab.screen()) == before
+  }
+}
+
+test "after a swipe from the slider, the mouse and the keys move it as ever" {
+  tab = open_phone(Game(deal(:junior, 1)))
+  step = (tab.bounding_box(css(slider)).width - 16.0) / 60.0
+  swipe(tab, slider, 8.0 + 30.0 * step, 8.0, -100.0)
+  tab.press_in("Time", "right")
+  expect time_shown(tab) == "10:01"
+  tab.point_at(css(slider), 8.0 + 20.0 * step, 8.0)
+  tab.pointer_down()
+  expect time_shown(tab) == "10:20"
+  tab.point_at(css(slider), 8.0 + 41.0 * step, 60.0)
+  expect time_shown(tab) == "10:41"
+}
