@@ -94,6 +94,12 @@ flame out, a chamber fills and spills as usual, and never boils.
 - Undo and then Redo leaves the very same cups, and neither ever erases another tab's move, even one
   that this tab hasn't heard of yet.
 
+## Touch
+
+A touch that scrolls the page does nothing else, and a running clock plays on. So on the timeline,
+the slider and the chalkboard, a finger or a pen acts only when it lifts, or once it has gone more
+than 16 pixels sideways, and further sideways than up or down. The mouse acts as soon as it's pressed.
+
 ## The timeline and its tabs
 
 - At the bench, pink lines and their labels show how far each eruption moved from the untouched hour.
@@ -155,6 +161,7 @@ old one's win, stars and medal.
 | Nothing of the model after 10:15 shows while the crowd waits | While they wait, the page is handed an hour that's blank after 10:15, and no answer or hint. At the bench, and once the times are posted, it's handed the model's whole hour, under the trial's or the crowd's cups | That the page doesn't work out the future for itself, and that it keeps the result back while the hour plays. Three pairs of models that part at 10:16 give the same words, logbook and sampled pixels at 10:15, before and after the times are posted, and one game of each rank has its timeline read. That the clock stops and the chalkboard stays up is checked after each event of every page test |
 | A chamber is blamed exactly when its boiling changes Old Tardy's times | A chamber above Old Tardy is found to blame exactly when putting out its flame adds or removes a minute in which Old Tardy erupts in the untouched hour. A chamber whose flame is out fills and spills as usual, and never boils | The paragraph's names, order and figures. All 3,996 models are compared with a separate simulation |
 | The player's work isn't lost by accident | | That after each move of one game, a reload and a second tab show the same work. That a second Enter on a button costs nothing, and that the arrow keys in "Spills into" dig nothing on their way |
+| Scrolling never changes the game or moves the clock | | Swipes along four paths, from both canvases, the slider and each size of control, in each act. That's by Chromium's emulated touch, and not on a real phone or with a pen |
 | Models and saved games outlast a release | | That all 3,996 models are the first release's, and that a game which it saved opens |
 
 Page tests play the game through its controls, and read back its words, its figures, where its
@@ -176,7 +183,7 @@ It's all in site/src, with each file's tests beside it.
 - **Painting:** chart for the timeline, and scene, which uses layout, landscape, plumes, onlookers,
   chalkboard and section. Both draw with pen.
 - **Views:** app, and the files that it draws. Clockwork's are punctual and medals, and it shares
-  undo_redo with the editor.
+  undo_redo with the editor. touch tells a drag from a swipe that scrolls.
 
 The page uses Stet's look, icons, dialog, toasts, tabs, shortcuts, data_table and undo. It leaves
 out extra/zoomable, since a drag on the picture cuts a channel, and widgets/menus and combobox,

@@ -11,9 +11,10 @@ import ./plumbing { Chamber, Site }
 import ./scene
 import ./session
 import ./showtime
+import ./touch { Press }
 
 // A press that began on a site. Letting go there digs it, and elsewhere cuts a channel.
-data Pull { pointer: Int, from: Site, to: Point }
+data Pull { press: Press, from: Site, to: Point }
 
 var pull: Pull? = none
 var hovered: Site? = none
@@ -30,19 +31,22 @@ fn site_under(event: PointerEvent) -> Site? {
 fn press(event: PointerEvent) {
   if event.button != 0 { return }
   from = site_under(event) else return
-  drafting.choose(from)
-  @hovered = from
-  @pull = Pull { pointer: event.id, from, to: point_of(event) }
+  @pull = Pull { press: Press(event), from, to: point_of(event) }
+  move(event)
 }
 
 fn move(event: PointerEvent) {
   @hovered = site_under(event)
-  if edit @pull is some(held) and held.pointer == event.id { held.to = point_of(event) }
+  if edit @pull is some(held) and held.press.follow(event) {
+    drafting.choose(held.from)
+    held.to = point_of(event)
+  }
 }
 
 fn let_go(event: PointerEvent) {
-  if @pull?.pointer != event.id { return }
+  if @pull?.press.pointer != event.id { return }
   from = @pull.take()?.from else return
+  drafting.choose(from)
   target = site_under(event)
   if target == from {
     if not session.current.cutaway.has(from) { drafting.dig(from, Chamber {}) }
@@ -55,7 +59,7 @@ fn let_go(event: PointerEvent) {
 
 fn paint_pointer(pen: Pen) {
   if @hovered is some(site) { chalkboard.paint_ring(pen, session.current.cutaway, site) }
-  if @pull is some(held) and held.from != @hovered {
+  if @pull is some(held) and held.press.is_sure and held.from != @hovered {
     chalkboard.paint_pull(pen, session.current.cutaway, held.from, held.to)
   }
 }

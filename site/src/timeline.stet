@@ -9,6 +9,7 @@ import ./readings { Lane, first_difference }
 import ./session
 import ./showtime
 import ./tick { Tick }
+import ./touch { Press }
 import ./tray
 import ./words { clock }
 
@@ -17,15 +18,7 @@ live lanes_top = chart.lanes_top(session.is_in_clockwork)
 pub view Timeline() {
   <div class="timeline">
     <Transport/>
-    <input
-      type="range"
-      aria-label="Time"
-      aria-valuetext={clock(playback.minute)}
-      min="0"
-      max={hour}
-      value={playback.minute}
-      on.input={playback.seek(value)}
-    />
+    <Slider/>
     <ul class="lanes" style.padding-top="{@lanes_top}px">
       for lane in Lane.all { <LaneName lane={lane}/> }
     </ul>
@@ -49,6 +42,43 @@ view Transport() {
   </div>
 }
 
+// The browser moves a slider to wherever a finger lands, so the clock waits to see what it does.
+view Slider() {
+  var held: Press? = none
+  var asked_for: Int? = none
+
+  fn obey() {
+    if @asked_for.take() is some(minute) { playback.seek(minute) }
+  }
+
+  fn slide(minute: Int) {
+    @asked_for = minute
+    if @held?.is_sure else true { obey() }
+  }
+
+  // A finger that's scrolling can go on moving the slider, so it's held until the touch ends.
+  fn forget() {
+    @held = none
+    @asked_for = none
+  }
+
+  <input
+    type="range"
+    aria-label="Time"
+    aria-valuetext={clock(playback.minute)}
+    min="0"
+    max={hour}
+    value={playback.minute}
+    on.input={slide(value)}
+    on.pointerdown={@held = Press(event)}
+    on.pointermove={if edit @held is some(press) and press.follow(event) { obey() }}
+    on.pointerup={obey()}
+    on.touchend={forget()}
+    on.touchcancel={forget()}
+    on.keydown={forget()}
+  />
+}
+
 view LaneName(lane: Lane) {
   <li style.height="{chart.lane_height(lane)}px">
     <span class="name">{lane.label}</span>
@@ -62,8 +92,8 @@ view LaneName(lane: Lane) {
 fn minute_under(event: PointerEvent) -> Int { chart.minute_at(event.x, event.width) }
 
 view Plot() {
-  // The minute at which the pointer went down, for as long as it's held.
-  var pressed_at: Int? = none
+  var held: Press? = none
+  var pressed_at = 0
 
   live shown = Chart {
     real: session.real_hour,
@@ -76,13 +106,21 @@ view Plot() {
     flags: if session.is_in_clockwork { tray.marks } else { showtime.marks },
   }
 
-  fn press(minute: Int) {
-    @pressed_at = minute
-    playback.seek(minute)
+  fn press(event: PointerEvent) {
+    @held = Press(event)
+    @pressed_at = minute_under(event)
+    move(event)
   }
 
-  fn let_go(minute: Int) {
-    if @pressed_at.take() == minute { showtime.pin(minute) }
+  fn move(event: PointerEvent) {
+    if edit @held is some(it) and it.follow(event) { playback.seek(minute_under(event)) }
+  }
+
+  fn let_go(event: PointerEvent) {
+    if @held?.pointer != event.id { return }
+    minute = minute_under(event)
+    if @held.take()?.is_sure == false { playback.seek(minute) }
+    if minute == @pressed_at { showtime.pin(minute) }
   }
 
   task repaint {
@@ -104,9 +142,9 @@ view Plot() {
     id="timeline"
     role="img"
     aria-label="The timeline"
-    on.pointerdown={if event.button == 0 { press(minute_under(event)) }}
-    on.pointermove={if @pressed_at is not none { playback.seek(minute_under(event)) }}
-    on.pointerup={let_go(minute_under(event))}
-    on.pointercancel={@pressed_at = none}
+    on.pointerdown={if event.button == 0 { press(event) }}
+    on.pointermove={move(event)}
+    on.pointerup={let_go(event)}
+    on.pointercancel={@held = none}
   ></canvas>
 }
