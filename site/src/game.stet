@@ -6,6 +6,7 @@ import ./dealer { Model }
 import ./notebook { Notebook, Trial, is_at, untouched }
 import ./par { Par }
 import ./plumbing { Chamber, Plumbing, Site }
+import ./pockets { sites_to_mend }
 import ./pours { Pour, hour }
 import ./readings { look_alike }
 import ./show {
@@ -176,6 +177,14 @@ pub fn Game.drill(edit self) {
   // A hint is counted exactly when it puts something right.
   claim if (old self).site_to_drill() is some(site) {
     @is_right_at(site) and @hints == old @hints + 1
+  } else {
+    identical(self, old self)
+  }
+
+  // No star is wasted, and hints alone finish any cutaway.
+  spec was_left = sites_to_mend(old @cutaway, old @model.geyser)
+  claim if @stage is :studying and was_left > 0 {
+    sites_to_mend(@cutaway, @model.geyser) < was_left
   } else {
     identical(self, old self)
   }

@@ -1,9 +1,11 @@
 // Where the two pocket sites could trade places, both layouts are right.
 import test_tabs { BrowserTab, css, wait }
+import ./by_hand { work_out }
 import ./dealer { Rank, Serial, deal }
 import ./game { Game }
 import ./player { matched_lanes, open_saved, post, pour, saved_game, tabletop_color }
 import ./plumbing { Chamber, Plumbing, Site }
+import ./pours { Pour }
 import ./samples { built }
 import ./show { next_three }
 import ./words { clock }
@@ -101,4 +103,74 @@ test "a pocket that spills into Sputter can't trade places" with test_tabs {
   expect pocket.outlet == Site.sputter and saved_game(tab).cutaway == cutaway
   take_hint(tab)
   expect saved_game(tab).cutaway == geyser
+}
+
+// The model with its pocket sites traded, worked out by hand. Only Sputter lies between them.
+fn other_layout(geyser: Plumbing) -> Plumbing? {
+  if geyser.at(:sputter)?.outlet == Site.lower_pocket { return none }
+  if geyser.at(:upper_pocket)?.outlet is some(:sputter | :lower_pocket) { return none }
+  var other = Plumbing()
+  for (from, to) in [(4, 4), (1, 3), (2, 2), (3, 1), (0, 0)] {
+    chamber = geyser.at(Site.all[from]) else continue
+    outlet = chamber.outlet.map(target => Site.all[[0, 3, 2, 1, 4][Int(target)]])
+    other.dig(Site.all[to], Chamber { ..chamber, outlet })
+  }
+
+  other
+}
+
+// All that an experiment shows: each vent's eruptions, the rumbles and the drain.
+fn observed(geyser: Plumbing, cups: [Pour]) -> List<List<Int>> {
+  record = work_out(geyser, cups)
+  rumbles = (record.boil_times(:upper_pocket) + record.boil_times(:lower_pocket)).sorted()
+  [record.boiled[0], record.boiled[2], record.boiled[4], rumbles, record.drained]
+}
+
+test "529 Naturalist and 236 Geologist models have a second layout, which needs no hint" {
+  set_time_limit(120s)
+  (rank, expected) = each((Rank.naturalist, 529), (Rank.geologist, 236))
+  var found = 0
+  for serial in 1..=999 {
+    var game = Game(deal(rank, serial))
+    other = other_layout(game.model.geyser) else continue
+    expect observed(other, []) == observed(game.model.geyser, [])
+    game.redraw(other)
+    expect game.site_to_drill() is none
+    found += 1
+  }
+
+  expect found == expected
+}
+
+fn wrong_sites(cutaway: Plumbing, layout: Plumbing) -> List<Site> {
+  Site.all.filter(site => cutaway.at(site) != layout.at(site))
+}
+
+test "each hint mends the highest wrong site of the nearer layout, until no experiment can tell" (
+  has_two_pockets: Bool,
+  serial: Serial,
+  starts_traded: Bool,
+  slips: List<(Site, Chamber?)>,
+  cups: List<Pour>,
+) {
+  var game = Game(deal(if has_two_pockets { :geologist } else { :naturalist }, serial))
+  own = copy game.model.geyser
+  other = other_layout(own) else own
+  var guess = copy (if starts_traded { other } else { own })
+  for (site, slip) in slips[..min(slips.size, 4)] {
+    if slip is some(chamber) { guess.dig(site, chamber) } else { guess = guess.without(site) }
+  }
+
+  game.redraw(guess)
+  for _ in 0..5 {
+    is_other_nearer = wrong_sites(game.cutaway, other).size < wrong_sites(game.cutaway, own).size
+    layout = if is_other_nearer { other } else { own }
+    site = wrong_sites(game.cutaway, layout).first() else break
+    expect game.site_to_drill() == site
+    game.drill()
+    expect game.cutaway.at(site) == layout.at(site)
+  }
+
+  expect game.hints <= min(wrong_sites(guess, own).size, wrong_sites(guess, other).size)
+  expect observed(game.cutaway, cups) == observed(own, cups)
 }

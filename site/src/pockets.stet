@@ -1,0 +1,38 @@
+// Whatever is at the two pocket sites can trade places, keeping its channels, if they all still run
+// downhill. No experiment can tell those two layouts apart, so both are right.
+import ./plumbing { Chamber, Plumbing, Site }
+
+spec fn opposite(site: Site) -> Site {
+  match site {
+    :upper_pocket => :lower_pocket
+    :lower_pocket => :upper_pocket
+    else => site
+  }
+}
+
+// What's at a site once the pockets have traded places.
+spec fn traded_at(geyser: Plumbing, site: Site) -> Chamber? {
+  chamber = try geyser.at(opposite(site))
+  target = chamber.outlet else return chamber
+  Chamber { ..chamber, outlet: opposite(target) }
+}
+
+spec fn can_trade(geyser: Plumbing) -> Bool {
+  every site: Site {
+    if traded_at(geyser, site)?.outlet is some(target) { site.is_above(target) }
+  }
+}
+
+spec fn wrong_by_own(cutaway: Plumbing, geyser: Plumbing) -> Int {
+  Site.all.count(site => cutaway.at(site) != geyser.at(site))
+}
+
+spec fn wrong_by_trade(cutaway: Plumbing, geyser: Plumbing) -> Int {
+  Site.all.count(site => cutaway.at(site) != traded_at(geyser, site))
+}
+
+// The fewest sites that would have to change for a cutaway to be right.
+pub spec fn sites_to_mend(cutaway: Plumbing, geyser: Plumbing) -> Int {
+  own = wrong_by_own(cutaway, geyser)
+  if can_trade(geyser) { min(own, wrong_by_trade(cutaway, geyser)) } else { own }
+}
