@@ -60,8 +60,14 @@ action offer_hint() {
 
   // Another tab may have dealt a new geyser while the question was open.
   if session.current.model != asked_about { return }
-  if drafting.drill() is some(site) {
+  site = drafting.drill() else return
+  if session.current.cutaway.at(site) == asked_about.geyser.at(site) {
     toasts.show("{site.label} is now just as it is in the model.")
+  } else {
+    toasts.show(
+      "{site.label} is now right. The model has the two pocket sites the other way around, "
+        + "but no experiment can tell."
+    )
   }
 }
 

@@ -6,7 +6,7 @@ import ./dealer { Model }
 import ./notebook { Notebook, Trial, is_at, untouched }
 import ./par { Par }
 import ./plumbing { Chamber, Plumbing, Site }
-import ./pockets { sites_to_mend }
+import ./pockets { mending_helps, nearer_layout, sites_to_mend, wanted_at }
 import ./pours { Pour, hour }
 import ./readings { look_alike }
 import ./show {
@@ -80,8 +80,9 @@ spec fn changes_only_clockwork(before: Game, after: Game) -> Bool {
 
 // A hint is counted once, and only for a site that was wrong and is now right.
 spec fn is_hint(before: Game, after: Game) -> Bool {
-  after.hints == before.hints + 1
-    and any site: Site { not before.is_right_at(site) and after.is_right_at(site) }
+  after.hints == before.hints + 1 and any site: Site {
+    not before.is_right_at(site) and after.cutaway.at(site) == before.wanted(site)
+  }
 }
 
 fn is_proven(geyser: Plumbing, cutaway: Plumbing, book: Notebook) -> Bool {
@@ -159,7 +160,9 @@ pub fn Game.redraw(edit self, cutaway: Plumbing) {
   if @stage is :studying { @cutaway = cutaway }
 }
 
-spec fn Game.is_right_at(self, site: Site) -> Bool { @cutaway.at(site) == @model.geyser.at(site) }
+spec fn Game.wanted(self, site: Site) -> Chamber? { wanted_at(@cutaway, @model.geyser, site) }
+
+spec fn Game.is_right_at(self, site: Site) -> Bool { @cutaway.at(site) == @wanted(site) }
 
 // The highest site at which the cutaway is wrong. There are no hints in front of the crowd.
 pub fn Game.site_to_drill(self) -> Site? {
@@ -169,14 +172,15 @@ pub fn Game.site_to_drill(self) -> Site? {
   }
 
   if @stage is not :studying { return none }
-  Site.all.first_where(site => @cutaway.at(site) != @model.geyser.at(site))
+  layout = nearer_layout(@cutaway, @model.geyser)
+  Site.all.first_where(site => @cutaway.at(site) != layout.at(site))
 }
 
-// The hint, which copies one site from the model.
+// The hint, which copies one site from the model, or from the model with its pockets traded.
 pub fn Game.drill(edit self) {
   // A hint is counted exactly when it puts something right.
   claim if (old self).site_to_drill() is some(site) {
-    @is_right_at(site) and @hints == old @hints + 1
+    @cutaway.at(site) == (old self).wanted(site) and @hints == old @hints + 1
   } else {
     identical(self, old self)
   }
@@ -201,12 +205,23 @@ pub fn Game.drill(edit self) {
   }
 
   site = @site_to_drill() else return
-  @cutaway = corrected(@cutaway, site, @model.geyser.at(site))
+  mended = corrected(@cutaway, site, nearer_layout(@cutaway, @model.geyser))
+  proof mending_helps(@cutaway, mended, @model.geyser, site)
+  @cutaway = mended
   @hints += 1
 }
 
-fn corrected(take cutaway: Plumbing, site: Site, truth: Chamber?) -> Plumbing {
-  chamber = truth else return cutaway.without(site)
+fn corrected(take cutaway: Plumbing, site: Site, layout: Plumbing) -> Plumbing {
+  // If all above the site is right, then whatever was right stays so.
+  claim if every above: Site {
+    not above.is_above(site) or cutaway.at(above) == layout.at(above)
+  } {
+    every other: Site {
+      cutaway.at(other) != layout.at(other) or result.at(other) == layout.at(other)
+    }
+  }
+
+  chamber = layout.at(site) else return cutaway.without(site)
   cutaway.dig_through(site, chamber)
   cutaway
 }

@@ -75,7 +75,9 @@ test "five core samples mend any cutaway, so every game can be won" (
   for (site, chamber) in guesses { guess.dig(site, chamber) }
   game.redraw(guess)
   for _ in 0..9 { game.drill() }
-  expect game.cutaway == game.model.geyser and game.hints <= 5
+  expect game.cutaway == game.model.geyser
+    or game.cutaway == game.model.geyser.with_pockets_traded()
+  expect game.hints <= 5
 
   _ = game.pour(0, splash)
   game.call_crowd()

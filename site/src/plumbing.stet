@@ -105,6 +105,26 @@ fn rerouted(found: Chamber?, from: Site, to: Site?) -> Chamber? {
   if chamber.outlet == from { Chamber { ..chamber, outlet: to } } else { chamber }
 }
 
+// The same plumbing with whatever is at the two pocket sites traded, each keeping its channels. It's
+// none if one of those would then run uphill.
+pub fn Plumbing.with_pockets_traded(self) -> Plumbing? {
+  chambers = Site.all.map(site => {
+    @at(traded(site)).map(chamber => Chamber { ..chamber, outlet: chamber.outlet.map(traded) })
+  })
+
+  for site in Site.all {
+    if chambers[Int(site)]?.outlet is some(target) and not site.is_above(target) { return none }
+  }
+
+  Plumbing { chambers }
+}
+
+table traded(site: Site) -> Site {
+  :upper_pocket => :lower_pocket
+  :lower_pocket => :upper_pocket
+  else          => site
+}
+
 // Whether water that overflows from one site can reach another, through any chambers between.
 pub fn Plumbing.feeds(self, from: Site, to: Site) -> Bool {
   next = @at(from)?.outlet else return false

@@ -36,3 +36,35 @@ pub spec fn sites_to_mend(cutaway: Plumbing, geyser: Plumbing) -> Int {
   own = wrong_by_own(cutaway, geyser)
   if can_trade(geyser) { min(own, wrong_by_trade(cutaway, geyser)) } else { own }
 }
+
+// What belongs at a site, by the layout that leaves fewer sites wrong, or the model's own on a tie.
+pub spec fn wanted_at(cutaway: Plumbing, geyser: Plumbing, site: Site) -> Chamber? {
+  if can_trade(geyser) and wrong_by_trade(cutaway, geyser) < wrong_by_own(cutaway, geyser) {
+    traded_at(geyser, site)
+  } else {
+    geyser.at(site)
+  }
+}
+
+// The layout that a hint goes by.
+pub fn nearer_layout(cutaway: Plumbing, geyser: Plumbing) -> Plumbing {
+  claim every site: Site { result.at(site) == wanted_at(cutaway, geyser, site) }
+
+  other = geyser.with_pockets_traded() else return geyser
+  if differences(cutaway, other) < differences(cutaway, geyser) { other } else { geyser }
+}
+
+fn differences(one: Plumbing, other: Plumbing) -> Int {
+  Site.all.count(site => one.at(site) != other.at(site))
+}
+
+// Putting one site right, and spoiling none, leaves fewer to mend.
+pub proof fn mending_helps(before: Plumbing, after: Plumbing, geyser: Plumbing, mended: Site) {
+  require before.at(mended) != wanted_at(before, geyser, mended)
+  require every site: Site {
+    wanted = wanted_at(before, geyser, site)
+    if site == mended or before.at(site) == wanted { after.at(site) == wanted }
+  }
+
+  claim sites_to_mend(after, geyser) < sites_to_mend(before, geyser)
+}
