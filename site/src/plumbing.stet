@@ -105,8 +105,8 @@ fn rerouted(found: Chamber?, from: Site, to: Site?) -> Chamber? {
   if chamber.outlet == from { Chamber { ..chamber, outlet: to } } else { chamber }
 }
 
-// The same plumbing with whatever is at the two pocket sites traded, each keeping its channels. It's
-// none if one of those would then run uphill.
+// The same plumbing with whatever is at the two pocket sites traded, each keeping its channels.
+// It's none if one of those would then run uphill.
 pub fn Plumbing.with_pockets_traded(self) -> Plumbing? {
   chambers = Site.all.map(site => {
     @at(traded(site)).map(chamber => Chamber { ..chamber, outlet: chamber.outlet.map(traded) })

@@ -1,6 +1,9 @@
 // Whatever is at the two pocket sites can trade places, keeping its channels, if they all still run
 // downhill. No experiment can tell those two layouts apart, so both are right.
 import ./plumbing { Chamber, Plumbing, Site }
+import ./pours { Pour, cup_at, hour }
+import ./readings { Lane, look_alike, reading }
+import ./water { Frame, is_next_minute, run }
 
 spec fn opposite(site: Site) -> Site {
   match site {
@@ -67,4 +70,75 @@ pub proof fn mending_helps(before: Plumbing, after: Plumbing, geyser: Plumbing, 
   }
 
   claim sites_to_mend(after, geyser) < sites_to_mend(before, geyser)
+}
+
+// Under any cups, the two layouts give the same readings in every minute.
+pub proof fn no_experiment_can_tell(cutaway: Plumbing, geyser: Plumbing, pours: [Pour]) {
+  require sites_to_mend(cutaway, geyser) == 0
+  claim look_alike(run(geyser, pours), run(cutaway, pours))
+
+  if wrong_by_own(cutaway, geyser) > 0 {
+    prove every site: Site { cutaway.at(site) == traded_at(geyser, site) }
+    (own, other) = (run(geyser, pours), run(cutaway, pours))
+    prove every minute in 1..=hour { read_alike(own[minute], other[minute]) } by {
+      stay_traded(cutaway, geyser, pours, minute)
+    }
+  } else {
+    prove cutaway == geyser
+  }
+}
+
+spec fn read_alike(one: Frame, other: Frame) -> Bool {
+  every lane: Lane { reading(one, lane) == reading(other, lane) }
+}
+
+spec fn are_traded(own: Frame, other: Frame) -> Bool {
+  every site: Site { other.pool(site) == own.pool(opposite(site)) }
+}
+
+proof fn stay_traded(cutaway: Plumbing, geyser: Plumbing, pours: [Pour], now: Int) {
+  require every site: Site { cutaway.at(site) == traded_at(geyser, site) }
+  require 0 <= now <= hour
+  claim are_traded(run(geyser, pours)[now], run(cutaway, pours)[now])
+  claim now == 0 or read_alike(run(geyser, pours)[now], run(cutaway, pours)[now])
+
+  if now > 0 {
+    stay_traded(cutaway, geyser, pours, now - 1)
+    (own, other) = (run(geyser, pours), run(cutaway, pours))
+    minute_keeps_trade(
+      cutaway,
+      geyser,
+      pours,
+      now,
+      own[now - 1],
+      own[now],
+      other[now - 1],
+      other[now],
+    )
+  }
+}
+
+proof fn minute_keeps_trade(
+  cutaway: Plumbing,
+  geyser: Plumbing,
+  pours: [Pour],
+  now: Int,
+  own_before: Frame,
+  own: Frame,
+  other_before: Frame,
+  other: Frame,
+) {
+  require every site: Site { cutaway.at(site) == traded_at(geyser, site) }
+  require are_traded(own_before, other_before)
+  require is_next_minute(own_before, own, geyser, pours, now, none)
+  require is_next_minute(other_before, other, cutaway, pours, now, none)
+  claim are_traded(own, other) and read_alike(own, other)
+
+  prove cup_at(pours, now, :upper_pocket) is none and cup_at(pours, now, :lower_pocket) is none
+  prove other.pool(:pipsqueak) == own.pool(:pipsqueak)
+  prove other.pool(:sputter) == own.pool(:sputter)
+  prove other.pool(:upper_pocket) == own.pool(:lower_pocket)
+  prove other.pool(:lower_pocket) == own.pool(:upper_pocket)
+  prove other.pool(:old_tardy) == own.pool(:old_tardy)
+  prove other.runoff == own.runoff
 }

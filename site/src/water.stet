@@ -239,7 +239,7 @@ pub fn run(geyser: Plumbing, pours: [Pour], unlit: Site? = none) -> Hour {
 }
 
 // Every site has had its minute, and the drain has taken all that was sent to it.
-spec fn is_next_minute(
+pub spec fn is_next_minute(
   before: Frame,
   after: Frame,
   geyser: Plumbing,
