@@ -91,7 +91,9 @@ flame out, a chamber fills and spills as usual, and never boils.
 - The cups, the medal, having been shown how and being in Clockwork are all saved with the game, so a
   reload or another tab opens there. A tab whose show is still playing stays in it until the result,
   and says nothing of Clockwork, even in New geyser's warning.
-- Each visit starts with the clock stopped at 10:00, and "Back to the show" puts it back where it was.
+- Each visit starts with the clock stopped at 10:00, even by a reload, in a new tab or by following
+  another tab. "Back to the show" puts each tab's clock back where it was, or at 11:00 in a tab that
+  opened in Clockwork.
 
 ### Undo and Redo
 
@@ -173,6 +175,7 @@ old one's win, stars and medal.
 | Nothing of the model after 10:15 shows while the crowd waits | While they wait, the page is handed an hour that's blank after 10:15, and no answer or hint. At the bench, and once the times are posted, it's handed the model's whole hour, under the trial's or the crowd's cups | That the page doesn't work out the future for itself, and that it keeps the result back while the hour plays. Three pairs of models that part at 10:16 give the same words, logbook and sampled pixels at 10:15, before and after the times are posted, and one game of each rank has its timeline read. That the clock stops and the chalkboard stays up is checked after each event of every page test |
 | A chamber is blamed exactly when its boiling changes Old Tardy's times | A chamber above Old Tardy is found to blame exactly when putting out its flame adds or removes a minute in which Old Tardy erupts in the untouched hour. A chamber whose flame is out fills and spills as usual, and never boils | The paragraph's names, order and figures. All 3,996 models are compared with a separate simulation |
 | The player's work isn't lost by accident | | That after each move of one game, a reload and a second tab show the same work. That a second Enter on a button costs nothing, and that the arrow keys in "Spills into" dig nothing on their way |
+| Clockwork's clock starts stopped at 10:00 | | By the button, a reload, a new tab, following another tab, and a show that ends there |
 | Scrolling never changes the game or moves the clock | | Swipes along four paths, from both canvases, the slider and each size of control, in each act. That's by Chromium's emulated touch, and not on a real phone or with a pen |
 | Models and saved games outlast a release | | That all 3,996 models are the first release's, and that a game which it saved opens |
 

@@ -5,7 +5,6 @@ import ./pours { hour }
 import ./session
 import ./show { Posting, posting_minute }
 import ./showtime
-import ./tray
 import ./words { clock, cup_name }
 
 pub view CallCrowd() {
@@ -44,7 +43,7 @@ pub view Show(on.next) {
       <button on.click={showtime.skip_to_result()}>"Skip to the result"</button>
     } else if showtime.is_celebrating {
       <Triumph/>
-      <button class="primary" on.click={tray.enter()}>
+      <button class="primary" on.click={session.enter_clockwork()}>
         <Icon name={icons.alarm_clock}/>"Make it punctual"
       </button>
       <button on.click={on.next()}>"Try another geyser"</button>

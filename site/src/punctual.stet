@@ -14,7 +14,7 @@ pub view Punctual(par: Par) {
   <section class="step clockwork" tabindex="-1">
     <div class="row">
       <h2 tabindex="-1" autofocus>"Clockwork"</h2>
-      <button class="link end" on.click={tray.leave()}>"Back to the show"</button>
+      <button class="link end" on.click={session.leave_clockwork()}>"Back to the show"</button>
       <UndoRedo
         can_undo={session.clockwork_moves.can_step(:back)}
         can_redo={session.clockwork_moves.can_step(:forward)}

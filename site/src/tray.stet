@@ -20,18 +20,20 @@ pub live marks: List<Posting> = if session.is_in_clockwork {
   []
 }
 
-// Where the clock was when the win's panel was left.
-var show_minute = hour
+// A tab can open in Clockwork, or be taken in and out by another, so no button sets the clock.
+task set_clock_for_visits {
+  loop {
+    var show_minute = hour
+    if not session.is_in_clockwork {
+      await until session.is_in_clockwork
+      show_minute = playback.minute
+    }
 
-pub fn enter() {
-  @show_minute = playback.minute
-  session.enter_clockwork()
-  playback.seek(0)
-}
-
-pub fn leave() {
-  session.leave_clockwork()
-  playback.seek(@show_minute)
+    playback.seek(0)
+    visited = copy @geyser
+    await until not session.is_in_clockwork or @geyser != visited
+    if @geyser == visited and session.current.is_won() { playback.seek(show_minute) }
+  }
 }
 
 pub fn pour(cup: Pour) {
