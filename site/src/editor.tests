@@ -100,6 +100,25 @@ test "a channel's end stays once the list is left, and the list erases no other 
   expect cutaway.at(:pipsqueak)?.capacity == if is_in_another_tab { 7 } else { 4 }
 }
 
+test "Undo takes back a whole walk through the list, and digs nothing that it passed" {
+  tab = open_game()
+  dig(tab, "Pipsqueak", [])
+  for key in ["down", "down", "tab"] { tab.press_in("Spills into", key) }
+  tab.click("Undo")
+  expect saved_game(tab).cutaway.sites() == [:pipsqueak] and tab.value("Spills into") == "drain"
+  tab.click("Redo")
+  expect saved_game(tab).cutaway.sites() == [:pipsqueak, :old_tardy]
+  expect tab.value("Spills into") == "old_tardy"
+}
+
+test "a walk through the list that ends where it began is nothing to undo" {
+  tab = open_game()
+  dig(tab, "Pipsqueak", [])
+  for key in ["down", "up", "tab"] { tab.press_in("Spills into", key) }
+  tab.click("Undo")
+  expect saved_game(tab).cutaway.sites() == []
+}
+
 test "undo brings back a chamber with its channel, and skips a choice that changed nothing" {
   tab = open_game()
   expect tab.is_disabled("Undo")
