@@ -1,3 +1,4 @@
+import random
 import test_tabs { BrowserTab, css }
 import ./dealer { deal }
 import ./game { Game }
@@ -117,6 +118,51 @@ test "a walk through the list that ends where it began is nothing to undo" {
   for key in ["down", "up", "tab"] { tab.press_in("Spills into", key) }
   tab.click("Undo")
   expect saved_game(tab).cutaway.sites() == []
+}
+
+test "Undo and Redo go through just the cutaways that the player left standing" {
+  set_time_limit(120s)
+  var rng = random.new(each(1..=3))
+  tab = open_saved(Game(deal(:geologist, 1)))
+  dig(tab, "Pipsqueak", [])
+  var standing: List<plumbing.Plumbing> = [saved_game(tab).cutaway], at = 0
+  for _ in 0..30 {
+    match rng.below(6) {
+      0 | 1 if at > 0 => {
+        tab.click("Undo")
+        at -= 1
+      }
+      2 if at + 1 < standing.size => {
+        tab.click("Redo")
+        at += 1
+      }
+      kind => {
+        if kind == 3 { tab.click("Holds {2 + rng.below(8)}") }
+        for _ in 0..if kind == 3 { 0 } else { 2 + rng.below(3) } {
+          tab.press_in("Spills into", ["down", "down", "up", "home"][rng.below(4)])
+        }
+
+        tab.press("tab")
+        if saved_game(tab).cutaway != standing[at] {
+          at += 1
+          standing = standing[..at] + [saved_game(tab).cutaway]
+        }
+      }
+    }
+
+    expect saved_game(tab).cutaway == standing[at]
+    expect tab.is_enabled("Redo") == (at + 1 < standing.size)
+  }
+}
+
+test "a walk through the list brings back no step that another tab's save has made Undo forget" {
+  tab = open_game()
+  dig(tab, "Pipsqueak", [])
+  tab.press_in("Spills into", "down")
+  pour(open_game(), "hot", "Sputter", 9)
+  tab.press_in("Spills into", "down")
+  tab.click("Undo")
+  expect saved_game(tab).cutaway.sites() == [:pipsqueak] and tab.is_disabled("Undo")
 }
 
 test "undo brings back a chamber with its channel, and skips a choice that changed nothing" {
