@@ -142,7 +142,8 @@ than 16 pixels sideways, and further sideways than up or down. The mouse acts as
 - A vent takes one cup a minute, so a second replaces the first. A cup in a vent that has no chamber
   runs to the drain.
 - A channel into solid rock digs a plain chamber to end in. In the "Spills into" list, only the outlet
-  that you leave it on does so.
+  that you leave it on does so. For Undo and Redo, a walk through the list is one change, or none if
+  it ends where it began.
 - A win earns three stars, less one for each hint or failed show, and never fewer than one.
 
 ## The rules, and how they're checked
@@ -174,7 +175,7 @@ old one's win, stars and medal.
 | Clockwork gives nothing away, and changes nothing else | Until the game is won, no move opens Clockwork or changes its cups or medal. Once it's won, no move changes anything but Clockwork | That the page says nothing of it until the win has been shown. That it stays shut until then is checked after each event of every page test |
 | Nothing of the model after 10:15 shows while the crowd waits | While they wait, the page is handed an hour that's blank after 10:15, and no answer or hint. At the bench, and once the times are posted, it's handed the model's whole hour, under the trial's or the crowd's cups | That the page doesn't work out the future for itself, and that it keeps the result back while the hour plays. Three pairs of models that part at 10:16 give the same words, logbook and sampled pixels at 10:15, before and after the times are posted, and one game of each rank has its timeline read. That the clock stops and the chalkboard stays up is checked after each event of every page test |
 | A chamber is blamed exactly when its boiling changes Old Tardy's times | A chamber above Old Tardy is found to blame exactly when putting out its flame adds or removes a minute in which Old Tardy erupts in the untouched hour. A chamber whose flame is out fills and spills as usual, and never boils | The paragraph's names, order and figures. All 3,996 models are compared with a separate simulation |
-| The player's work isn't lost by accident | | That after each move of one game, a reload and a second tab show the same work. That a second Enter on a button costs nothing, and that the arrow keys in "Spills into" dig nothing on their way |
+| The player's work isn't lost by accident | | That after each move of one game, a reload and a second tab show the same work. That a second Enter on a button costs nothing, and that the arrow keys in "Spills into" dig nothing on their way, even for Undo and Redo |
 | Clockwork's clock starts stopped at 10:00 | | By the button, a reload, a new tab, following another tab, and a show that ends there |
 | Scrolling never changes the game or moves the clock | | Swipes along four paths, from both canvases, the slider and each size of control, in each act. That's by Chromium's emulated touch, and not on a real phone or with a pen |
 | Models and saved games outlast a release | | That all 3,996 models are the first release's, and that a game which it saved opens |

@@ -6,6 +6,9 @@ import ./session
 var chosen_site = Site.pipsqueak
 var history = undo.History<Plumbing>.new()
 
+// Each try in the list of outlets takes the last one's place, in the history too.
+var history_before_rerouting = undo.History<Plumbing>.new()
+
 pub live sites = session.current.model.rank.sites()
 pub live site = if @sites.has(@chosen_site) { @chosen_site } else { Site.pipsqueak }
 pub live can_undo = @history.can_undo()
@@ -13,8 +16,9 @@ pub live can_redo = @history.can_redo()
 
 pub fn choose(place: Site) { @chosen_site = place }
 
-fn redraw(cutaway: Plumbing) {
-  before = copy session.current.cutaway
+fn redraw(cutaway: Plumbing) { redraw_from(copy session.current.cutaway, cutaway) }
+
+fn redraw_from(before: Plumbing, cutaway: Plumbing) {
   session.redraw(cutaway)
   if session.current.cutaway != before { @history.record(before) }
 }
@@ -36,7 +40,10 @@ pub fn drill() -> Site? {
   place
 }
 
-pub fn forget_history() { @history.clear() }
+pub fn forget_history() {
+  @history.clear()
+  @history_before_rerouting.clear()
+}
 
 pub fn step_back() {
   var cutaway = copy session.current.cutaway
@@ -61,11 +68,17 @@ pub type Rerouting { before: Plumbing, after: Plumbing }
 
 // Leads a channel in place of the `last` try, unless the cutaway has changed since then.
 pub fn reroute(from: Site, outlet: Site?, last: Rerouting?) -> Rerouting {
-  now = copy session.current.cutaway
-  before = if last is some(done) and done.after == now { done.before } else { now }
+  var before = copy session.current.cutaway
+  if last is some(done) and done.after == before {
+    before = done.before
+    @history = @history_before_rerouting
+  } else {
+    @history_before_rerouting = @history
+  }
+
   chamber = before.at(from) else Chamber {}
   var after = copy before
   after.dig_through(from, Chamber { ..chamber, outlet })
-  redraw(after)
+  redraw_from(before, after)
   Rerouting { before, after }
 }
