@@ -21,12 +21,6 @@ It's written in Stet, whose pages are experimental, and it has only been tried i
     stet prove --thorough
     stet test --thorough --scripts    # needs Node 22.15 or later, and Chromium
 
-## An open question
-
-Should Undo take back a medal, or having been shown how? The ticket has it put Clockwork "back as it
-was", but doesn't name the rules that both are for good. They're kept, since otherwise a player could
-look at the answer, undo it and pour it for gold.
-
 ## How the water moves
 
 Each minute, from the top of the hill down, every chamber does this:
