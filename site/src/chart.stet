@@ -1,6 +1,7 @@
 // Paints the timeline, in CSS pixels. The model's readings are solid, and the cutaway's are
 // outlines.
 import browser
+import ./lettering { Area, Caption, line_height }
 import ./pen {
   Pen, Point, box, chalk, cup_color, faint_chalk, line, outline, shape, slate, teardrop, water_blue,
   width_of, write, yellow_chalk,
@@ -12,7 +13,9 @@ import ./water { Hour }
 import ./words { clock }
 
 const delay_color = "#ffa9c0"
+const secret_color = "#141f24"
 const figure_size = 11.0
+const label_size = 10.0
 const flag_size = 15.0
 const margin = 12.0
 const ruler_height = 22.0
@@ -49,8 +52,9 @@ pub fn minute_at(x: F64, width: F64) -> Int {
   ((x - margin) / (width - 2.0 * margin) * F64(hour)).round().to_int_clamped(0, hour)
 }
 
-// The part of the canvas that one lane has.
-data Strip { lane: Lane, top: F64, width: F64 }
+// The part of the canvas that one lane has. On a phone, its name is in a row between `ceiling` and
+// `top`.
+data Strip { lane: Lane, ceiling: F64, top: F64, width: F64 }
 
 fn x_of(minute: F64, width: F64) -> F64 { margin + minute / F64(hour) * (width - 2.0 * margin) }
 
@@ -68,35 +72,138 @@ fn Strip.bar_height(self, amount: Int) -> F64 {
   }
 }
 
-pub fn paint(pen: Pen, width: F64, height: F64, chart: Chart, now: F64) {
-  box(pen, Point(0.0, 0.0), width, height, slate)
-  if chart.known_until < hour {
-    box(
-      pen,
-      Point(x_of(F64(chart.known_until) + 0.5, width), ruler_height),
-      width,
-      height,
-      "#0d1519aa",
-    )
-  }
+fn Strip.bar(self, burst: Burst) -> Area {
+  (width, height) = (@bar_width(), @bar_height(burst.amount))
+  Area { left: @x(burst.minute) - width / 2.0, top: @floor() - height, width, height }
+}
 
-  paint_ruler(pen, width, height)
+// How far a cutaway's outline is from the bar that it would match.
+fn Strip.gap(self) -> F64 {
+  if @is_roomy() { 2.0 } else { 1.0 }
+}
 
+fn Strip.cup(self, pour: Pour) -> Point { Point(@x(pour.minute), @top + 10.0) }
+
+fn Chart.known_bursts(self, lane: Lane) -> List<Burst> {
+  bursts(@real, @untouched, lane).filter(it => it.minute <= @known_until)
+}
+
+// Where everything goes. `flags` has an area for each of the chart's.
+data Plan { strips: List<Strip>, flags: List<Area>, captions: List<Caption> }
+
+// `measure` gives the width of some text in a size.
+fn plan(chart: Chart, width: F64, height: F64, measure: fn(Str, F64) -> F64) -> Plan {
   // On a phone the canvas is taller, since each lane has its name in a row above it.
   name_height = (height - chart.lanes_top - Lane.all.sum(lane_height)) / F64(Lane.all.size)
-  var strips = List<Strip>(), top = chart.lanes_top
+  var strips = List<Strip>(), ceiling = chart.lanes_top
   for lane in Lane.all {
-    line(pen, [Point(0.0, top), Point(width, top)], "#ffffff22", 1.0)
-    strips.push(Strip { lane, top: top + name_height, width })
-    top += name_height + lane_height(lane)
+    strips.push(Strip { lane, ceiling, top: ceiling + name_height, width })
+    ceiling += name_height + lane_height(lane)
   }
 
-  paint_poles(pen, strips, chart)
-  for strip in strips { paint_lane(pen, strip, chart) }
+  flags = place_flags(strips, chart.flags)
+  var captions = List<Caption>()
+  for strip in strips {
+    if strip.lane.vent is none { continue }
+    captions.append(sizes_and_delays(strip, chart, measure) + forecasts(strip, chart, measure))
+  }
+
+  Plan { strips, flags, captions }
+}
+
+// A flag flies lower if the one before it would hide its mark.
+fn place_flags(strips: [Strip], flags: [Posting]) -> List<Area> {
+  var placed = List<Area>()
+  for flag in flags {
+    left = min(strips[0].x(flag.minute), strips[0].width - flag_size)
+    var top = ruler_height + 1.0
+    while placed.any(it => it.top == top and left - it.left <= flag_size) {
+      top += flag_size + 1.0
+    }
+
+    placed.push(Area { left, top, width: flag_size, height: flag_size })
+  }
+
+  placed
+}
+
+// Lettering that starts at a point, with a pixel to spare at each end.
+fn caption(text: Str, size: F64, color: Str, start: Point, width: F64) -> Caption {
+  top = start.y - line_height / 2.0
+  area = Area { left: start.x - 1.0, top, width: width + 2.0, height: line_height }
+  Caption { text, size, color, area }
+}
+
+// Lettering that ends at `end`. Any higher, and a show's flags would touch it in the top lane.
+fn Strip.figure(self, text: Str, color: Str, end: F64, measure: fn(Str, F64) -> F64) -> Caption {
+  width = measure(text, figure_size)
+  caption(text, figure_size, color, Point(end - width, @floor() - 12.0), width)
+}
+
+// Each of the model's eruptions has its size to its left, and may have a pink label to its right.
+fn sizes_and_delays(strip: Strip, chart: Chart, measure: fn(Str, F64) -> F64) -> List<Caption> {
+  real = chart.known_bursts(strip.lane)
+  var captions = List<Caption>()
+  for nth, burst in real {
+    x = strip.x(burst.minute)
+
+    // Both have to end before the next eruption's size.
+    end = real.get(nth + 1).map(next => strip.bar(next).left - 14.0) else strip.width
+    delay = if chart.marks_delays { burst.delay else 0 } else { 0 }
+    start = Point(x + (if strip.is_roomy() { 8.0 } else { 5.0 }), strip.floor() - 11.0)
+    texts: List<Text> = if delay == 0 { [] } else { [words.delay(delay), words.short_delay(delay)] }
+    labels = texts
+      .map(text => caption(text, label_size, delay_color, start, measure(text, label_size)))
+      .filter(label => label.area.right() - 1.0 <= end)
+
+    captions.push(strip.figure("{burst.amount}", chalk, strip.bar(burst).left - 5.0, measure))
+    if labels.first() is some(label) { captions.push(label) }
+  }
+
+  captions
+}
+
+// Each of Old Tardy's eruptions that the cutaway still expects has its time beside its outline.
+fn forecasts(strip: Strip, chart: Chart, measure: fn(Str, F64) -> F64) -> List<Caption> {
+  if strip.lane != :old_tardy { return [] }
+  times(chart.drawn, :old_tardy).filter(it => it > chart.known_until).reversed().map(minute => {
+    (x, short) = (strip.x(minute), ":{(minute % 60).zero_pad(2)}")
+    text = if strip.is_roomy() { clock(minute) } else { short }
+    strip.figure(text, yellow_chalk, x - strip.bar_width() - 2.0, measure)
+  })
+}
+
+pub fn paint(pen: Pen, width: F64, height: F64, chart: Chart, now: F64) {
+  planned = plan(chart, width, height, (text, size) => width_of(pen, text, size))
+  secret_from = if chart.known_until < hour {
+    x_of(F64(chart.known_until) + 0.5, width)
+  } else {
+    width
+  }
+
+  box(pen, Point(0.0, 0.0), width, height, slate)
+  box(pen, Point(secret_from, ruler_height), width, height, secret_color)
+  paint_ruler(pen, width, height)
+  for strip in planned.strips {
+    line(pen, [Point(0.0, strip.ceiling), Point(width, strip.ceiling)], "#ffffff22", 1.0)
+  }
+
+  paint_poles(pen, planned, chart.flags)
+  for strip in planned.strips { paint_lane(pen, strip, chart) }
+  for it in planned.captions { paint_caption(pen, it) }
 
   x = x_of(now, width)
   line(pen, [Point(x, ruler_height), Point(x, height)], "#ffffff99", 1.0)
-  paint_flags(pen, width, chart.flags)
+  for nth, area in planned.flags {
+    paint_flag(pen, Point(area.left, area.top), chart.flags[nth].outcome)
+  }
+
+}
+
+fn paint_caption(pen: Pen, it: Caption) {
+  area = it.area
+  middle = Point(area.left + area.width / 2.0, area.top + area.height / 2.0)
+  write(pen, it.text, middle, it.size, it.color)
 }
 
 fn paint_ruler(pen: Pen, width: F64, height: F64) {
@@ -111,49 +218,15 @@ fn paint_ruler(pen: Pen, width: F64, height: F64) {
   }
 }
 
-fn Chart.known_bursts(self, lane: Lane) -> List<Burst> {
-  bursts(@real, @untouched, lane).filter(it => it.minute <= @known_until)
-}
-
-// The lettering to the left of an eruption, which ends at `end`.
-data Figure { text: Text, end: Point, color: Text }
-
-// Each of the model's eruptions has its size, and each that the cutaway still expects has its time.
-fn figures(strip: Strip, chart: Chart) -> List<Figure> {
-  if strip.lane.vent is none { return [] }
-
-  // Any higher, and a show's flags would touch those in the top lane.
-  y = strip.floor() - 12.0
-  sizes = chart.known_bursts(strip.lane).map(burst => {
-    end = Point(strip.x(burst.minute) - strip.bar_width() / 2.0 - 5.0, y)
-    Figure { text: "{burst.amount}", end, color: chalk }
-  })
-
-  if strip.lane != :old_tardy { return sizes }
-  sizes + times(chart.drawn, :old_tardy).filter(it => it > chart.known_until).map(minute => {
-    text = if strip.is_roomy() { clock(minute) } else { ":{(minute % 60).zero_pad(2)}" }
-    Figure { text, end: Point(strip.x(minute) - strip.bar_width() - 2.0, y), color: yellow_chalk }
-  })
-}
-
 fn paint_lane(pen: Pen, strip: Strip, chart: Chart) {
-  real = chart.known_bursts(strip.lane)
-  for nth, burst in real {
+  for burst in chart.known_bursts(strip.lane) {
     paint_real(pen, strip, burst)
-    if chart.marks_delays and strip.lane.vent is not none {
-      paint_delay(pen, strip, burst, real.get(nth + 1)?.minute)
-    }
+    if chart.marks_delays and strip.lane.vent is not none { paint_delay(pen, strip, burst) }
   }
 
   for burst in bursts(chart.drawn, chart.untouched, strip.lane) { paint_drawn(pen, strip, burst) }
-  for figure in figures(strip, chart) {
-    write(pen, figure.text, figure.end, figure_size, figure.color, align: :right)
-  }
-
   for pour in chart.cups {
-    if pour.vent == strip.lane.vent {
-      teardrop(pen, Point(strip.x(pour.minute), strip.top + 10.0), 5.0, cup_color(pour.cup))
-    }
+    if pour.vent == strip.lane.vent { teardrop(pen, strip.cup(pour), 5.0, cup_color(pour.cup)) }
   }
 }
 
@@ -162,39 +235,21 @@ table flag_color(outcome: Outcome) -> Str {
   else                 => "#ff9d85"
 }
 
-// A pole stops short of each figure in its way, and goes on below it.
-fn paint_poles(pen: Pen, strips: [Strip], chart: Chart) {
-  if chart.flags.is_empty() { return }
-  lettering = strips.flat_map(strip => figures(strip, chart))
-  last = strips[Int(Lane.old_tardy)]
-  for flag in chart.flags {
+// A pole stops short of any lettering in its way, and goes on below it.
+fn paint_poles(pen: Pen, planned: Plan, flags: [Posting]) {
+  last = planned.strips[Int(Lane.old_tardy)]
+  for flag in flags {
     (x, color) = (last.x(flag.minute), flag_color(flag.outcome))
     var top = ruler_height + 2.0
-    for figure in lettering.filter(it => is_in_the_way(pen, it, x)) {
-      above = figure.end.y - 9.0
+    in_the_way =
+      planned.captions.map(it => it.area).filter(it => it.left - 1.5 < x < it.right() + 1.5)
+    for area in in_the_way.sorted_by(it => it.top) {
+      above = area.top - 3.0
       if top < above { line(pen, [Point(x, top), Point(x, above)], color, 2.0) }
-      top = figure.end.y + 8.0
+      top = area.bottom() + 2.0
     }
 
     line(pen, [Point(x, top), Point(x, last.floor())], color, 2.0)
-  }
-}
-
-fn is_in_the_way(pen: Pen, figure: Figure, pole: F64) -> Bool {
-  -2.5 < figure.end.x - pole < width_of(pen, figure.text, figure_size) + 2.5
-}
-
-// A flag flies lower if the one before it would hide its mark.
-fn paint_flags(pen: Pen, width: F64, flags: [Posting]) {
-  var above = List<Point>()
-  for flag in flags {
-    var corner = Point(min(x_of(F64(flag.minute), width), width - flag_size), ruler_height + 1.0)
-    while above.any(it => it.y == corner.y and corner.x - it.x <= flag_size) {
-      corner.y += flag_size + 1.0
-    }
-
-    paint_flag(pen, corner, flag.outcome)
-    above.push(corner)
   }
 }
 
@@ -227,38 +282,22 @@ table bar_color(lane: Lane) -> Str {
 }
 
 fn paint_real(pen: Pen, strip: Strip, burst: Burst) {
-  (width, height) = (strip.bar_width(), strip.bar_height(burst.amount))
-  corner = Point(strip.x(burst.minute) - width / 2.0, strip.floor() - height)
-  box(pen, corner, width, height, bar_color(strip.lane), radius: 1.5)
+  bar = strip.bar(burst)
+  box(pen, Point(bar.left, bar.top), bar.width, bar.height, bar_color(strip.lane), radius: 1.5)
 }
 
 // A line from where the eruption would have been, had nothing been poured.
-fn paint_delay(pen: Pen, strip: Strip, burst: Burst, next: Int?) {
+fn paint_delay(pen: Pen, strip: Strip, burst: Burst) {
   delay = burst.delay else return
   if delay == 0 { return }
 
   (usual, x, y) = (strip.x(burst.minute - delay), strip.x(burst.minute), strip.floor() + 1.0)
   line(pen, [Point(usual, y - 7.0), Point(usual, y), Point(x, y)], delay_color, 2.0)
-
-  // The label goes below the cups, and has to end before the next eruption's figure.
-  start = Point(x + (if strip.is_roomy() { 8.0 } else { 5.0 }), y - 12.0)
-  end = next.map(minute => strip.x(minute) - strip.bar_width() / 2.0 - 14.0) else strip.width
-  labels = [words.delay(delay), words.short_delay(delay)]
-  if labels.first_where(it => start.x + width_of(pen, it, 10.0) <= end) is some(label) {
-    write(pen, label, start, 10.0, delay_color, align: :left)
-  }
 }
 
 fn paint_drawn(pen: Pen, strip: Strip, burst: Burst) {
-  gap = if strip.is_roomy() { 2.0 } else { 1.0 }
-  (width, height) = (strip.bar_width() + 2.0 * gap, strip.bar_height(burst.amount) + 2.0 * gap)
+  ring = strip.bar(burst).grown(strip.gap())
   pen.begin_path()
-  pen.round_rect(
-    strip.x(burst.minute) - width / 2.0,
-    strip.floor() + gap - height,
-    width,
-    height,
-    3,
-  )
-  outline(pen, yellow_chalk, gap * 0.75)
+  pen.round_rect(ring.left, ring.top, ring.width, ring.height, 3)
+  outline(pen, yellow_chalk, strip.gap() * 0.75)
 }
