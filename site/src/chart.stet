@@ -117,9 +117,7 @@ fn place_flags(strips: [Strip], flags: [Posting]) -> List<Area> {
   for flag in flags {
     left = min(strips[0].x(flag.minute), strips[0].width - flag_size)
     var top = ruler_height + 1.0
-    while placed.any(it => it.top == top and left - it.left <= flag_size) {
-      top += flag_size + 1.0
-    }
+    while placed.any(it => it.top == top and left - it.left <= flag_size) { top += flag_size + 1.0 }
 
     placed.push(Area { left, top, width: flag_size, height: flag_size })
   }
@@ -197,7 +195,6 @@ pub fn paint(pen: Pen, width: F64, height: F64, chart: Chart, now: F64) {
   for nth, area in planned.flags {
     paint_flag(pen, Point(area.left, area.top), chart.flags[nth].outcome)
   }
-
 }
 
 fn paint_caption(pen: Pen, it: Caption) {
