@@ -112,12 +112,16 @@ than 16 pixels sideways, and further sideways than up or down. The mouse acts as
 
 - At the bench, pink lines and their labels show how far each eruption moved from the untouched hour.
   They're left off from the moment that the crowd is called until you're back at the bench, and in
-  Clockwork. No label covers another, or a cup: where "2 late" doesn't fit before the next eruption it's
-  "+2", and where that doesn't fit either there's just the line. That goes for a phone too.
+  Clockwork. Where "2 late" doesn't fit before the next eruption it's "+2", and where that doesn't fit
+  either there's just the line. That goes for a phone too.
+- Nothing is drawn through a figure, a pink label or a forecast time, and none covers another, a cup or
+  a flag. One whose usual place is taken moves aside or up, and is shortened to "+2" or ":16" if only
+  that gets it clear. Where there's no clear place at all, the outline or bar has a gap for it, and its
+  foot still shows.
 - Beside the picture, a long list of cups scrolls, and shows the one that was just poured.
 - A flag is a pennant until its time is marked. It then has a tick for "on time", and a cross for any
-  other mark, "overdue" included. Its pole has a gap wherever it would cross an eruption's figure or
-  forecast time.
+  other mark, "overdue" included. Its pole has a gap wherever it would cross lettering. A flag that's
+  too close to the one before it flies at the top of the next lane down.
 - On a phone, each lane has its name in a row above it, and the picture has more sky, to hold a larger
   sign. The chambers' figures, the chalkboard's instructions and legend, the drain's name and the
   ranger's words are larger too.
@@ -172,6 +176,7 @@ old one's win, stars and medal.
 | The player's work isn't lost by accident | | That after each move of one game, a reload and a second tab show the same work. That a second Enter on a button costs nothing, and that the arrow keys in "Spills into" dig nothing on their way, even for Undo and Redo |
 | Clockwork's clock starts stopped at 10:00 | | By the button, a reload, a new tab, following another tab, and a show that ends there |
 | Scrolling never changes the game or moves the clock | | Swipes along four paths, from both canvases, the slider and each size of control, in each act. That's by Chromium's emulated touch, and not on a real phone or with a pen |
+| The timeline's lettering is clear, and hides nothing | | Its places, for drawn cutaways, cups and flags at five widths, going by Arial's measurements. Its pixels, for the ticket's cases on a wide screen and a phone |
 | Models and saved games outlast a release | | That all 3,996 models are the first release's, and that a game which it saved opens |
 
 Page tests play the game through its controls, and read back its words, its figures, where its
@@ -190,8 +195,8 @@ It's all in site/src, with each file's tests beside it.
 - **Rules:** plumbing, pours, water, readings, dealer, pockets, notebook, show, blame, timetable, par,
   clockwork, game and moves. words has the phrasing, and laws has the water's rules for the prover.
 - **State:** session, playback, drafting, showtime and tray.
-- **Painting:** chart for the timeline, and scene, which uses layout, landscape, plumes, onlookers,
-  chalkboard and section. Both draw with pen.
+- **Painting:** chart for the timeline, which uses lettering, and scene, which uses layout, landscape,
+  plumes, onlookers, chalkboard and section. Both draw with pen.
 - **Views:** app, and the files that it draws. Clockwork's are punctual and medals, and it shares
   undo_redo with the editor. touch tells a drag from a swipe that scrolls.
 

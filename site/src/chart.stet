@@ -1,7 +1,7 @@
 // Paints the timeline, in CSS pixels. The model's readings are solid, and the cutaway's are
 // outlines.
 import browser
-import ./lettering { Area, Caption, line_height }
+import ./lettering { Area, Caption, Mark, Request, line_height }
 import ./pen {
   Pen, Point, box, chalk, cup_color, faint_chalk, line, outline, shape, slate, teardrop, water_blue,
   width_of, write, yellow_chalk,
@@ -105,24 +105,50 @@ fn plan(chart: Chart, width: F64, height: F64, measure: fn(Str, F64) -> F64) -> 
   var captions = List<Caption>()
   for strip in strips {
     if strip.lane.vent is none { continue }
-    captions.append(sizes_and_delays(strip, chart, measure) + forecasts(strip, chart, measure))
+    requests = sizes_and_delays(strip, chart, measure) + forecasts(strip, chart, measure)
+    captions.append(lettering.arrange(requests, marks(strip, chart, flags, measure)))
   }
 
   Plan { strips, flags, captions }
 }
 
-// A flag flies lower if the one before it would hide its mark.
+// A flag flies a lane lower if the one before it would hide its mark. The top of a lane is clear of
+// its lettering, and of all but the tallest bars.
 fn place_flags(strips: [Strip], flags: [Posting]) -> List<Area> {
   var placed = List<Area>()
   for flag in flags {
     left = min(strips[0].x(flag.minute), strips[0].width - flag_size)
-    var top = ruler_height + 1.0
-    while placed.any(it => it.top == top and left - it.left <= flag_size) { top += flag_size + 1.0 }
+    var top = ruler_height + 1.0, lane = 0
+    while placed.any(it => it.top == top and left - it.left <= flag_size) {
+      lane += 1
+      top = strips[lane].ceiling + 1.0
+    }
 
     placed.push(Area { left, top, width: flag_size, height: flag_size })
   }
 
   placed
+}
+
+// All that a lane's lettering has to keep clear of.
+fn marks(strip: Strip, chart: Chart, flags: [Area], measure: fn(Str, F64) -> F64) -> List<Mark> {
+  var found = flags.map(area => Mark { kind: :flag, area })
+  for burst in chart.known_bursts(strip.lane) {
+    found.push(Mark { kind: :bar, area: strip.bar(burst).grown(0.5) })
+  }
+
+  for burst in bursts(chart.drawn, chart.untouched, strip.lane) {
+    found.push(Mark { kind: :outline, area: strip.bar(burst).grown(1.4 * strip.gap() + 0.5) })
+  }
+
+  for pour in chart.cups.filter(it => it.vent == strip.lane.vent) {
+    area = Area { left: strip.cup(pour).x - 5.5, top: strip.top, width: 11.0, height: 15.5 }
+    found.push(Mark { kind: :cup, area })
+  }
+
+  // The page lays the lane's name and its tick over the canvas.
+  (width, height) = (measure(strip.lane.label, 12.0) + 20.0, strip.top - strip.ceiling)
+  found + [Mark { kind: :words, area: Area { left: 0.0, top: strip.ceiling, width, height } }]
 }
 
 // Lettering that starts at a point, with a pixel to spare at each end.
@@ -138,10 +164,16 @@ fn Strip.figure(self, text: Str, color: Str, end: F64, measure: fn(Str, F64) -> 
   caption(text, figure_size, color, Point(end - width, @floor() - 12.0), width)
 }
 
+// Lettering can move up as far as the lane above.
+fn Strip.room(self, left: F64, right: F64) -> Area {
+  top = @ceiling + 1.0
+  Area { left, top, width: min(right, @width + 1.0) - left, height: @floor() - top }
+}
+
 // Each of the model's eruptions has its size to its left, and may have a pink label to its right.
-fn sizes_and_delays(strip: Strip, chart: Chart, measure: fn(Str, F64) -> F64) -> List<Caption> {
+fn sizes_and_delays(strip: Strip, chart: Chart, measure: fn(Str, F64) -> F64) -> List<Request> {
   real = chart.known_bursts(strip.lane)
-  var captions = List<Caption>()
+  var requests = List<Request>()
   for nth, burst in real {
     x = strip.x(burst.minute)
 
@@ -154,20 +186,28 @@ fn sizes_and_delays(strip: Strip, chart: Chart, measure: fn(Str, F64) -> F64) ->
       .map(text => caption(text, label_size, delay_color, start, measure(text, label_size)))
       .filter(label => label.area.right() - 1.0 <= end)
 
-    captions.push(strip.figure("{burst.amount}", chalk, strip.bar(burst).left - 5.0, measure))
-    if labels.first() is some(label) { captions.push(label) }
+    // The size can cross to the far side of its bar, so long as that leaves room for the label.
+    size = strip.figure("{burst.amount}", chalk, strip.bar(burst).left - 5.0, measure)
+    limit = end + 1.0 - (labels.last()?.area.width else 0.0)
+    room = strip.room(size.area.left, min(2.0 * x - size.area.left, limit))
+    requests.push(Request { choices: [size], x, room })
+    if not labels.is_empty() {
+      requests.push(Request { choices: labels, x, room: strip.room(x, end + 1.0) })
+    }
   }
 
-  captions
+  requests
 }
 
-// Each of Old Tardy's eruptions that the cutaway still expects has its time beside its outline.
-fn forecasts(strip: Strip, chart: Chart, measure: fn(Str, F64) -> F64) -> List<Caption> {
+// Each of Old Tardy's eruptions that the cutaway still expects has its time beside its outline. The
+// latest chooses first, since the canvas's edge leaves it the least room.
+fn forecasts(strip: Strip, chart: Chart, measure: fn(Str, F64) -> F64) -> List<Request> {
   if strip.lane != :old_tardy { return [] }
   times(chart.drawn, :old_tardy).filter(it => it > chart.known_until).reversed().map(minute => {
     (x, short) = (strip.x(minute), ":{(minute % 60).zero_pad(2)}")
-    text = if strip.is_roomy() { clock(minute) } else { short }
-    strip.figure(text, yellow_chalk, x - strip.bar_width() - 2.0, measure)
+    texts: List<Text> = if strip.is_roomy() { [clock(minute), short] } else { [short] }
+    choices = texts.map(it => strip.figure(it, yellow_chalk, x - strip.bar_width() - 2.0, measure))
+    Request { choices, x, room: strip.room(choices[0].area.left, 2.0 * x - choices[0].area.left) }
   })
 }
 
@@ -188,17 +228,22 @@ pub fn paint(pen: Pen, width: F64, height: F64, chart: Chart, now: F64) {
 
   paint_poles(pen, planned, chart.flags)
   for strip in planned.strips { paint_lane(pen, strip, chart) }
-  for it in planned.captions { paint_caption(pen, it) }
 
   x = x_of(now, width)
   line(pen, [Point(x, ruler_height), Point(x, height)], "#ffffff99", 1.0)
   for nth, area in planned.flags {
     paint_flag(pen, Point(area.left, area.top), chart.flags[nth].outcome)
   }
+
+  for it in planned.captions { paint_caption(pen, it, secret_from) }
 }
 
-fn paint_caption(pen: Pen, it: Caption) {
+// Lettering goes on last, on a patch of bare board, so that nothing is drawn through it.
+fn paint_caption(pen: Pen, it: Caption, secret_from: F64) {
   area = it.area
+  edge = secret_from.clamp(area.left, area.right())
+  box(pen, Point(area.left, area.top), edge - area.left, area.height, slate)
+  box(pen, Point(edge, area.top), area.right() - edge, area.height, secret_color)
   middle = Point(area.left + area.width / 2.0, area.top + area.height / 2.0)
   write(pen, it.text, middle, it.size, it.color)
 }

@@ -67,10 +67,10 @@ pub fn minutes_painted(tab: BrowserTab, y: F64, is_wanted: fn(TestColor) -> Bool
 }
 
 // How the flag at a minute looks, going by the shapes on it and not by its color. `drop` is how
-// many flags it has had to fly below.
+// many lanes lower it flies.
 pub fn flag(tab: BrowserTab, minute: Int, drop: Int = 0) -> Text {
   left = min(timeline_x(tab, minute), tab.bounding_box(css("#timeline")).width - 15.0)
-  top = 23.0 + 16.0 * F64(drop)
+  top = 23.0 + F64(drop) * tab.bounding_box(css(".lanes li:first-child")).height
   is_light = [(13.0, 13.5), (4.0, 4.0), (6.5, 11.0), (3.0, 7.0)].map(((x, y)) => {
     tab.color_at(css("#timeline"), left + x, top + y).g > 120
   })
