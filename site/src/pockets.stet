@@ -134,11 +134,12 @@ proof fn minute_keeps_trade(
   require is_next_minute(other_before, other, cutaway, pours, now, none)
   claim are_traded(own, other) and read_alike(own, other)
 
+  // No cup goes into a pocket, and neither pocket feeds Sputter or is fed by it, so each site gets
+  // the same water in both layouts.
   prove cup_at(pours, now, :upper_pocket) is none and cup_at(pours, now, :lower_pocket) is none
   prove other.pool(:pipsqueak) == own.pool(:pipsqueak)
   prove other.pool(:sputter) == own.pool(:sputter)
   prove other.pool(:upper_pocket) == own.pool(:lower_pocket)
   prove other.pool(:lower_pocket) == own.pool(:upper_pocket)
   prove other.pool(:old_tardy) == own.pool(:old_tardy)
-  prove other.runoff == own.runoff
 }
