@@ -163,7 +163,7 @@ old one's win, stars and medal.
 | A show can be won | A crowd that's called pours only by 10:15, and any cups that it pours leave three eruptions to post | That it pours any, that it finds the weak spot of one wrong cutaway (it doesn't find every one's), and that hints can finish any game. All 3,996 models have three eruptions to post if it pours nothing |
 | A win is three times marked "on time" | Each crowd comes with no times picked. Posting keeps the times that were given. A game is won exactly when they're the model's first three eruptions after 10:15 under the crowd's cups, and exactly when all three are marked "on time" at 11:00. Each mark is right at any minute, down to how early or late, and goes only by what has happened by then | That the form posts the times that were picked, and the words of the list and the sign. One show is played with a cutaway whose forecast is wrong |
 | A result stands | Nothing changes the model, a crowd's cups or the times posted for it. A win is for good, and leaving a failed show counts as a miss. The stars are three, less one for each hint and miss, and at least one. A lost star never comes back | That a reload takes nothing back |
-| A hint puts one site right | It mends the highest site that's wrong, by the nearer of the two right layouts or the model's own on a tie, and a hint is counted only when a site is mended. At the bench, each hint leaves fewer sites to mend, until the cutaway is one of those layouts, and both give the model's readings under any cups. It changes no trial and no other site, except to dig a plain chamber for its channel to end in. The site needn't stay right: the cutaway's Undo takes the mend back, and the hint still counts | That a hint is given only for the geyser that it was asked about, and what the page says of it |
+| A hint puts one site right | It mends the highest site that's wrong, by the nearer of the two right layouts or the model's own on a tie, and a hint is counted only when a site is mended. At the bench, each hint leaves fewer sites to mend, until the cutaway is one of those layouts, and both give the model's readings under any cups. It changes no trial and no other site, except to dig a plain chamber for its channel to end in. The site needn't stay right: the cutaway's Undo takes the mend back, and the hint still counts | That pockets.stet states the trade rightly, which is compared with one worked by hand. That a hint is given only for the geyser that it was asked about, and what the page says of it |
 | The timetable is the ranger's sign, carried on | It starts at Old Tardy's first untouched eruption, goes up by the shortest wait, and has five times or as many as fit by 11:00. It's kept exactly when, up to its last time, Old Tardy erupts at those minutes and no others, and exactly when every time is marked "on time". Each mark is right, down to how early or late | The words of the panel and the sign, and the flags' ticks and crosses |
 | Par is true | No fewer cups than par, in any vents and minutes, can keep the timetable. That par's own cups keep it is checked each time that they're found | That the search ends and passes that check, which is tried for all 3,996 models against a separate simulation and the ticket's sums. Its speed was measured by hand: 0.7 seconds at worst in Chromium, for Naturalist No. 38 |
 | The tray holds par plus three | In a won game, a pour is refused exactly when the tray is empty and there's no cup to replace at that vent and minute, and then nothing changes. Otherwise it adds just that cup, in place of any other there. Taking one back removes just that one | The count that the panel shows, and the words of a refusal |
@@ -180,8 +180,8 @@ old one's win, stars and medal.
 | Models and saved games outlast a release | | That all 3,996 models are the first release's, and that a game which it saved opens |
 
 Page tests play the game through its controls, and read back its words, its figures, where its
-tabs are, and pixels of both canvases. They measure the lettering on a phone, but what the canvases'
-lettering says has only been checked by eye.
+tabs are, and pixels of both canvases. They measure the lettering on a phone, but what the picture's
+lettering says has only been checked by eye. The timeline's is checked in its plan, before it's painted.
 
 A saved game is checked as it's read, for downhill channels, a fair model, trials in order and a
 crowd's matching cutaway. One that fails is passed over without a word, and Junior ranger No. 1 is
