@@ -15,7 +15,7 @@ hidden chambers fill, warm and spill into one another. This page is a puzzle abo
 There are four ranks, with two to five chambers, and 999 numbered models in each. The game is saved
 in the browser.
 
-It's written in Stet, whose pages are experimental, and it has only been tried in Chromium.
+It's written in Stet, whose pages are experimental.
 
     stet run --watch                  # serves the page
     stet prove --thorough
@@ -143,6 +143,18 @@ than 16 pixels sideways, and further sideways than up or down. The mouse acts as
   that you leave it on does so. For Undo and Redo, a walk through the list is one change, or none if
   it ends where it began.
 - A win earns three stars, less one for each hint or failed show, and never fewer than one.
+
+## Known limits
+
+- The page has only been tried in Chromium, and touch only by Chromium's emulation.
+- A finger can't drag a channel straight down, since that scrolls the page. "Spills into" still works.
+- "Discard trial" doesn't ask first, and Undo doesn't bring the trial back.
+- The cutaway's Undo can take back what a hint put right, and the star stays lost.
+- Junior ranger's 999 numbers are only 153 different geysers.
+- A tab whose show is playing skips its own win if another tab has entered Clockwork. "Back to the
+  show" has it. Until that show ends, New geyser there doesn't warn of the other tab's medal.
+- If two tabs save within a few milliseconds of each other, one change can be lost.
+- A save that can't be read is passed over without a word, and Junior ranger No. 1 is dealt.
 
 ## The rules, and how they're checked
 
