@@ -3,14 +3,12 @@
 import test_tabs { BrowserTab, TestColor, css, role, wait }
 import ./dealer { Rank, Serial }
 import ./player {
-  draw_true_cutaway, flag, is_water, matched_lanes, minutes_painted, open_game, open_saved,
+  draw_true_cutaway, flag, is_water, marks, matched_lanes, minutes_painted, open_game, open_saved,
   open_show, post, pour, sign, tabletop_color, time_shown, timeline_x,
 }
 import ./samples { fooled, solved, won }
 
 with test_tabs
-
-fn outcomes(tab: BrowserTab) -> List<Text> { tab.texts(css(".outcomes li")) }
 
 fn click_minute(tab: BrowserTab, minute: Int) {
   tab.point_at(css("#timeline"), timeline_x(tab, minute), 120.0)
@@ -44,7 +42,7 @@ test "the right times play out one by one, and win three stars" {
   tab = open_show()
   post(tab, ["10:42", "10:20", "10:32"])
   wait(4s)
-  expect outcomes(tab) == ["10:20 on time", "10:32", "10:42"]
+  expect marks(tab) == "10:20 on time, 10:32, 10:42"
   expect minutes_painted(tab, 128.0, is_water) == [10, 20]
   expect not tab.is_visible("Right on time!")
   wait(8s)
@@ -56,7 +54,7 @@ test "wrong times say how far out they were, and the show becomes a trial" {
   tab = open_show()
   post(tab, ["10:22", "10:32", "10:41"])
   tab.click("Skip to the result")
-  expect outcomes(tab) == ["10:22 2 min early", "10:32 on time", "10:41 1 min late"]
+  expect marks(tab) == "10:22 2 min early, 10:32 on time, 10:41 1 min late"
   tab.click("Back to the bench")
   expect tab.texts(css(".trials [aria-selected=true]")) == ["Trial 2"]
   expect tab.texts(css(".cups li"))
@@ -69,7 +67,7 @@ test "the list and the sign go by the model, where the cutaway forecasts 10:31 a
   tab.click("Call the crowd")
   post(tab, ["10:17", "10:24", third])
   tab.click("Skip to the result")
-  expect outcomes(tab) == ["10:17 on time", "10:24 on time", marked]
+  expect marks(tab) == "10:17 on time, 10:24 on time, {marked}"
   expect sign(tab) == "10:17 on time, 10:24 on time, {marked}"
   expect tab.is_visible("Right on time!") == (third == "10:29")
 }
@@ -101,7 +99,8 @@ test "a flag shows a hit or a miss once its time is marked, and never before" {
   ] {
     tab.type("Time", "{minute}")
     expect [20, 30, 42].map(posted => flag(tab, posted)).join(" ") == looks.join(" ")
-    expect outcomes(tab).map(row => row.size > 5) == looks.map(look => look != "pennant")
+    expect tab.texts(css(".outcomes li")).map(row => row.size > 5)
+      == looks.map(look => look != "pennant")
   }
 
   corners = [20, 30, 42].map(it => tab.color_at(css("#timeline"), timeline_x(tab, it) + 7.0, 24.5))

@@ -1,17 +1,18 @@
 import test_tabs { BrowserTab, TestColor, css }
-import ./player { choose_tab, is_water, minutes_painted, open_game, open_saved, pour, timeline_x }
+import ./player {
+  choose_tab, cups, is_water, minutes_painted, open_game, open_saved, pour, timeline_x,
+}
 import ./samples { solved }
 
 with test_tabs
 
-fn cups(tab: BrowserTab) -> List<Text> { tab.texts(css(".cups li")) }
 fn trials(tab: BrowserTab) -> List<Text> { tab.texts(css(".trials [role=tab]")) }
 fn pipsqueak(tab: BrowserTab) -> List<Int> { minutes_painted(tab, 52.0, is_water) }
 
 test "a cup moves the eruptions in a new trial, and leaves the untouched hour alone" {
   tab = open_game()
   pour(tab, "cold", "Pipsqueak", 14)
-  expect trials(tab) == ["Untouched", "Trial 1"] and cups(tab) == ["cold in Pipsqueak at 10:14"]
+  expect trials(tab) == ["Untouched", "Trial 1"] and cups(tab) == "cold in Pipsqueak at 10:14"
   expect pipsqueak(tab) == [8, 18, 26, 34, 42, 50, 58]
   expect minutes_painted(tab, 34.0, color => color.b > 250) == [14]
 
@@ -19,7 +20,7 @@ test "a cup moves the eruptions in a new trial, and leaves the untouched hour al
   expect minutes_painted(tab, 57.0, color => color.r > 240)[..4] == [16, 17, 24, 25]
 
   choose_tab(tab, "Untouched")
-  expect cups(tab) == [] and pipsqueak(tab) == [8, 16, 24, 32, 40, 48, 56]
+  expect cups(tab) == "" and pipsqueak(tab) == [8, 16, 24, 32, 40, 48, 56]
 }
 
 test "rewinding and repeating an experiment gives the same timeline, in whatever order it's poured" {
@@ -41,9 +42,9 @@ test "rewinding and repeating an experiment gives the same timeline, in whatever
 test "a cup at 10:00 goes in at 10:01, and a second at the same minute takes its place" {
   tab = open_game()
   tab.double_click("Pour hot water into Sputter")
-  expect trials(tab).size == 2 and cups(tab) == ["hot in Sputter at 10:01"]
+  expect trials(tab).size == 2 and cups(tab) == "hot in Sputter at 10:01"
   tab.click("Pour cold water into Sputter")
-  expect cups(tab) == ["cold in Sputter at 10:01"]
+  expect cups(tab) == "cold in Sputter at 10:01"
 }
 
 test "a cup can be taken back, and a trial discarded" {
@@ -51,7 +52,7 @@ test "a cup can be taken back, and a trial discarded" {
   pour(tab, "hot", "Old Tardy", 30)
   pour(tab, "cold", "Pipsqueak", 5)
   tab.click("Take back hot in Old Tardy at 10:30")
-  expect cups(tab) == ["cold in Pipsqueak at 10:05"]
+  expect cups(tab) == "cold in Pipsqueak at 10:05"
   tab.click("Discard trial")
   expect trials(tab) == ["Untouched"] and not tab.is_visible("Discard trial")
 }

@@ -1,15 +1,8 @@
 import ./by_hand { work_out }
 import ./dealer { Rank, Serial, deal }
-import ./samples { fooled, won }
+import ./samples { fooled, solved, won }
 
 const splash = Pour { minute: 5, vent: :pipsqueak, cup: :cold }
-
-fn ready() -> Game {
-  var game = Game(deal(:junior, 1))
-  game.redraw(deal(:junior, 1).geyser)
-  _ = game.pour(0, splash)
-  game
-}
 
 fn forecast(game: Game) -> Schedule {
   :waiting(pours) = game.stage else panic("no crowd is waiting")
@@ -17,7 +10,7 @@ fn forecast(game: Game) -> Schedule {
 }
 
 test "the crowd comes only once a trial has been poured, and the cutaway matches" {
-  var game = ready()
+  var game = solved(:junior, 1)
   expect game.can_call_crowd()
   if each(true, false) { game.tear_out(1) } else { game.redraw(game.cutaway.without(:old_tardy)) }
   game.call_crowd()
@@ -25,7 +18,7 @@ test "the crowd comes only once a trial has been poured, and the cutaway matches
 }
 
 test "the true cutaway's forecast wins three stars, and a win can't be walked away from" {
-  var game = ready()
+  var game = solved(:junior, 1)
   game.call_crowd()
   game.post(forecast(game))
   expect game.return_to_bench() is none
@@ -33,7 +26,7 @@ test "the true cutaway's forecast wins three stars, and a win can't be walked aw
 }
 
 test "one time that's a minute out loses a star, and the show goes in the notebook" {
-  var game = ready()
+  var game = solved(:junior, 1)
   game.call_crowd()
   :waiting(pours) = copy game.stage else panic("no crowd is waiting")
   var times: List<Int> = forecast(game)
@@ -45,7 +38,7 @@ test "one time that's a minute out loses a star, and the show goes in the notebo
 }
 
 test "a crowd can be sent away for nothing, but the next one pours other cups" {
-  var game = ready()
+  var game = solved(:junior, 1)
   game.call_crowd()
   first = copy game.stage
   expect game.return_to_bench() is none
@@ -54,7 +47,7 @@ test "a crowd can be sent away for nothing, but the next one pours other cups" {
 }
 
 test "nothing can be poured, redrawn or torn out in front of the crowd" {
-  var game = ready()
+  var game = solved(:junior, 1)
   game.call_crowd()
   before = copy game
   _ = game.pour(1, Pour { ..splash, minute: 9 })
@@ -106,7 +99,7 @@ fn try_clockwork(edit game: Game, par: Par) {
 }
 
 test "Clockwork is shut at the bench, in front of the crowd and after a failed show" {
-  var game = ready()
+  var game = solved(:junior, 1)
   moves = each(0..3)
   if moves >= 1 { game.call_crowd() }
   if moves == 2 { game.post([20, 30, 42]) }

@@ -3,7 +3,7 @@ import ./dealer { Rank, Serial, deal }
 
 fn par(rank: Rank, serial: Serial) -> Int { Par(deal(rank, serial).geyser).cups.size }
 
-test "par is as the ticket gives it" {
+test "par is 1 for some models, and as much as 7 for others" {
   set_time_limit(120s)
   expect Par(deal(:junior, 1).geyser).cups == [Pour { minute: 26, vent: :pipsqueak, cup: :hot }]
   expect [par(:junior, 2), par(:geologist, 10), par(:ranger, 1)] == [1, 1, 3]
@@ -11,7 +11,7 @@ test "par is as the ticket gives it" {
 }
 
 // No model's cups can be too few if they keep its timetable, so the right sum leaves none too many.
-test "every model has a par, whose cups keep its timetable, and they add up to the ticket's sums" {
+test "every model has a par, whose cups keep its timetable, and each rank's pars have the known sum" {
   set_time_limit(120s)
   (rank, sum) =
     each((Rank.junior, 1744), (Rank.ranger, 2011), (Rank.naturalist, 2831), (Rank.geologist, 3025))

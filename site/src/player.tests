@@ -19,24 +19,30 @@ pub fn open_game() -> BrowserTab {
   tab
 }
 
-// The same, with a game that's already under way.
-pub fn open_saved(saved: Game) -> BrowserTab {
-  tab = open_blank_tab()
-  tab.store(:local, "game", json.encode(saved))
+// A tab whose browser has this text as its saved game. The clock is left as the page sets it.
+pub fn open_saved_text(text: Str, browser: Str = "tab", is_phone: Bool = false) -> BrowserTab {
+  tab = open_blank_tab(browser: browser)
+  if is_phone {
+    tab.add_touch_screen()
+    tab.resize(390, 800)
+  }
+
+  tab.store(:local, "game", text)
   tab.set_frame_rate(5)
   tab.visit("/")
+  tab
+}
+
+// A game that's already under way, with its clock stopped at 10:00.
+pub fn open_saved(saved: Game) -> BrowserTab {
+  tab = open_saved_text(json.encode(saved))
   tab.click("Rewind")
   tab
 }
 
 // The same on a phone, which is worked by touch.
 pub fn open_phone(saved: Game) -> BrowserTab {
-  tab = open_blank_tab()
-  tab.add_touch_screen()
-  tab.resize(390, 800)
-  tab.store(:local, "game", json.encode(saved))
-  tab.set_frame_rate(5)
-  tab.visit("/")
+  tab = open_saved_text(json.encode(saved), is_phone: true)
   tab.tap("Rewind")
   tab
 }
@@ -45,6 +51,15 @@ pub fn saved_game(tab: BrowserTab) -> Game {
   text = tab.stored(:local, "game") else panic("nothing was saved")
   json.try_decode<Game>(text) else panic("the saved game can't be read")
 }
+
+// The words of every part of the page that a selector finds, with commas between.
+pub fn said(tab: BrowserTab, selector: Str) -> Text { tab.texts(css(selector)).join(", ") }
+
+pub fn cups(tab: BrowserTab) -> Text { said(tab, ".cups li") }
+pub fn medal(tab: BrowserTab) -> Text { said(tab, ".standing b") }
+
+// The panel's posted times, each with its mark, as in "10:20 on time, 10:32 2 min late".
+pub fn marks(tab: BrowserTab) -> Text { said(tab, ".outcomes li") }
 
 pub fn time_shown(tab: BrowserTab) -> Text { tab.texts(role(:timer)).join("") }
 

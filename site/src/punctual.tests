@@ -2,17 +2,13 @@
 import json
 import test_tabs { BrowserTab, css, role, wait }
 import ./player {
-  flag, is_water, minutes_painted, open_clockwork, open_game, open_saved, open_show, post, pour,
-  saved_game, sign, tabletop_color, time_shown,
+  cups, flag, is_water, marks, medal, minutes_painted, open_clockwork, open_game, open_saved,
+  open_show, post, pour, said, saved_game, sign, tabletop_color, time_shown,
 }
 import ./samples { solved, won }
 
 with test_tabs
 
-fn said(tab: BrowserTab, part: Str) -> Text { tab.texts(css(part)).join(", ") }
-fn marks(tab: BrowserTab) -> Text { said(tab, ".outcomes li") }
-fn cups(tab: BrowserTab) -> Text { said(tab, ".cups li") }
-fn medal(tab: BrowserTab) -> Text { said(tab, ".standing b") }
 fn tray_says(tab: BrowserTab) -> Text { said(tab, ".tray b") }
 
 const all_on_time = "10:12 on time, 10:22 on time, 10:32 on time, 10:42 on time, 10:52 on time"

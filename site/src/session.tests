@@ -1,8 +1,10 @@
 import json
-import test_tabs { BrowserTab, css, open_blank_tab }
+import test_tabs { BrowserTab, css }
 import ./dealer { Rank, deal }
 import ./game { Game }
-import ./player { choose_tab, draw_true_cutaway, matched_lanes, open_game, open_saved, open_show }
+import ./player {
+  choose_tab, draw_true_cutaway, matched_lanes, open_game, open_saved, open_saved_text, open_show,
+}
 import ./samples { fooled }
 
 with test_tabs
@@ -51,9 +53,7 @@ test "a game that the first release saved still opens" {
     + `{"minute":5,"vent":"pipsqueak","cup":"cold"}]}]},"stage":{"posted":[[{"minute":1,`
     + `"vent":"old_tardy","cup":"cold"},{"minute":10,"vent":"pipsqueak","cup":"hot"},{"minute":15,`
     + `"vent":"pipsqueak","cup":"cold"}],[20,32,42]]},"hints":0,"misses":0,"crowds":1}`
-  tab = open_blank_tab()
-  tab.store(:local, "game", text)
-  tab.visit("/")
+  tab = open_saved_text(text)
   expect tab.is_visible("Right on time!")
   tab.click("Make it punctual")
   expect tab.is_visible("4 cups left")

@@ -1,12 +1,14 @@
 // While the crowd waits, nothing of the model after 10:15 may show.
 import json { Json }
-import test_tabs { BrowserTab, TestColor, css, open_blank_tab, wait }
+import test_tabs { BrowserTab, TestColor, css, wait }
 import ./by_hand { work_out }
 import ./dealer { Rank, deal }
 import ./game { Stage }
 import ./notebook { Notebook }
 import ./plumbing { Chamber, Plumbing, Site }
-import ./player { is_water, matched_lanes, minutes_painted, open_saved, time_shown }
+import ./player {
+  is_water, matched_lanes, minutes_painted, open_saved, open_saved_text, time_shown,
+}
 import ./pours { Pour }
 import ./samples { solved }
 import ./show { next_three }
@@ -97,11 +99,7 @@ fn open_with(twin: Twin, hidden: Plumbing, browser: Str) -> BrowserTab {
     stage: :waiting([twin.prank]),
   }
 
-  tab = open_blank_tab(browser: browser)
-  tab.store(:local, "game", json.encode(game))
-  tab.set_frame_rate(5)
-  tab.visit("/")
-  tab
+  open_saved_text(json.encode(game), browser: browser)
 }
 
 data Sight {

@@ -2,7 +2,7 @@
 import test_tabs { BrowserTab, css, wait }
 import ./game { Game }
 import ./dealer { deal }
-import ./player { open_phone, post, saved_game, time_shown, timeline_x }
+import ./player { medal, open_phone, post, saved_game, time_shown, timeline_x }
 import ./samples { solved, won }
 
 with test_tabs
@@ -39,7 +39,7 @@ test "a swipe from the timeline leaves the minute that was tapped, so the cup ea
   swipe(tab, timeline, timeline_x(tab, 52), 200.0, 200.0)
   expect time_shown(tab) == "10:26"
   tab.tap("Pour hot water into Pipsqueak")
-  expect tab.texts(css(".standing b")) == ["Gold medal"]
+  expect medal(tab) == "Gold medal"
 }
 
 test "a swipe from the slider moves neither the clock nor the thumb" {

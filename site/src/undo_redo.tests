@@ -3,22 +3,18 @@ import json
 import test_tabs { BrowserTab, css, wait }
 import ./par { Par }
 import ./player {
-  draw_true_cutaway, flag, is_water, minutes_painted, open_clockwork, open_game, post, pour,
-  saved_game, sign, time_shown,
+  cups, draw_true_cutaway, flag, is_water, medal, minutes_painted, open_clockwork, open_game, post,
+  pour, said, saved_game, sign, time_shown,
 }
 import ./pours { Pour }
 import ./samples { solved, won }
 
 with test_tabs
 
-fn said(tab: BrowserTab, part: Str) -> Text { tab.texts(css(part)).join(", ") }
-fn cups(tab: BrowserTab) -> Text { said(tab, ".cups li") }
 fn left(tab: BrowserTab) -> Text { said(tab, ".tray .left") }
-fn medal(tab: BrowserTab) -> Text { said(tab, ".standing b") }
 fn lit(tab: BrowserTab) -> Text { ["Undo", "Redo"].filter(it => tab.is_enabled(it)).join(" ") }
 
-// The five marks, without their times.
-fn marks(tab: BrowserTab) -> Text {
+fn marks_without_times(tab: BrowserTab) -> Text {
   tab.texts(css(".outcomes li")).map(row => "{row[6..]}").join(", ")
 }
 
@@ -31,12 +27,12 @@ test "a pour is undone and redone, and the clock isn't moved" {
   tab = open_clockwork()
   expect lit(tab) == ""
   pour(tab, "cold", "Old Tardy", 23)
-  expect marks(tab) == "on time, on time, on time, 2 min late, 2 min late"
+  expect marks_without_times(tab) == "on time, on time, on time, 2 min late, 2 min late"
   expect left(tab) == "3 cups left"
 
   tab.click("Undo")
   expect cups(tab) == "" and left(tab) == "4 cups left" and lit(tab) == "Redo"
-  expect marks(tab) == "on time, on time, 2 min late, 2 min late, 2 min late"
+  expect marks_without_times(tab) == "on time, on time, 2 min late, 2 min late, 2 min late"
   expect time_shown(tab) == "10:23"
 
   tab.click("Redo")
@@ -46,7 +42,7 @@ test "a pour is undone and redone, and the clock isn't moved" {
 test "pouring over a cup is a move, and pouring the same cup again isn't" {
   tab = open_clockwork()
   for cup in ["cold", "cold", "hot"] { pour(tab, cup, "Old Tardy", 23) }
-  expect marks(tab) == "on time, on time, 2 min early, on time, on time"
+  expect marks_without_times(tab) == "on time, on time, 2 min early, on time, on time"
   tab.click("Undo")
   expect cups(tab) == cold_cup and left(tab) == "3 cups left"
   pour(tab, "cold", "Old Tardy", 23)
@@ -59,12 +55,12 @@ test "the keys undo taking a cup back, and a new move leaves nothing to redo" {
   tab = open_clockwork()
   for minute in [1, 2, 3] { pour(tab, "hot", "Old Tardy", minute) }
   tab.click("Take back hot in Old Tardy at 10:02")
-  expect marks(tab) == early([7, 5, 4, 4, 2])
+  expect marks_without_times(tab) == early([7, 5, 4, 4, 2])
   tab.press("ctrl+z")
-  expect tab.count(css(".cups li")) == 3 and marks(tab) == early([9, 9, 7, 6, 6])
+  expect tab.count(css(".cups li")) == 3 and marks_without_times(tab) == early([9, 9, 7, 6, 6])
 
   pour(tab, "hot", "Old Tardy", 4)
-  expect marks(tab) == early([9, 12, 12, 12, 10]) and lit(tab) == "Undo"
+  expect marks_without_times(tab) == early([9, 12, 12, 12, 10]) and lit(tab) == "Undo"
   before = saved_game(tab)
   tab.press("ctrl+shift+z")
   expect saved_game(tab) == before
