@@ -2,16 +2,21 @@
 // and 10:15. Old Tardy then erupts at 10:10, 10:20, 10:32, 10:42 and 10:54.
 import test_tabs { BrowserTab, TestColor, css, role, wait }
 import ./dealer { Rank, Serial }
-import ./player {
-  draw_true_cutaway, flag, is_water, marks, matched_lanes, minutes_painted, open_game, open_saved,
-  open_show, post, pour, sign, tabletop_color, time_shown, timeline_x,
+import ./pixels {
+  bars, flag, flag_top, floor_of, has_color, is_pink, minutes_painted, tabletop_color,
+  timeline_color, timeline_x,
 }
+import ./player {
+  draw_true_cutaway, marks, matched_lanes, open_game, open_saved, open_show, point_at_minute, post,
+  pour, sign, time_shown,
+}
+import ./readings { Lane }
 import ./samples { fooled, solved, won }
 
 with test_tabs
 
 fn click_minute(tab: BrowserTab, minute: Int) {
-  tab.point_at(css("#timeline"), timeline_x(tab, minute), 120.0)
+  point_at_minute(tab, minute)
   tab.pointer_down()
   tab.pointer_up()
 }
@@ -34,7 +39,7 @@ test "while the crowd waits, nothing after 10:15 can be seen of the model" {
   expect time_shown(tab) == "10:15"
   tab.type("Time", "40")
   expect time_shown(tab) == "10:15" and tab.value("Time") == "15"
-  expect minutes_painted(tab, 128.0, is_water) == [10]
+  expect bars(tab, :old_tardy) == [10]
   expect matched_lanes(tab) == [] and tab.is_disabled("Pour hot water into Sputter")
 }
 
@@ -43,7 +48,7 @@ test "the right times play out one by one, and win three stars" {
   post(tab, ["10:42", "10:20", "10:32"])
   wait(4s)
   expect marks(tab) == "10:20 on time, 10:32, 10:42"
-  expect minutes_painted(tab, 128.0, is_water) == [10, 20]
+  expect bars(tab, :old_tardy) == [10, 20]
   expect not tab.is_visible("Right on time!")
   wait(8s)
   expect tab.is_visible("Right on time!") and tab.is_visible(role(:img, "3 of 3 stars"))
@@ -85,7 +90,8 @@ test "a click on the timeline plants a flag or pulls it up, but not in the past 
   tab = open_show()
   for minute in [15, 20, 25, 42, 50, 25, 32] { click_minute(tab, minute) }
   expect sign(tab) == "10:20, 10:32, 10:42" and tab.value("Second") == "32"
-  expect minutes_painted(tab, 30.0, color => color.g > 200 and color.b < 180) == [20, 32, 42]
+  expect minutes_painted(tab, :pipsqueak, 26.0, color => color.g > 200 and color.b < 180)
+    == [20, 32, 42]
 }
 
 test "a flag shows a hit or a miss once its time is marked, and never before" {
@@ -103,7 +109,7 @@ test "a flag shows a hit or a miss once its time is marked, and never before" {
       == looks.map(look => look != "pennant")
   }
 
-  corners = [20, 30, 42].map(it => tab.color_at(css("#timeline"), timeline_x(tab, it) + 7.0, 24.5))
+  corners = [20, 30, 42].map(it => timeline_color(tab, timeline_x(tab, it) + 7.0, flag_top + 1.5))
   expect corners.map(color => color.g > color.r) == [true, false, true]
 }
 
@@ -140,20 +146,14 @@ test "only a win uncovers the real chambers, and explains the delay" {
   }
 }
 
-// This takes in the faint edges of lettering, but not a hot cup's orange or a rumble's violet.
-fn is_pink(color: TestColor) -> Bool { color.r > 120 and color.r > color.b > color.g + 5 }
-
 // The minutes that a pink line runs under, in the lanes of Pipsqueak, Sputter and Old Tardy.
 fn pink_lines(tab: BrowserTab) -> List<List<Int>> {
-  [57.0, 95.0, 133.0].map(y => minutes_painted(tab, y, is_pink))
+  Lane.all[..3].map(lane => minutes_painted(tab, lane, -1.0, is_pink))
 }
 
 // Whether there's pink lettering just after Old Tardy's eruption at this minute.
 fn has_pink_label(tab: BrowserTab, minute: Int) -> Bool {
-  start = timeline_x(tab, minute) + 8.0
-  List
-    .filled_by(12, nth => start + F64(nth))
-    .any(x => is_pink(tab.color_at(css("#timeline"), x, 119.0)))
+  has_color(tab, timeline_x(tab, minute), 8, 19, floor_of(tab, :old_tardy) - 13.0, is_pink)
 }
 
 test "an eruption that's 2 early by the untouched hour is marked so only back at the bench" {
@@ -173,8 +173,9 @@ test "an eruption that's 2 early by the untouched hour is marked so only back at
 fn has_pink(tab: BrowserTab) -> Bool {
   (start, end) = (timeline_x(tab, 0), timeline_x(tab, 60))
   across = List.filled_by(120, nth => start + (end - start) * F64(nth) / 120.0)
+  label_rows = Lane.all[..3].map(lane => floor_of(tab, lane) - 13.0)
   pink_lines(tab) != [[], [], []]
-    or [43.0, 81.0, 119.0].any(y => across.any(x => is_pink(tab.color_at(css("#timeline"), x, y))))
+    or label_rows.any(y => across.any(x => is_pink(timeline_color(tab, x, y))))
 }
 
 test "no part of any rank's show has pink on its timeline, and the bench gets it back" {

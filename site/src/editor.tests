@@ -2,9 +2,10 @@ import random
 import test_tabs { BrowserTab, css }
 import ./dealer { deal }
 import ./game { Game }
+import ./pixels { minutes_painted }
 import ./player {
-  choose_tab, dig, draw_true_cutaway, matched_lanes, minutes_painted, open_game, open_saved, post,
-  pour, saved_game, time_shown,
+  choose_tab, dig, draw_true_cutaway, matched_lanes, open_game, open_saved, post, pour, saved_game,
+  time_shown,
 }
 
 with test_tabs
@@ -33,7 +34,8 @@ test "the page names the first difference, until there is none" {
 test "the cutaway's own eruptions are outlined on the timeline" {
   tab = open_game()
   dig(tab, "Sputter", ["Holds 5", "Boils in 9 min"])
-  expect minutes_painted(tab, 75.0, color => color.r > 180 and color.b < 120) == [14, 28, 42, 56]
+  expect minutes_painted(tab, :sputter, 19.0, color => color.r > 180 and color.b < 120)
+    == [14, 28, 42, 56]
 }
 
 test "a cutaway that matches the untouched hour can still be caught out by a trial" {

@@ -1,42 +1,43 @@
 import test_tabs { BrowserTab, TestColor, css }
-import ./player {
-  choose_tab, cups, is_water, minutes_painted, open_game, open_saved, pour, timeline_x,
+import ./pixels {
+  bars, floor_of, has_bar, has_color, is_pink, minutes_painted, timeline_color, timeline_x,
 }
+import ./player { choose_tab, cups, open_game, open_saved, pour }
+import ./readings { Lane }
 import ./samples { solved }
 
 with test_tabs
 
 fn trials(tab: BrowserTab) -> List<Text> { tab.texts(css(".trials [role=tab]")) }
-fn pipsqueak(tab: BrowserTab) -> List<Int> { minutes_painted(tab, 52.0, is_water) }
 
 test "a cup moves the eruptions in a new trial, and leaves the untouched hour alone" {
   tab = open_game()
   pour(tab, "cold", "Pipsqueak", 14)
   expect trials(tab) == ["Untouched", "Trial 1"] and cups(tab) == "cold in Pipsqueak at 10:14"
-  expect pipsqueak(tab) == [8, 18, 26, 34, 42, 50, 58]
-  expect minutes_painted(tab, 34.0, color => color.b > 250) == [14]
+  expect bars(tab, :pipsqueak) == [8, 18, 26, 34, 42, 50, 58]
+  expect minutes_painted(tab, :pipsqueak, 22.0, color => color.b > 250) == [14]
 
   // The pink lines run from each usual minute to the new one.
-  expect minutes_painted(tab, 57.0, color => color.r > 240)[..4] == [16, 17, 24, 25]
+  expect minutes_painted(tab, :pipsqueak, -1.0, color => color.r > 240)[..4] == [16, 17, 24, 25]
 
   choose_tab(tab, "Untouched")
-  expect cups(tab) == "" and pipsqueak(tab) == [8, 16, 24, 32, 40, 48, 56]
+  expect cups(tab) == "" and bars(tab, :pipsqueak) == [8, 16, 24, 32, 40, 48, 56]
 }
 
 test "rewinding and repeating an experiment gives the same timeline, in whatever order it's poured" {
   tab = open_game()
   pour(tab, "hot", "Pipsqueak", 4)
   pour(tab, "hot", "Pipsqueak", 18)
-  expect pipsqueak(tab) == [6, 14, 20, 28, 36, 44, 52, 60]
-  old_tardy = minutes_painted(tab, 128.0, is_water)
+  expect bars(tab, :pipsqueak) == [6, 14, 20, 28, 36, 44, 52, 60]
+  old_tardy = bars(tab, :old_tardy)
 
   tab.click("Rewind")
   tab.click("New trial")
-  expect minutes_painted(tab, 128.0, is_water) != old_tardy
+  expect bars(tab, :old_tardy) != old_tardy
   pour(tab, "hot", "Pipsqueak", 18)
   pour(tab, "hot", "Pipsqueak", 4)
-  expect pipsqueak(tab) == [6, 14, 20, 28, 36, 44, 52, 60]
-  expect minutes_painted(tab, 128.0, is_water) == old_tardy
+  expect bars(tab, :pipsqueak) == [6, 14, 20, 28, 36, 44, 52, 60]
+  expect bars(tab, :old_tardy) == old_tardy
 }
 
 test "a cup at 10:00 goes in at 10:01, and a second at the same minute takes its place" {
@@ -84,41 +85,37 @@ test "a long list of cups scrolls to the one that's poured, and the cutaway's co
   }
 }
 
-fn is_pink(color: TestColor) -> Bool { color.r > 120 and color.r > color.b > color.g + 5 }
-
-// Whether Pipsqueak's lane has pink between two places, `y` pixels down the timeline.
-fn has_pink(tab: BrowserTab, from: F64, to: F64, y: F64) -> Bool {
-  any step in 0..(to - from).to_int_clamped(0, 999) {
-    is_pink(tab.color_at(css("#timeline"), from + F64(step), y))
-  }
-}
-
 test "pink labels keep below the cups, and stop short of the next eruption" {
   set_time_limit(120s)
   tab = open_trial([3, 7, 11, 13, 14, 15, 16, 17])
   tab.resize(1280, 720)
+  floor = floor_of(tab, :pipsqueak)
+  (labels_y, under_cups) = (floor - 11.0, floor - 18.0)
 
-  // The cups reach down to y = 37. There's no room for a label between 10:15 and 10:18.
+  // There's no room for a label between 10:15 and 10:18.
   for (minute, next, has_label) in [
     (6, 11, true), (11, 15, true), (15, 18, false), (18, 26, true),
   ] {
-    expect is_water(tab.color_at(css("#timeline"), timeline_x(tab, minute), 52.0))
+    expect has_bar(tab, :pipsqueak, minute)
     (start, end) = (timeline_x(tab, minute) + 6.0, timeline_x(tab, next) - 15.0)
-    expect has_pink(tab, start, end, 45.0) == has_label
-    expect not has_pink(tab, start, end, 38.0) and not has_pink(tab, end, end + 20.0, 45.0)
+    last = (end - start).to_int_clamped(0, 999) - 1
+    expect has_color(tab, start, 0, last, labels_y, is_pink) == has_label
+    expect not has_color(tab, start, 0, last, under_cups, is_pink)
+    expect not has_color(tab, end, 0, 19, labels_y, is_pink)
   }
 
-  expect minutes_painted(tab, 35.0, color => color.r > 250)[..3] == [3, 7, 11]
-  expect minutes_painted(tab, 38.0, color => color.r > 250) == []
+  expect minutes_painted(tab, :pipsqueak, 21.0, color => color.r > 250)[..3] == [3, 7, 11]
+  expect minutes_painted(tab, :pipsqueak, 18.0, color => color.r > 250) == []
 }
 
-// How far the pink lettering reaches between two eruptions, if its middle is `y` pixels down.
-fn label_width(tab: BrowserTab, minute: Int, next: Int, y: F64) -> Int {
+// How far the pink lettering reaches between two eruptions.
+fn label_width(tab: BrowserTab, lane: Lane, minute: Int, next: Int) -> Int {
+  y = floor_of(tab, lane) - 11.0
   (from, to) = (timeline_x(tab, minute), timeline_x(tab, next))
   inked = List
     .filled_by((to - from).to_int_clamped(0, 999), step => step)
     .filter(step => any row in -3..=2 {
-      is_pink(tab.color_at(css("#timeline"), from + F64(step), y + F64(row)))
+      is_pink(timeline_color(tab, from + F64(step), y + F64(row)))
     })
 
   (inked.last() else 0) - (inked.first() else 0)
@@ -131,7 +128,7 @@ test "on a phone, a pink line has the longest label that fits" {
   tab.type("Time", "20")
 
   // "2 early" is some 32 pixels wide, and "−2" is some 11.
-  expect 25 <= label_width(tab, 10, 20, 169.0) <= 35
+  expect 25 <= label_width(tab, :old_tardy, 10, 20) <= 35
   pour(tab, "hot", "Pipsqueak", 4)
-  expect 7 <= label_width(tab, 6, 14, 61.0) <= 12
+  expect 7 <= label_width(tab, :pipsqueak, 6, 14) <= 12
 }

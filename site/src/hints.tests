@@ -3,7 +3,8 @@ import test_tabs { BrowserTab, css, wait }
 import ./by_hand { work_out }
 import ./dealer { Rank, Serial, deal }
 import ./game { Game }
-import ./player { matched_lanes, open_saved, post, pour, saved_game, tabletop_color }
+import ./pixels { tabletop_color }
+import ./player { matched_lanes, open_saved, post, pour, saved_game }
 import ./plumbing { Chamber, Plumbing, Site }
 import ./pours { Pour }
 import ./samples { built }

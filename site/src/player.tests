@@ -6,9 +6,10 @@
 // So Pipsqueak fills in 2 minutes and erupts every 8. It spills 1 unit in minute 2, and then 2 a
 // minute, which fills Old Tardy in minute 6. That erupts in minutes 12, 22, 34, 44 and 54.
 import json
-import test_tabs { BrowserTab, TestColor, css, open_blank_tab, open_tab, role }
+import test_tabs { BrowserTab, css, open_blank_tab, open_tab, role }
 import ./dealer { Rank, Serial }
 import ./game { Game }
+import ./pixels { floor_of, timeline_x }
 import ./samples { won }
 
 // The page with its clock stopped at 10:00.
@@ -63,47 +64,8 @@ pub fn marks(tab: BrowserTab) -> Text { said(tab, ".outcomes li") }
 
 pub fn time_shown(tab: BrowserTab) -> Text { tab.texts(role(:timer)).join("") }
 
-pub fn timeline_x(tab: BrowserTab, minute: Int) -> F64 {
-  12.0 + F64(minute) * (tab.bounding_box(css("#timeline")).width - 24.0) / 60.0
-}
-
-// The minutes at which the timeline has a certain color, `y` pixels down.
-pub fn minutes_painted(tab: BrowserTab, y: F64, is_wanted: fn(TestColor) -> Bool) -> List<Int> {
-  (start, step) = (timeline_x(tab, 0), timeline_x(tab, 1) - timeline_x(tab, 0))
-  var found = List<Int>()
-  for minute in 0..=60 {
-    // This looks just beside the minute's own line, where the playhead may be.
-    if is_wanted(tab.color_at(css("#timeline"), start + F64(minute) * step + 2.0, y)) {
-      found.push(minute)
-    }
-  }
-
-  found
-}
-
-// How the flag at a minute looks, going by the shapes on it and not by its color. `drop` is how
-// many lanes lower it flies.
-pub fn flag(tab: BrowserTab, minute: Int, drop: Int = 0) -> Text {
-  left = min(timeline_x(tab, minute), tab.bounding_box(css("#timeline")).width - 15.0)
-  top = 23.0 + F64(drop) * tab.bounding_box(css(".lanes li:first-child")).height
-  is_light = [(13.0, 13.5), (4.0, 4.0), (6.5, 11.0), (3.0, 7.0)].map(((x, y)) => {
-    tab.color_at(css("#timeline"), left + x, top + y).g > 120
-  })
-
-  match is_light {
-    [false, true, _, true] => "pennant"
-    [true, true, false, _] => "tick"
-    [true, false, _, _] => "cross"
-    else => "none"
-  }
-}
-
-pub fn is_water(color: TestColor) -> Bool { color.r < 120 and color.b > 200 }
-
-// The color at a point of the tabletop's picture, which is 960 across whatever its size on screen.
-pub fn tabletop_color(tab: BrowserTab, x: F64, y: F64) -> TestColor {
-  scale = tab.bounding_box(css("#tabletop")).width / 960.0
-  tab.color_at(css("#tabletop"), x * scale, y * scale)
+pub fn point_at_minute(tab: BrowserTab, minute: Int) {
+  tab.point_at(css("#timeline"), timeline_x(tab, minute), floor_of(tab, :sputter))
 }
 
 pub fn pour(tab: BrowserTab, cup: Str, vent: Str, minute: Int) {

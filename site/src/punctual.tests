@@ -1,9 +1,10 @@
 // Junior ranger No. 1's timetable is 10:12, 10:22, 10:32, 10:42 and 10:52, and its par is 1.
 import json
 import test_tabs { BrowserTab, css, role, wait }
+import ./pixels { bars, flag, minutes_painted, tabletop_color }
 import ./player {
-  cups, flag, is_water, marks, medal, minutes_painted, open_clockwork, open_game, open_saved,
-  open_show, post, pour, said, saved_game, sign, tabletop_color, time_shown,
+  cups, marks, medal, open_clockwork, open_game, open_saved, open_show, post, pour, said,
+  saved_game, sign, time_shown,
 }
 import ./samples { solved, won }
 
@@ -35,7 +36,7 @@ test "every time is marked at once, and two cups at par 1 earn silver" {
 
   pour(tab, "cold", "Old Tardy", 33)
   expect marks(tab) == all_on_time and medal(tab) == "Silver medal"
-  expect minutes_painted(tab, 146.0, is_water) == [12, 22, 32, 42, 52]
+  expect bars(tab, :old_tardy) == [12, 22, 32, 42, 52]
   tab.type("Time", "52")
   expect sign(tab) == all_on_time
 }
@@ -66,7 +67,7 @@ test "the best medal stays, through a reload, and is shown beside the win's star
   tab.click("Back to the show")
   expect tab.is_visible(role(:img, "3 of 3 stars")) and tab.is_visible(role(:img, "Gold medal"))
   expect marks(tab) == "10:20 on time, 10:32 on time, 10:42 on time" and sign(tab) == marks(tab)
-  expect minutes_painted(tab, 128.0, is_water) == [10, 20, 32, 42, 54]
+  expect bars(tab, :old_tardy) == [10, 20, 32, 42, 54]
   (now, before) = (saved_game(tab), won(:junior, 1))
   expect (now.stage, now.notebook, now.cutaway) == (before.stage, before.notebook, before.cutaway)
 }
@@ -123,9 +124,9 @@ test "the page gives par for the model that takes longest, and for one with the 
 }
 
 // The chalkboard, ticks, yellow outlines, the legend's word for them, and the logbook's column.
-fn traces_of_cutaway(tab: BrowserTab, old_tardys_floor: F64) -> List<Bool> {
+fn traces_of_cutaway(tab: BrowserTab) -> List<Bool> {
   is_covered = tabletop_color(tab, 40.0, 330.0).r < 60
-  outlines = minutes_painted(tab, old_tardys_floor + 2.0, color => color.r > 150 and color.b < 120)
+  outlines = minutes_painted(tab, :old_tardy, -2.0, color => color.r > 150 and color.b < 120)
   tab.click("Logbook")
   has_column = tab.has_text(css("thead"), "Your cutaway")
   tab.press("escape")
@@ -140,11 +141,11 @@ fn traces_of_cutaway(tab: BrowserTab, old_tardys_floor: F64) -> List<Bool> {
 
 test "the table shows the real plumbing at once, and nothing of the cutaway" {
   tab = open_saved(won(:junior, 1))
-  expect traces_of_cutaway(tab, 132.0) == [true, true, true, true, true]
+  expect traces_of_cutaway(tab) == [true, true, true, true, true]
   tab.click("Make it punctual")
   pour(tab, "hot", "Old Tardy", 1)
-  expect traces_of_cutaway(tab, 150.0) == [false, false, false, false, false]
-  expect minutes_painted(tab, 151.0, color => color.r > color.b > color.g + 5) == []
+  expect traces_of_cutaway(tab) == [false, false, false, false, false]
+  expect minutes_painted(tab, :old_tardy, -1.0, color => color.r > color.b > color.g + 5) == []
 }
 
 test "the logbook and the clock are Clockwork's too" {
@@ -184,7 +185,7 @@ test "another tab's Clockwork doesn't spoil a show that's still playing" {
   second = open_game()
   second.click("Make it punctual")
   pour(second, "hot", "Pipsqueak", 26)
-  expect first.screen() == before and minutes_painted(first, 128.0, is_water) == [10]
+  expect first.screen() == before and bars(first, :old_tardy) == [10]
   first.click("Skip to the result")
   expect medal(first) == "Gold medal"
 }

@@ -6,10 +6,10 @@ import ./dealer { Rank, deal }
 import ./game { Stage }
 import ./notebook { Notebook }
 import ./plumbing { Chamber, Plumbing, Site }
-import ./player {
-  is_water, matched_lanes, minutes_painted, open_saved, open_saved_text, time_shown,
-}
+import ./pixels { bars, floor_of, timeline_color, timeline_x }
+import ./player { matched_lanes, open_saved, open_saved_text, point_at_minute, time_shown }
 import ./pours { Pour }
+import ./readings { Lane }
 import ./samples { solved }
 import ./show { next_three }
 import ./words { clock }
@@ -23,9 +23,9 @@ fn strain_clock(tab: BrowserTab, route: Int) {
     1 => tab.type("Time", "60")
     2 => for _ in 0..17 { tab.press(".") }
     else => {
-      tab.point_at(css("#timeline"), player.timeline_x(tab, 5), 80.0)
+      point_at_minute(tab, 5)
       tab.pointer_down()
-      tab.point_at(css("#timeline"), player.timeline_x(tab, 50), 80.0)
+      point_at_minute(tab, 50)
       tab.pointer_up()
     }
   }
@@ -46,9 +46,9 @@ test "at every rank, however the clock is moved, the timeline has just what came
   }
 
   record = work_out(game.model.geyser, cups)
-  for (vent, y) in [(Site.pipsqueak, 52.0), (Site.sputter, 90.0), (Site.old_tardy, 128.0)] {
-    expect minutes_painted(tab, y, is_water)
-      == record.boil_times(vent).filter(minute => minute <= 15)
+  for lane in Lane.all {
+    vent = lane.vent else continue
+    expect bars(tab, lane) == record.boil_times(vent).filter(minute => minute <= 15)
   }
 
   expect matched_lanes(tab) == []
@@ -120,14 +120,24 @@ fn behind(tab: BrowserTab, button: Str) -> Text {
   shown
 }
 
+// How far up a lane to look for its shortest bars.
+table through_bars(lane: Lane) -> F64 {
+  :rumbles => 3.0
+  :drain   => 2.0
+  else     => 4.0
+}
+
 fn sight(tab: BrowserTab) -> Sight {
   var timeline = List<TestColor>(), tabletop = List<TestColor>()
-  (start, step) = (player.timeline_x(tab, 0), player.timeline_x(tab, 1) - player.timeline_x(tab, 0))
+  (start, step) = (timeline_x(tab, 0), timeline_x(tab, 1) - timeline_x(tab, 0))
 
   // Each lane has a row through its bars, and one along the bottom of its outlines.
-  for y in [52.0, 58.0, 90.0, 96.0, 128.0, 134.0, 153.0, 158.0, 186.0, 190.0] {
-    for minute in 16..=60 {
-      timeline.push(tab.color_at(css("#timeline"), start + F64(minute) * step + 2.0, y))
+  for lane in Lane.all {
+    floor = floor_of(tab, lane)
+    for y in [floor - through_bars(lane), floor + 2.0] {
+      for minute in 16..=60 {
+        timeline.push(timeline_color(tab, start + F64(minute) * step + 2.0, y))
+      }
     }
   }
 

@@ -1,5 +1,6 @@
 import test_tabs { BrowserTab, css }
-import ./player { dig, draw_true_cutaway, open_clockwork, open_game, pour, sign, tabletop_color }
+import ./pixels { tabletop_color }
+import ./player { dig, draw_true_cutaway, open_clockwork, open_game, pour, sign }
 
 with test_tabs
 

@@ -1,18 +1,40 @@
+import json
 import test_tabs { BrowserTab, TestColor, css, wait }
-import ./player {
-  dig, flag, is_water, minutes_painted, open_clockwork, open_game, open_saved, open_show, post,
-  pour, time_shown, timeline_x,
+import ./pixels {
+  bars, flag, floor_of, has_bar, has_color, is_chalk, is_pink, is_water, is_yellow, minutes_painted,
+  screens, timeline_color, timeline_x,
 }
-import ./samples { solved }
+import ./player {
+  dig, open_clockwork, open_game, open_saved, open_show, point_at_minute, post, pour, time_shown,
+}
+import ./readings { Lane }
+import ./samples { solved, won }
 
 with test_tabs
 
+fn floors(tab: BrowserTab) -> List<F64> { Lane.all.map(lane => floor_of(tab, lane)) }
+
+test "the lanes are further apart on a phone, and lower in Clockwork to make room for the flags" {
+  (screen, usual) = each(
+    (screens[0], [56.0, 94.0, 132.0, 156.0, 188.0]),
+    (screens[1], [72.0, 126.0, 180.0, 220.0, 268.0]),
+  )
+  tab = open_game()
+  tab.resize(screen.width, screen.height)
+  expect floors(tab) == usual
+  tab.store(:local, "game", json.encode(won(:junior, 1)))
+  tab.click("Make it punctual")
+  expect floors(tab) == usual.map(floor => floor + 18.0)
+  tab.click("Back to the show")
+  expect floors(tab) == usual
+}
+
 test "each eruption is a bar at its minute, and a larger one is taller" {
   tab = open_game()
-  expect minutes_painted(tab, 52.0, is_water) == [8, 16, 24, 32, 40, 48, 56]
-  expect minutes_painted(tab, 42.0, is_water) == []
-  expect minutes_painted(tab, 90.0, is_water) == []
-  expect minutes_painted(tab, 108.0, is_water) == [12, 22, 34, 44, 54]
+  expect bars(tab, :pipsqueak) == [8, 16, 24, 32, 40, 48, 56]
+  expect minutes_painted(tab, :pipsqueak, 14.0, is_water) == []
+  expect bars(tab, :sputter) == []
+  expect minutes_painted(tab, :old_tardy, 24.0, is_water) == [12, 22, 34, 44, 54]
 }
 
 test "the clock plays, pauses, stops at 11:00 and then starts over" {
@@ -33,12 +55,12 @@ test "the clock plays, pauses, stops at 11:00 and then starts over" {
 
 test "dragging on the timeline moves the clock, until the button is let go" {
   tab = open_game()
-  tab.point_at(css("#timeline"), timeline_x(tab, 20), 80.0)
+  point_at_minute(tab, 20)
   tab.pointer_down()
   expect time_shown(tab) == "10:20"
-  tab.point_at(css("#timeline"), timeline_x(tab, 41), 80.0)
+  point_at_minute(tab, 41)
   tab.pointer_up()
-  tab.point_at(css("#timeline"), timeline_x(tab, 5), 80.0)
+  point_at_minute(tab, 5)
   expect time_shown(tab) == "10:41"
 }
 
@@ -50,7 +72,7 @@ test "on a phone, a cup at 10:01 is clear of its lane's name" {
   next = tab.bounding_box(css(".lanes .name", text: "Rumbles"))
   cup = List
     .filled_by(270, y => top + F64(y))
-    .filter(y => tab.color_at(css("#timeline"), timeline_x(tab, 1), y - top).b > 250)
+    .filter(y => timeline_color(tab, timeline_x(tab, 1), y - top).b > 250)
   expect cup.size >= 12 and cup.all(y => name.y + name.height <= y < next.y)
 }
 
@@ -60,13 +82,12 @@ fn is_pole(color: TestColor) -> Bool {
   is_green or (color.r > 190 and color.r > color.g + 60)
 }
 
-// Whether the pole at this minute shows above a figure, over any of its height, and below it.
-fn pole_around(tab: BrowserTab, minute: Int, figure_y: Int) -> List<Bool> {
-  x = timeline_x(tab, minute)
+// Whether the pole at this minute shows above a lane's figures, over any of their height, and below
+// them.
+fn pole_around(tab: BrowserTab, minute: Int, lane: Lane) -> List<Bool> {
+  (x, figures_y) = (timeline_x(tab, minute), floor_of(tab, lane) - 12.0)
   [(-12, -11), (-5, 5), (10, 11)].map(((from, to)) => {
-    any down in from..=to {
-      is_pole(tab.color_at(css("#timeline"), x, F64(figure_y + down)))
-    }
+    any down in from..=to { is_pole(timeline_color(tab, x, figures_y + F64(down))) }
   })
 }
 
@@ -77,78 +98,52 @@ test "on a phone, a pole leaves the figure of Old Tardy's next eruption clear" {
   tab = open_clockwork(:geologist, 28)
   tab.resize(390, 800)
   pour(tab, "hot", "Pipsqueak", 1)
-  expect is_water(tab.color_at(css("#timeline"), timeline_x(tab, 33), 184.0))
-  expect pole_around(tab, 31, 186) == broken and pole_around(tab, 31, 78) == whole
+  expect has_bar(tab, :old_tardy, 33, up: 14.0)
+  expect pole_around(tab, 31, :old_tardy) == broken and pole_around(tab, 31, :pipsqueak) == whole
 }
 
 test "a pole leaves another vent's figure clear, but has no gap for one that's still a secret" {
   tab = open_show()
   post(tab, ["10:20", "10:32", "10:42"])
   tab.type("Time", "16")
-  expect pole_around(tab, 20, 44) == whole
+  expect pole_around(tab, 20, :pipsqueak) == whole
   tab.click("Skip to the result")
-  expect is_water(tab.color_at(css("#timeline"), timeline_x(tab, 21), 52.0))
-  expect pole_around(tab, 20, 44) == broken and pole_around(tab, 20, 82) == whole
+  expect has_bar(tab, :pipsqueak, 21)
+  expect pole_around(tab, 20, :pipsqueak) == broken and pole_around(tab, 20, :sputter) == whole
 }
 
 test "a pole leaves the time of a forecast eruption clear" {
   tab = open_show()
   tab.type("First", "10:30")
-  expect pole_around(tab, 30, 120) == broken
-}
-
-// A wide screen and a phone, and how far down the timeline two of their lanes have their floors.
-data Screen { width: Int, height: Int, pipsqueak: F64, old_tardy: F64, half_outline: Int }
-
-const screens = [
-  Screen { width: 1366, height: 768, pipsqueak: 56.0, old_tardy: 132.0, half_outline: 5 },
-  Screen { width: 390, height: 800, pipsqueak: 72.0, old_tardy: 180.0, half_outline: 2 },
-]
-
-fn is_pink(color: TestColor) -> Bool { color.r > 120 and color.r > color.b > color.g + 5 }
-fn is_yellow(color: TestColor) -> Bool { color.r > 100 and color.g > color.b + 15 }
-
-fn is_chalk(color: TestColor) -> Bool {
-  min(color.r, min(color.g, color.b)) > 150 and color.r < color.g + 10
-}
-
-// Whether a row of the timeline has a color, between `from` and `to` pixels to the right of `x`.
-fn has(
-  tab: BrowserTab,
-  x: F64,
-  from: Int,
-  to: Int,
-  y: F64,
-  is_wanted: fn(TestColor) -> Bool,
-) -> Bool {
-  any step in from..=to { is_wanted(tab.color_at(css("#timeline"), x + F64(step), y)) }
+  expect pole_around(tab, 30, :old_tardy) == broken
 }
 
 test "every eruption has its size and its pink label, and no outline runs through either" {
   set_time_limit(120s)
   screen = screens[each(0, 1)]
-  (tab, floor, half) = (open_game(), screen.pipsqueak, screen.half_outline)
+  tab = open_game()
   tab.resize(screen.width, screen.height)
+  (floor, half) = (floor_of(tab, :pipsqueak), screen.half_outline)
   dig(tab, "Pipsqueak", ["Holds 3"])
   pour(tab, "hot", "Pipsqueak", 4)
   for minute in 7..=52 by 9 {
     x = timeline_x(tab, minute)
-    expect has(tab, x, -half - 1, 0, floor - 8.0, is_yellow)
-      and has(tab, x, 0, half + 1, floor - 8.0, is_yellow)
-    expect not has(tab, x, -half, half, floor - 10.0, it => is_pink(it) or is_chalk(it))
+    expect has_color(tab, x, -half - 1, 0, floor - 8.0, is_yellow)
+      and has_color(tab, x, 0, half + 1, floor - 8.0, is_yellow)
+    expect not has_color(tab, x, -half, half, floor - 10.0, it => is_pink(it) or is_chalk(it))
   }
 
   for minute in 6..=54 by 8 {
     x = timeline_x(tab, minute)
-    expect [12.0, 18.0].any(up => has(tab, x, -16, 3, floor - up, is_chalk))
-    expect [11.0, 18.0].any(up => has(tab, x, 3, 8 * half + 4, floor - up, is_pink))
+    expect [12.0, 18.0].any(up => has_color(tab, x, -16, 3, floor - up, is_chalk))
+    expect [11.0, 18.0].any(up => has_color(tab, x, 3, 8 * half + 4, floor - up, is_pink))
   }
 }
 
 test "a flag that flies lower hides neither an eruption nor its size" {
   set_time_limit(120s)
   screen = screens[each(0, 1)]
-  (tab, floor) = (open_show(), screen.pipsqueak)
+  tab = open_show()
   tab.resize(screen.width, screen.height)
   (posted, drops, marks) = each(
     ([18, 19, 42], [0, 1, 0], "cross cross tick"),
@@ -156,14 +151,12 @@ test "a flag that flies lower hides neither an eruption nor its size" {
   )
   post(tab, ["10:{posted[0]}", "10:{posted[1]}", "10:{posted[2]}"])
   tab.click("Skip to the result")
-  x = timeline_x(tab, 21)
-  for up in [2.0, 5.0, 8.0] {
-    expect is_water(tab.color_at(css("#timeline"), x, floor - up))
-  }
+  for up in [2.0, 5.0, 8.0] { expect has_bar(tab, :pipsqueak, 21, up: up) }
 
+  (x, floor) = (timeline_x(tab, 21), floor_of(tab, :pipsqueak))
   for up in [10.0, 13.0, 16.0] {
-    expect has(tab, x, -14, -6, floor - up, is_chalk)
-      and not has(tab, x, -13, -8, floor - up, is_pole)
+    expect has_color(tab, x, -14, -6, floor - up, is_chalk)
+      and not has_color(tab, x, -13, -8, floor - up, is_pole)
   }
 
   expect [0, 1, 2].map(nth => flag(tab, posted[nth], drop: drops[nth])).join(" ") == marks
@@ -172,26 +165,26 @@ test "a flag that flies lower hides neither an eruption nor its size" {
 test "a forecast time keeps off the eruption and the cup before it" {
   set_time_limit(120s)
   screen = screens[each(0, 1)]
-  (tab, floor) = (open_saved(solved(:naturalist, 662)), screen.old_tardy)
+  tab = open_saved(solved(:naturalist, 662))
   tab.resize(screen.width, screen.height)
   tab.click("Call the crowd")
-  bar = timeline_x(tab, 13)
-  for up in 2..=21 {
-    expect is_water(tab.color_at(css("#timeline"), bar, floor - F64(up)))
-  }
+  (bar, floor) = (timeline_x(tab, 13), floor_of(tab, :old_tardy))
+  for up in 2..=21 { expect is_water(timeline_color(tab, bar, floor - F64(up))) }
 
-  expect has(tab, bar, -14, -6, floor - 12.0, is_chalk)
-  expect tab.color_at(css("#timeline"), timeline_x(tab, 14), floor - 24.0).r == 255
+  expect has_color(tab, bar, -14, -6, floor - 12.0, is_chalk)
+  expect timeline_color(tab, timeline_x(tab, 14), floor - 24.0).r == 255
 
   // It's above the line of the other forecasts, and further right than its outline.
   clear_of_outline = screen.half_outline + 3
   expect [24.0, 31.0].any(
-    up => has(tab, timeline_x(tab, 16), clear_of_outline, 20, floor - up, is_yellow)
+    up => has_color(tab, timeline_x(tab, 16), clear_of_outline, 20, floor - up, is_yellow)
   )
 }
 
+// A column of pixels through the figures in Old Tardy's lane.
 fn column(tab: BrowserTab, x: F64) -> List<TestColor> {
-  List.filled_by(9, nth => tab.color_at(css("#timeline"), x, 116.0 + F64(nth)))
+  top = floor_of(tab, :old_tardy) - 16.0
+  List.filled_by(9, nth => timeline_color(tab, x, top + F64(nth)))
 }
 
 test "the playhead isn't drawn through an eruption's size" {

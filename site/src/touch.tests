@@ -2,7 +2,8 @@
 import test_tabs { BrowserTab, css, wait }
 import ./game { Game }
 import ./dealer { deal }
-import ./player { medal, open_phone, post, saved_game, time_shown, timeline_x }
+import ./pixels { timeline_x }
+import ./player { medal, open_phone, post, saved_game, time_shown }
 import ./samples { solved, won }
 
 with test_tabs
@@ -10,6 +11,10 @@ with test_tabs
 const timeline = "#timeline"
 const slider = "input[type=range]"
 const picture = "#tabletop"
+
+// Two heights at which to touch the timeline. All its lanes answer alike.
+const high_on_timeline = 100.0
+const low_on_timeline = 200.0
 
 fn scrolled(tab: BrowserTab) -> F64 { -tab.bounding_box(css("html")).y }
 
@@ -35,8 +40,8 @@ test "a swipe from the timeline leaves the minute that was tapped, so the cup ea
   tab = open_phone(won(:junior, 1))
   tab.tap("Make it punctual")
   scroll_to_foot(tab)
-  tap_at(tab, timeline, timeline_x(tab, 26), 200.0)
-  swipe(tab, timeline, timeline_x(tab, 52), 200.0, 200.0)
+  tap_at(tab, timeline, timeline_x(tab, 26), low_on_timeline)
+  swipe(tab, timeline, timeline_x(tab, 52), low_on_timeline, 200.0)
   expect time_shown(tab) == "10:26"
   tab.tap("Pour hot water into Pipsqueak")
   expect medal(tab) == "Gold medal"
@@ -59,7 +64,7 @@ test "a swipe from the timeline lets a show play on" {
   tab = open_phone(solved(:junior, 1))
   tab.tap("Call the crowd")
   post(tab, ["10:20", "10:32", "10:42"])
-  swipe(tab, timeline, timeline_x(tab, 49), 200.0, 100.0)
+  swipe(tab, timeline, timeline_x(tab, 49), low_on_timeline, 100.0)
   expect time_shown(tab) == "10:15"
   wait(10400ms)
   expect time_shown(tab) == "10:41" and not tab.is_visible("Right on time!")
@@ -69,7 +74,7 @@ test "a swipe from the timeline lets a show play on" {
 
 test "a finger that's dragged sideways on the timeline or the slider takes the clock along" {
   tab = open_phone(Game(deal(:junior, 1)))
-  (part, y, margin) = each((timeline, 100.0, 12.0), (slider, 8.0, 8.0))
+  (part, y, margin) = each((timeline, high_on_timeline, 12.0), (slider, 8.0, 8.0))
   step = (tab.bounding_box(css(part)).width - 2.0 * margin) / 60.0
   tab.tap("Play")
   tab.finger_down(css(part), margin + 10.0 * step, y)
@@ -85,7 +90,7 @@ test "a finger that's dragged sideways on the timeline or the slider takes the c
 
 test "a tap on the timeline or the slider stops the clock there" {
   tab = open_phone(Game(deal(:junior, 1)))
-  (part, y, margin) = each((timeline, 100.0, 12.0), (slider, 8.0, 8.0))
+  (part, y, margin) = each((timeline, high_on_timeline, 12.0), (slider, 8.0, 8.0))
   step = (tab.bounding_box(css(part)).width - 2.0 * margin) / 60.0
   tab.tap("Play")
   tap_at(tab, part, margin + 30.0 * step, y)
@@ -95,8 +100,8 @@ test "a tap on the timeline or the slider stops the clock there" {
 
 test "a very short drag on the timeline leaves the clock where the finger lifts" {
   tab = open_phone(Game(deal(:junior, 1)))
-  tab.finger_down(css(timeline), timeline_x(tab, 45), 100.0)
-  tab.finger_move(css(timeline), timeline_x(tab, 47), 100.0)
+  tab.finger_down(css(timeline), timeline_x(tab, 45), high_on_timeline)
+  tab.finger_move(css(timeline), timeline_x(tab, 47), high_on_timeline)
   tab.finger_up()
   expect time_shown(tab) == "10:47"
 }
@@ -104,9 +109,9 @@ test "a very short drag on the timeline leaves the clock where the finger lifts"
 test "a tap plants a flag, and a drag doesn't" {
   tab = open_phone(solved(:junior, 1))
   tab.tap("Call the crowd")
-  tap_at(tab, timeline, timeline_x(tab, 20), 200.0)
-  tab.finger_down(css(timeline), timeline_x(tab, 30), 200.0)
-  tab.finger_move(css(timeline), timeline_x(tab, 40), 200.0)
+  tap_at(tab, timeline, timeline_x(tab, 20), low_on_timeline)
+  tab.finger_down(css(timeline), timeline_x(tab, 30), low_on_timeline)
+  tab.finger_move(css(timeline), timeline_x(tab, 40), low_on_timeline)
   tab.finger_up()
   expect saved_game(tab).picks == [20, none, none]
 }

@@ -2,9 +2,10 @@
 import json
 import test_tabs { BrowserTab, css, wait }
 import ./par { Par }
+import ./pixels { bars, flag }
 import ./player {
-  cups, draw_true_cutaway, flag, is_water, medal, minutes_painted, open_clockwork, open_game, post,
-  pour, said, saved_game, sign, time_shown,
+  cups, draw_true_cutaway, medal, open_clockwork, open_game, post, pour, said, saved_game, sign,
+  time_shown,
 }
 import ./pours { Pour }
 import ./samples { solved, won }
@@ -94,9 +95,9 @@ test "the timeline, the picture and the logbook follow an Undo" {
   tab = open_clockwork()
   pour(tab, "hot", "Pipsqueak", 26)
   tab.type("Time", "35")
-  expect minutes_painted(tab, 146.0, is_water) == [12, 22, 32, 42, 52] and flag(tab, 32) == "tick"
+  expect bars(tab, :old_tardy) == [12, 22, 32, 42, 52] and flag(tab, 32) == "tick"
   tab.click("Undo")
-  expect minutes_painted(tab, 146.0, is_water) == [12, 22, 34, 44, 54] and flag(tab, 32) == "cross"
+  expect bars(tab, :old_tardy) == [12, 22, 34, 44, 54] and flag(tab, 32) == "cross"
   expect sign(tab) == "10:12 on time, 10:22 on time, 10:32 2 min late, 10:42, 10:52"
   tab.click("Logbook")
   tab.type(css("dialog input[type=search]"), "Tardy")
