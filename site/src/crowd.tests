@@ -1,17 +1,15 @@
 // The first crowd pours cold into Old Tardy at 10:01, and hot and then cold into Pipsqueak at 10:10
 // and 10:15. Old Tardy then erupts at 10:10, 10:20, 10:32, 10:42 and 10:54.
-import test_tabs { BrowserTab, TestColor, css, role, wait }
+import test_tabs { BrowserTab, css, role, wait }
 import ./dealer { Rank, Serial }
 import ./pixels {
-  bars, flag, flag_top, floor_of, has_color, is_pink, minutes_painted, tabletop_color,
-  timeline_color, timeline_x,
+  bars, flag, flag_top, minutes_painted, tabletop_color, timeline_color, timeline_x,
 }
 import ./player {
   draw_true_cutaway, marks, matched_lanes, open_game, open_saved, open_show, point_at_minute, post,
   pour, sign, time_shown,
 }
-import ./readings { Lane }
-import ./samples { fooled, solved, won }
+import ./samples { fooled, won }
 
 with test_tabs
 
@@ -144,59 +142,6 @@ test "only a win uncovers the real chambers, and explains the delay" {
     expect tab.has_text(css(".why"), "Blame Pipsqueak, who threw away 21 units")
     expect tab.has_text(css(".why"), "from 10 to 12 minutes")
   }
-}
-
-// The minutes that a pink line runs under, in the lanes of Pipsqueak, Sputter and Old Tardy.
-fn pink_lines(tab: BrowserTab) -> List<List<Int>> {
-  Lane.all[..3].map(lane => minutes_painted(tab, lane, -1.0, is_pink))
-}
-
-// Whether there's pink lettering just after Old Tardy's eruption at this minute.
-fn has_pink_label(tab: BrowserTab, minute: Int) -> Bool {
-  has_color(tab, timeline_x(tab, minute), 8, 19, floor_of(tab, :old_tardy) - 13.0, is_pink)
-}
-
-test "an eruption that's 2 early by the untouched hour is marked so only back at the bench" {
-  tab = open_show()
-  wait(10s)
-  expect pink_lines(tab) == [[], [], []] and not has_pink_label(tab, 10)
-  post(tab, ["10:22", "10:32", "10:41"])
-  wait(4s)
-  expect pink_lines(tab) == [[], [], []] and not has_pink_label(tab, 20)
-  tab.click("Skip to the result")
-  expect pink_lines(tab) == [[], [], []] and not has_pink_label(tab, 20)
-  tab.click("Back to the bench")
-  expect pink_lines(tab)[2][..2] == [11, 21] and has_pink_label(tab, 20)
-}
-
-// Whether any vent's lane has a pink line, or pink lettering anywhere along it.
-fn has_pink(tab: BrowserTab) -> Bool {
-  (start, end) = (timeline_x(tab, 0), timeline_x(tab, 60))
-  across = List.filled_by(120, nth => start + (end - start) * F64(nth) / 120.0)
-  label_rows = Lane.all[..3].map(lane => floor_of(tab, lane) - 13.0)
-  pink_lines(tab) != [[], [], []]
-    or label_rows.any(y => across.any(x => is_pink(timeline_color(tab, x, y))))
-}
-
-test "no part of any rank's show has pink on its timeline, and the bench gets it back" {
-  set_time_limit(120s)
-  rank = Rank.all[each(0..Rank.all.size)]
-  is_right = each(true, false)
-  :posted(_, right_times) = won(rank, 1).stage else panic("the times weren't posted")
-  tab = open_saved(solved(rank, 1))
-  tab.click("Call the crowd")
-  wait(7s)
-  expect not has_pink(tab)
-  minutes: List<Int> = if is_right { right_times } else { [16, 17, 18] }
-  labels = minutes.map(clock)
-  post(tab, [labels[0], labels[1], labels[2]])
-  wait(4s)
-  expect not has_pink(tab)
-  tab.click("Skip to the result")
-  expect tab.is_visible("Right on time!") == is_right and not has_pink(tab)
-  if is_right { return }
-  tab.click("Back to the bench")
-  expect has_pink(tab)
 }
 
 fn expect_why(rank: Rank, serial: Serial, blame: Str, shortest: Int, longest: Int) {

@@ -10,7 +10,8 @@ import test_tabs { BrowserTab, css, open_blank_tab, open_tab, role }
 import ./dealer { Rank, Serial }
 import ./game { Game }
 import ./pixels { floor_of, timeline_x }
-import ./samples { won }
+import ./pours { Minute, Pour }
+import ./samples { solved, won }
 
 // The page with its clock stopped at 10:00.
 pub fn open_game() -> BrowserTab {
@@ -105,6 +106,19 @@ pub fn open_show() -> BrowserTab {
 pub fn post(tab: BrowserTab, times: [Str]) {
   for nth, field in ["First", "Second", "Third"] { tab.type(field, times[nth]) }
   tab.click("Post these times")
+}
+
+// Geologist No. 28, with a trial that has hot water in Pipsqueak at each of these minutes.
+pub fn open_trial(minutes: [Minute]) -> BrowserTab {
+  var played = solved(:geologist, 28)
+  trial = played.begin_trial() else panic("no trial was begun")
+  for minute in minutes {
+    _ = played.pour(trial, Pour { minute, vent: :pipsqueak, cup: :hot })
+  }
+
+  tab = open_saved(played)
+  choose_tab(tab, "Trial {trial}")
+  tab
 }
 
 // A won game, just after "Make it punctual".

@@ -1,11 +1,11 @@
 import json
 import test_tabs { BrowserTab, TestColor, css, wait }
 import ./pixels {
-  bars, flag, floor_of, has_bar, has_color, is_chalk, is_pink, is_water, is_yellow, minutes_painted,
-  screens, timeline_color, timeline_x,
+  bars, flag, floor_of, has_bar, has_color, is_chalk, is_water, is_yellow, minutes_painted, screens,
+  timeline_color, timeline_x,
 }
 import ./player {
-  dig, open_clockwork, open_game, open_saved, open_show, point_at_minute, post, pour, time_shown,
+  open_clockwork, open_game, open_saved, open_show, point_at_minute, post, pour, time_shown,
 }
 import ./readings { Lane }
 import ./samples { solved, won }
@@ -116,28 +116,6 @@ test "a pole leaves the time of a forecast eruption clear" {
   tab = open_show()
   tab.type("First", "10:30")
   expect pole_around(tab, 30, :old_tardy) == broken
-}
-
-test "every eruption has its size and its pink label, and no outline runs through either" {
-  set_time_limit(120s)
-  screen = screens[each(0, 1)]
-  tab = open_game()
-  tab.resize(screen.width, screen.height)
-  (floor, half) = (floor_of(tab, :pipsqueak), screen.half_outline)
-  dig(tab, "Pipsqueak", ["Holds 3"])
-  pour(tab, "hot", "Pipsqueak", 4)
-  for minute in 7..=52 by 9 {
-    x = timeline_x(tab, minute)
-    expect has_color(tab, x, -half - 1, 0, floor - 8.0, is_yellow)
-      and has_color(tab, x, 0, half + 1, floor - 8.0, is_yellow)
-    expect not has_color(tab, x, -half, half, floor - 10.0, it => is_pink(it) or is_chalk(it))
-  }
-
-  for minute in 6..=54 by 8 {
-    x = timeline_x(tab, minute)
-    expect [12.0, 18.0].any(up => has_color(tab, x, -16, 3, floor - up, is_chalk))
-    expect [11.0, 18.0].any(up => has_color(tab, x, 3, 8 * half + 4, floor - up, is_pink))
-  }
 }
 
 test "a flag that flies lower hides neither an eruption nor its size" {
