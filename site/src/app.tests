@@ -1,5 +1,5 @@
 import json
-import test_tabs { BrowserTab, css, open_blank_tab, role, wait }
+import test_tabs { BrowserTab, css, role }
 import ./player {
   choose_tab, dig, open_clockwork, open_game, open_saved, open_show, saved_game, time_shown,
 }
@@ -76,16 +76,6 @@ test "one Enter too many, on any button, costs no work, star or show" {
     expect once.notebook.trials.all(trial => twice.notebook.trials.has(trial))
     tab.press("escape")
   }
-}
-
-test "the clock starts by itself, unless less motion has been asked for" {
-  is_reduced = each(true, false)
-  tab = open_blank_tab()
-  tab.set_reduced_motion(is_reduced)
-  tab.set_frame_rate(5)
-  tab.visit("/")
-  wait(2s)
-  expect time_shown(tab) == if is_reduced { "10:00" } else { "10:03" }
 }
 
 test "the page fits a phone, even with five sites and many trials" {

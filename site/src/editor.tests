@@ -1,3 +1,4 @@
+import json
 import random
 import test_tabs { BrowserTab, css }
 import ./dealer { deal }
@@ -5,8 +6,9 @@ import ./game { Game }
 import ./pixels { minutes_painted }
 import ./player {
   choose_tab, dig, draw_true_cutaway, matched_lanes, open_game, open_saved, post, pour, saved_game,
-  time_shown,
+  take_hint, time_shown,
 }
+import ./samples { built, thief }
 
 with test_tabs
 
@@ -122,6 +124,19 @@ test "a walk through the list that ends where it began is nothing to undo" {
   expect saved_game(tab).cutaway.sites() == []
 }
 
+test "a walk goes on after an Undo and a Redo, unless the list went away meanwhile" {
+  (steps, outlet) = each((1, "drain"), (2, "sputter"))
+  tab = open_game()
+  dig(tab, "Pipsqueak", [])
+  tab.press_in("Spills into", "down")
+  for _ in 0..steps { tab.press("ctrl+z") }
+  expect tab.is_visible("Spills into") == (steps == 1)
+  for _ in 0..steps { tab.press("ctrl+shift+z") }
+  tab.press_in("Spills into", "down")
+  tab.click("Undo")
+  expect tab.value("Spills into") == outlet
+}
+
 test "Undo and Redo go through just the cutaways that the player left standing" {
   set_time_limit(120s)
   var rng = random.new(each(1..=3))
@@ -199,4 +214,36 @@ test "a core sample asks first, puts one site right and costs a star" {
   post(tab, ["10:20", "10:32", "10:42"])
   tab.click("Skip to the result")
   expect tab.texts(css(".stars")) == ["★★☆"]
+}
+
+test "a hint can be undone and redone, and its star stays lost" {
+  tab = open_game()
+  take_hint(tab)
+  mended = built([
+    (:pipsqueak, Chamber { capacity: 3, spring: 2, flame: :medium, outlet: :old_tardy }),
+    (:old_tardy, Chamber {}),
+  ])
+  expect saved_game(tab).cutaway == mended and settings(tab) == ["3", "2 a min", "6 min"]
+  tab.press("ctrl+z")
+  expect saved_game(tab).cutaway.sites() == []
+  tab.press("ctrl+shift+z")
+  expect saved_game(tab).cutaway == mended
+
+  take_hint(tab)
+  pour(tab, "cold", "Pipsqueak", 5)
+  tab.click("Call the crowd")
+  post(tab, ["10:20", "10:32", "10:42"])
+  tab.click("Skip to the result")
+  expect tab.texts(css(".stars")) == ["★☆☆"]
+}
+
+test "a hint on top of a save that this tab hadn't heard of leaves nothing to undo" {
+  tab = open_game()
+  dig(tab, "Sputter", [])
+  var theirs = saved_game(tab)
+  if each(true, false) { theirs.redraw(thief()) } else { _ = theirs.begin_trial() }
+  tab.store(:local, "game", json.encode(theirs), is_heard: false)
+  take_hint(tab)
+  theirs.drill()
+  expect saved_game(tab) == theirs and tab.is_disabled("Undo")
 }

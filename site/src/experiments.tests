@@ -1,6 +1,6 @@
 import test_tabs { BrowserTab, css }
 import ./pixels { bars, minutes_painted }
-import ./player { choose_tab, cups, open_game, open_trial, pour }
+import ./player { choose_tab, cups, marks, open_clockwork, open_game, open_trial, pour, sign }
 
 with test_tabs
 
@@ -39,6 +39,30 @@ test "a cup at 10:00 goes in at 10:01, and a second at the same minute takes its
   expect trials(tab).size == 2 and cups(tab) == "hot in Sputter at 10:01"
   tab.click("Pour cold water into Sputter")
   expect cups(tab) == "cold in Sputter at 10:01"
+}
+
+test "cups in one minute are listed from the top of the hill down, at the bench and in Clockwork" {
+  is_at_bench = each(true, false)
+  tab = if is_at_bench { open_game() } else { open_clockwork() }
+  pour(tab, "cold", "Old Tardy", 20)
+  pour(tab, "hot", "Sputter", 20)
+  pour(tab, "hot", "Pipsqueak", 20)
+  expect cups(tab)
+    == "hot in Pipsqueak at 10:20, hot in Sputter at 10:20, cold in Old Tardy at 10:20"
+  pour(tab, "cold", "Pipsqueak", 20)
+  expect cups(tab)
+    == "cold in Pipsqueak at 10:20, hot in Sputter at 10:20, cold in Old Tardy at 10:20"
+  tab.click("Take back hot in Sputter at 10:20")
+  expect cups(tab) == "cold in Pipsqueak at 10:20, cold in Old Tardy at 10:20"
+
+  tab.type("Time", "60")
+  first_three = "10:12 on time, 10:22 2 min late, 10:32 4 min late"
+  if is_at_bench {
+    expect sign(tab) == first_three
+  } else {
+    expect sign(tab) == "{first_three}, 10:42 4 min late, 10:52 4 min late"
+    expect marks(tab) == sign(tab) and tab.is_visible("2 cups left")
+  }
 }
 
 test "a cup can be taken back, and a trial discarded" {

@@ -4,7 +4,7 @@ import ./by_hand { work_out }
 import ./dealer { Rank, Serial, deal }
 import ./game { Game }
 import ./pixels { tabletop_color }
-import ./player { matched_lanes, open_saved, post, pour, saved_game }
+import ./player { matched_lanes, open_saved, post, pour, saved_game, take_hint }
 import ./plumbing { Chamber, Plumbing, Site }
 import ./pours { Pour }
 import ./samples { built }
@@ -15,11 +15,6 @@ fn open_drawn(rank: Rank, serial: Serial, cutaway: Plumbing) -> BrowserTab {
   var game = Game(deal(rank, serial))
   game.redraw(cutaway)
   open_saved(game)
-}
-
-fn take_hint(tab: BrowserTab) {
-  tab.click("Stuck? Drill a core sample")
-  tab.click("Drill")
 }
 
 fn says(tab: BrowserTab, words: Str) -> Bool { tab.has_text(css("body"), words) }

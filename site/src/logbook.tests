@@ -1,5 +1,7 @@
 import test_tabs { BrowserTab, css, role, wait }
-import ./player { dig, open_game, open_show, pour }
+import ./dealer { deal }
+import ./game { Game }
+import ./player { dig, open_game, open_saved, open_show, pour }
 
 with test_tabs
 
@@ -31,6 +33,13 @@ test "the logbook sets the model's readings beside the cutaway's" {
   ]
   tab.click("Close")
   expect not tab.is_visible(role(:dialog))
+}
+
+test "the logbook has a row for each rumble" {
+  rows = rows_about(open_saved(Game(deal(:geologist, 77))), "Rumbles")
+  times = rows.map(row => "{row[..5]}")
+  expect times.size == 17 and times[..3] == ["10:06", "10:08", "10:12"] and times[16] == "11:00"
+  expect rows == times.map(time => "{time} Rumbles 1 rumble nothing")
 }
 
 test "the logbook doesn't give away a show" {

@@ -88,6 +88,11 @@ pub fn draw_true_cutaway(tab: BrowserTab) {
   tab.type("Spills into", "Old Tardy")
 }
 
+pub fn take_hint(tab: BrowserTab) {
+  tab.click("Stuck? Drill a core sample")
+  tab.click("Drill")
+}
+
 pub fn matched_lanes(tab: BrowserTab) -> List<Text> { tab.texts(css(".lanes li:has(.matched)")) }
 
 pub fn sign(tab: BrowserTab) -> Text {

@@ -1,6 +1,9 @@
 import test_tabs { BrowserTab, css }
 import ./pixels { tabletop_color }
-import ./player { dig, draw_true_cutaway, open_clockwork, open_game, pour, sign }
+import ./player {
+  choose_tab, dig, draw_true_cutaway, open_clockwork, open_game, pour, saved_game, sign,
+}
+import ./samples { built }
 
 with test_tabs
 
@@ -75,6 +78,7 @@ fn pull_between(tab: BrowserTab, from: (F64, F64), to: (F64, F64)) {
 
 const pipsqueak_spot = (100.0, 230.0)
 const sputter_spot = (380.0, 285.0)
+const old_tardy_spot = (660.0, 340.0)
 
 test "a click digs a chamber, and a second click leaves it as it was set" {
   tab = open_game()
@@ -94,6 +98,25 @@ test "a drag cuts a channel to a chamber or the drain, and one that ends nowhere
   expect tab.value("Spills into") == "sputter"
   pull_between(tab, pipsqueak_spot, (300.0, 455.0))
   expect tab.value("Spills into") == "drain"
+}
+
+test "a drag and then a walk through the list of outlets are a step each for Undo" {
+  tab = open_game()
+  pull_between(tab, pipsqueak_spot, old_tardy_spot)
+  dragged = built([(:pipsqueak, Chamber { outlet: :old_tardy }), (:old_tardy, Chamber {})])
+  expect saved_game(tab).cutaway == dragged
+
+  for key in ["up", "tab"] { tab.press_in("Spills into", key) }
+  expect saved_game(tab).cutaway == built([
+    (:pipsqueak, Chamber { outlet: :sputter }),
+    (:sputter, Chamber {}),
+    (:old_tardy, Chamber {}),
+  ])
+
+  tab.click("Undo")
+  expect saved_game(tab).cutaway == dragged
+  tab.click("Undo")
+  expect saved_game(tab).cutaway.sites() == [] and tab.is_disabled("Undo")
 }
 
 test "a drag uphill changes nothing, and says why" {
@@ -117,6 +140,15 @@ test "Old Tardy embarrasses the ranger's schedule" {
   tab.type("Time", "33")
   expect sign(tab) == "10:12 on time, 10:22 on time, 10:32 overdue"
   tab.type("Time", "34")
+  expect sign(tab) == "10:12 on time, 10:22 on time, 10:32 2 min late"
+}
+
+test "the sign follows the chosen trial" {
+  tab = open_game()
+  pour(tab, "cold", "Old Tardy", 23)
+  tab.type("Time", "60")
+  expect sign(tab) == "10:12 on time, 10:22 on time, 10:32 on time"
+  choose_tab(tab, "Untouched")
   expect sign(tab) == "10:12 on time, 10:22 on time, 10:32 2 min late"
 }
 

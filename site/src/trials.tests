@@ -1,5 +1,5 @@
 import test_tabs { BrowserTab, css, wait }
-import ./player { choose_tab, open_game, open_saved, post, pour }
+import ./player { choose_tab, open_game, open_saved, post, pour, said }
 import ./samples { solved }
 
 with test_tabs
@@ -135,4 +135,18 @@ test "a cup brings its trial's tab back into view" {
   expect not is_in_view(tab, "Trial 1", 800.0)
   pour(tab, "hot", "Sputter", 9)
   expect is_in_view(tab, "Trial 1", 800.0)
+}
+
+test "Home and End choose the first tab and the last, and a discarded trial leaves a gap" {
+  tab = open_game()
+  for _ in 0..3 { tab.click("New trial") }
+  tab.press_in(css(".trials [aria-selected=true]"), "home")
+  expect chosen(tab) == "Untouched"
+  tab.press("end")
+  expect chosen(tab) == "Trial 3"
+
+  choose_tab(tab, "Trial 2")
+  tab.click("Discard trial")
+  pour(tab, "hot", "Sputter", 9)
+  expect said(tab, ".trials [role=tab]") == "Untouched, Trial 1, Trial 3, Trial 4"
 }
