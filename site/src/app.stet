@@ -4,6 +4,7 @@ import widgets/dialog
 import widgets/shortcuts
 import widgets/tabs
 import widgets/toasts
+import ./act
 import ./crowd { CallCrowd, Show }
 import ./editor { Editor }
 import ./experiments { Experiment }
@@ -45,14 +46,14 @@ view Page() {
     </header>
     <Bench/>
     <aside tabindex="-1">
-      if session.is_studying {
-        <Experiment/>
-        <Editor/>
-        <CallCrowd/>
-      } else if tray.par is some(par) {
-        <Punctual par={par}/>
-      } else {
-        <Show on.next={@popup = :picker}/>
+      match act.current {
+        :bench => {
+          <Experiment/>
+          <Editor/>
+          <CallCrowd/>
+        }
+        :waiting | :playing | :lost | :won => <Show on.next={@popup = :picker}/>
+        :clockwork => <Punctual par={tray.par}/>
       }
       <Ledger/>
     </aside>
@@ -72,19 +73,17 @@ view Bench() {
   <div class="bench">
     <Tabletop/>
     <div class="caption">
-      if session.is_studying {
-        <TrialTabs/>
-      } else if session.is_in_clockwork {
-        <b>"Clockwork"</b>
-      } else {
-        <b>"The show"</b>
+      match act.current {
+        :bench => <TrialTabs/>
+        :waiting | :playing | :lost | :won => <b>"The show"</b>
+        :clockwork => <b>"Clockwork"</b>
       }
       <p class="legend">
         <span class="real">"the model"</span>
-        if not session.is_in_clockwork { <span class="drawn">"your cutaway"</span> }
+        if act.current.has_cutaway { <span class="drawn">"your cutaway"</span> }
       </p>
     </div>
-    if session.is_studying {
+    if act.current is :bench {
       <tabs.Panel id="trials"><Timeline/></tabs.Panel>
     } else {
       <Timeline/>

@@ -1,5 +1,6 @@
 // The panels for calling the crowd, posting the times and hearing how it went.
 import icons { Icon }
+import ./act
 import ./medals { Prize }
 import ./pours { hour }
 import ./session
@@ -35,19 +36,19 @@ view Need(is_met: Bool, children: view()) {
 
 pub view Show(on.next) {
   <section class="step show">
-    if session.is_crowd_waiting {
+    if act.current is :waiting {
       <ScheduleForm/>
-    } else if showtime.is_in_suspense {
+    } else if act.current is :playing {
       <h2>"All eyes on Old Tardy"</h2>
       <Outcomes marks={showtime.marks}/>
       <button on.click={showtime.skip_to_result()}>"Skip to the result"</button>
-    } else if showtime.is_celebrating {
+    } else if act.current is :won {
       <Triumph/>
       <button class="primary" on.click={session.enter_clockwork()}>
         <Icon name={icons.alarm_clock}/>"Make it punctual"
       </button>
       <button on.click={on.next()}>"Try another geyser"</button>
-    } else {
+    } else if act.current is :lost {
       <h2 tabindex="-1" autofocus>"The crowd is not impressed"</h2>
       <Outcomes marks={showtime.marks}/>
       <p>

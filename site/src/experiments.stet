@@ -1,6 +1,7 @@
 // The controls for pouring water, and the list of the cups that are on the table.
 import browser
 import icons { Icon }
+import ./act
 import ./layout
 import ./notebook
 import ./playback
@@ -23,7 +24,7 @@ view VentPlate(vent: Site) {
   // Nothing happens before 10:01, so that's when a cup that's poured at the start goes in.
   fn pour(cup: Cup) {
     poured = Pour { minute: max(playback.minute, 1), vent, cup }
-    if session.is_in_clockwork { tray.pour(poured) } else { session.pour(poured) }
+    if act.current is :clockwork { tray.pour(poured) } else { session.pour(poured) }
   }
 
   <div
@@ -36,7 +37,7 @@ view VentPlate(vent: Site) {
       <button
         class="plain {cup.name}"
         aria-label="Pour {cup.name} water into {vent.label}"
-        disabled={not (session.is_studying or session.is_in_clockwork)}
+        disabled={not act.current.can_pour}
         on.click={pour(cup)}
       >
         {cup.name}

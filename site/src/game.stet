@@ -27,6 +27,7 @@ pub type Game {
   pub readonly hints: Size = 0,
   pub readonly misses: Size = 0,
   pub readonly clockwork: Clockwork = Clockwork(),
+  // Whether the player has gone on to Clockwork. act.stet says when a tab follows.
   pub readonly is_in_clockwork: Bool = false,
   crowds: Size = 0,
 }

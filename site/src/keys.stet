@@ -1,6 +1,8 @@
 // The keyboard's shortcuts. Space and the arrows are left to whichever control has the focus.
 import widgets/shortcuts { Command }
+import ./act
 import ./drafting
+import ./moves { Way }
 import ./playback
 import ./session
 
@@ -25,9 +27,16 @@ pub fn perform(chosen: Action) {
     :rewind => playback.seek(0)
     :earlier => playback.seek(playback.minute - 1)
     :later => playback.seek(playback.minute + 1)
-    :undo if session.is_in_clockwork => session.step_through_moves(:back)
-    :redo if session.is_in_clockwork => session.step_through_moves(:forward)
-    :undo => if session.is_studying { drafting.step_back() }
-    :redo => if session.is_studying { drafting.step_forward() }
+    :undo => step(:back)
+    :redo => step(:forward)
+  }
+}
+
+// The bench and Clockwork each have their own Undo and Redo, and a show has none.
+fn step(way: Way) {
+  match act.current {
+    :bench => if way is :back { drafting.step_back() } else { drafting.step_forward() }
+    :waiting | :playing | :lost | :won => return
+    :clockwork => session.step_through_moves(way)
   }
 }

@@ -1,6 +1,7 @@
 // The hour in figures, for whoever wants exact times or can't see the timeline.
 import fields
 import extra/data_table
+import ./act
 import ./playback
 import ./readings { Lane, reading }
 import ./session
@@ -50,12 +51,17 @@ fn entries(real: Hour, drawn: Hour, known_until: Int) -> List<Entry> {
 }
 
 pub view Logbook() {
-  live columns = [
+  live model_columns: List<data_table.Column> = [
     data_table.column("time", "Time"),
     data_table.column("place", "Where", filter: true),
     data_table.column("model", "The model", sortable: false),
-    data_table.column("cutaway", "Your cutaway", sortable: false),
-  ][..if session.is_in_clockwork { 3 } else { 4 }]
+  ]
+  live columns = if act.current.has_cutaway {
+    @model_columns + [data_table.column("cutaway", "Your cutaway", sortable: false)]
+  } else {
+    @model_columns
+  }
+
   live rows = entries(session.real_hour, session.drawn_hour, showtime.known_until)
   live table = data_table.table(@rows, entry => "{entry.time} {entry.place}", @columns)
 

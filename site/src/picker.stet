@@ -1,19 +1,19 @@
 // The dialog for choosing another model.
 import widgets/dialog
+import ./act
 import ./dealer { Rank, Serial }
 import ./playback
 import ./session
-import ./showtime
 
 // A win is followed by a harder model, while there is one.
 fn suggested_rank() -> Rank {
   rank = session.current.model.rank
-  if showtime.is_celebrating { Rank.all.get(Int(rank) + 1) else rank } else { rank }
+  if act.current.is_win_shown { Rank.all.get(Int(rank) + 1) else rank } else { rank }
 }
 
 // Until a win has been shown, a word about Clockwork would give it away.
 fn warning() -> Text? {
-  if not showtime.is_celebrating { return "This wipes your trials and your cutaway." }
+  if not act.current.is_win_shown { return "This wipes your trials and your cutaway." }
   played = session.current.clockwork
   medal = played.medal else {
     return if played.cups.is_empty() { none } else { "This wipes your cups in Clockwork." }

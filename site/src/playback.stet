@@ -1,14 +1,13 @@
 // The clock. The whole hour is worked out in advance, so this only chooses which moment is shown.
+import ./act
 import ./pours { hour }
-import ./session
 import ./show { posting_minute }
 
 var position = 0.0
 pub var is_playing = not prefers_stillness()
 
 // The clock can't go past 10:15 until the crowd has been given its times.
-live last_minute = if session.is_crowd_waiting { posting_minute } else { hour }
-live minutes_a_second = if session.is_studying or session.is_in_clockwork { 1.5 } else { 2.5 }
+live last_minute = if act.current is :waiting { posting_minute } else { hour }
 
 pub live now = min(@position, F64(@last_minute))
 pub live minute = @now.round().to_int_clamped(0, hour)
@@ -47,7 +46,7 @@ task tick {
 
     // A hidden tab gets no frames, so a long gap counts as a short one.
     seconds = min(frame - last_frame, 250.0) / 1000.0
-    @position = @now + seconds * @minutes_a_second
+    @position = @now + seconds * act.current.minutes_a_second
     last_frame = frame
   }
 

@@ -1,5 +1,6 @@
 // Puts the tabletop's picture together, from the back to the front.
 import browser
+import ./act
 import ./chalkboard
 import ./dealer { rangers_schedule }
 import ./drafting
@@ -21,18 +22,18 @@ import ./words
 
 live posted_times: List<Int> = match session.current.stage {
   :studying => rangers_schedule(session.untouched_hour)
-  :posted(_, _) if session.is_in_clockwork => tray.marks.map(row => row.minute)
+  :posted(_, _) if act.current is :clockwork => tray.marks.map(row => row.minute)
   :waiting(_) | :posted(_, _) => showtime.times
 }
 
-live eruptions = if session.is_studying or session.is_in_clockwork {
+live eruptions = if act.current is :bench | :clockwork {
   times(session.real_hour, :old_tardy)
 } else {
   showtime.eruptions
 }
 
 // The clock can't pass 11:00, so that's when Clockwork's sign gives up on a time at 11:00.
-live schedule = if session.is_in_clockwork and playback.minute == hour {
+live schedule = if act.current is :clockwork and playback.minute == hour {
   tray.marks
 } else {
   judge(@posted_times, @eruptions, playback.minute)
@@ -58,7 +59,7 @@ fn paint_surface(pen: Pen, is_phone: Bool) {
   plumes.paint(pen, session.real_hour, session.drawn_hour, playback.now)
   for cup in session.cups { plumes.paint_cup(pen, cup, playback.now) }
   landscape.paint_ground(pen)
-  visitors = if session.is_studying { 3 } else { 18 }
+  visitors = if act.current is :bench { 3 } else { 18 }
   onlookers.paint_sign(pen, @schedule, is_phone)
   onlookers.paint(pen, visitors, strength(:old_tardy), playback.now)
   onlookers.paint_remark(pen, words.remark(@schedule, playback.minute), is_phone)
@@ -92,9 +93,9 @@ fn paint_cutaway(pen: Pen, is_phone: Bool) {
     pen,
     cutaway,
     drafting.sites,
-    if session.is_studying { drafting.site } else { none },
+    if act.current is :bench { drafting.site } else { none },
     is_phone,
   )
   Section { geyser: cutaway, frames: session.drawn_hour, now: playback.now, is_phone }.paint(pen)
-  if session.is_studying { chalkboard.paint_advice(pen, cutaway, is_phone) }
+  if act.current is :bench { chalkboard.paint_advice(pen, cutaway, is_phone) }
 }

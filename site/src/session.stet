@@ -1,5 +1,6 @@
 // The game in hand, and the trial that's on the table.
 import storage
+import ./act
 import ./dealer { Rank, Serial, deal }
 import ./drafting
 import ./game { Game }
@@ -9,7 +10,6 @@ import ./par { Par }
 import ./plumbing { Plumbing }
 import ./pours { Pour }
 import ./show { Pick, Schedule }
-import ./showtime
 import ./water { run }
 
 // Undo forgets its steps when another tab saves, or it would erase that tab's work.
@@ -22,26 +22,20 @@ pub var clockwork_moves = Moves()
 var chosen_trial = notebook.untouched
 pub live trial = @current.notebook.trial(@chosen_trial)
 
-pub live is_studying = @current.stage is :studying
-pub live is_crowd_waiting = @current.stage is :waiting(_)
-
-// Another tab can enter Clockwork while this one is still keeping the result back.
-pub live is_in_clockwork = @current.is_in_clockwork and showtime.is_celebrating
-
-pub live cups = if @is_in_clockwork {
+pub live cups = if act.current is :clockwork {
   @current.clockwork.cups
 } else {
   @current.cups(@chosen_trial)
 }
 
-pub live real_hour = if @is_in_clockwork {
+pub live real_hour = if act.current is :clockwork {
   run(@current.model.geyser, @cups)
 } else {
   @current.shown_hour(@chosen_trial)
 }
 
 // Clockwork puts the cutaway away, and solid rock has no eruptions to outline.
-pub live drawn_hour = if @is_in_clockwork {
+pub live drawn_hour = if act.current is :clockwork {
   run(Plumbing(), [])
 } else {
   run(@current.cutaway, @cups)

@@ -1,4 +1,5 @@
 // The state of a show: the times being chosen, and how much of the hour has been seen.
+import ./act
 import ./pen { progress }
 import ./playback
 import ./pours { hour }
@@ -6,12 +7,6 @@ import ./session
 import ./show { Pick, Posting, Schedule, posting_minute }
 
 pub live picks = session.current.picks
-
-// The result is settled as soon as the times are posted, but is kept back while the hour plays.
-pub var is_in_suspense = false
-
-// Views ask this and not the game, which would tell of a win too soon.
-pub live is_celebrating = session.current.is_won() and not @is_in_suspense
 
 pub live times: List<Int> = match session.current.stage {
   :studying => []
@@ -22,14 +17,14 @@ pub live times: List<Int> = match session.current.stage {
 pub live schedule = Schedule.of(@times)
 pub live eruptions = session.current.answer()
 
-pub live known_until = if session.is_crowd_waiting or @is_in_suspense {
+pub live known_until = if act.current is :waiting | :playing {
   max(playback.minute, posting_minute)
 } else {
   hour
 }
 
 // The times, marked by as much of the hour as has been seen.
-pub live marks = if session.is_crowd_waiting {
+pub live marks = if act.current is :waiting {
   @times.map(minute => Posting { minute, outcome: :awaited })
 } else {
   session.current.verdict(@known_until)
@@ -42,7 +37,7 @@ pub fn begin() {
 
 // Chooses a minute for the first time that's still blank, or blanks it if it was chosen already.
 pub fn pin(minute: Int) {
-  if not session.is_crowd_waiting { return }
+  if act.current is not :waiting { return }
   time = Pick.of(minute) else return
   if @picks.find_where(it => it == time) is some(nth) {
     session.pick(nth, none)
@@ -55,17 +50,10 @@ pub fn post() {
   chosen = @schedule else return
   session.post(chosen)
   playback.play_from(posting_minute)
-  @is_in_suspense = true
+  act.keep_result_back()
 }
 
-pub fn skip_to_result() { playback.seek(@eruptions.last() else hour) }
-
-task give_result {
-  run while @is_in_suspense
-    and (session.is_studying or playback.now >= F64(@eruptions.last() else hour))
-
-  @is_in_suspense = false
-}
+pub fn skip_to_result() { playback.seek(act.result_minute) }
 
 pub fn end() {
   session.return_to_bench()
@@ -75,28 +63,24 @@ pub fn end() {
 // How far the chalkboard has dropped to uncover the real chambers, from 0 to 1.
 var board_drop = 0.0
 
-pub live uncovered = if session.is_in_clockwork {
-  1.0
-} else if @is_celebrating {
-  @board_drop
-} else {
-  0.0
+pub live uncovered = match act.current {
+  :bench | :waiting | :playing | :lost => 0.0
+  :won => @board_drop
+  :clockwork => 1.0
 }
 
 task drop_board {
-  restart on @is_celebrating
+  restart on act.current.is_win_shown
 
   @board_drop = if playback.prefers_stillness() { 1.0 } else { 0.0 }
   start = await Window.next_frame()
-  while @is_celebrating and @board_drop < 1.0 {
+  while act.current.is_win_shown and @board_drop < 1.0 {
     share = progress(await Window.next_frame(), start, start + 1500.0)
     @board_drop = share * share
   }
 }
 
 // Every page test checks this after each event.
-tested claim if session.is_crowd_waiting {
+tested claim if session.current.stage is :waiting(_) {
   playback.now <= 15.0 and @known_until == 15 and @uncovered == 0.0
 }
-
-tested claim if @is_in_suspense or not session.current.is_won() { not session.is_in_clockwork }

@@ -1,6 +1,7 @@
 // The picture of the ranger's model.
 import browser
 import widgets/toasts
+import ./act
 import ./chalkboard
 import ./drafting
 import ./experiments { VentPlates }
@@ -25,7 +26,7 @@ fn point_of(event: PointerEvent) -> Point {
 }
 
 fn site_under(event: PointerEvent) -> Site? {
-  if session.is_studying { layout.site_at(point_of(event), drafting.sites) } else { none }
+  if act.current is :bench { layout.site_at(point_of(event), drafting.sites) } else { none }
 }
 
 fn press(event: PointerEvent) {

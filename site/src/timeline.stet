@@ -1,6 +1,7 @@
 // The timeline, with the controls that move through it.
 import browser
 import icons { Icon }
+import ./act
 import ./chart { Chart }
 import ./pen { fitted }
 import ./playback
@@ -13,7 +14,7 @@ import ./touch { Press }
 import ./tray
 import ./words { clock }
 
-live lanes_top = chart.lanes_top(session.is_in_clockwork)
+live lanes_top = chart.lanes_top(act.current is :clockwork)
 
 pub view Timeline() {
   <div class="timeline">
@@ -83,7 +84,7 @@ view LaneName(lane: Lane) {
   <li style.height="{chart.lane_height(lane)}px">
     <span class="name">{lane.label}</span>
     // A tick would give away whether the forecast is right.
-    if showtime.known_until == hour and not session.is_in_clockwork {
+    if showtime.known_until == hour and act.current.has_cutaway {
       <Tick is_matched={first_difference(session.real_hour, session.drawn_hour, lane) is none}/>
     }
   </li>
@@ -99,11 +100,11 @@ view Plot() {
     real: session.real_hour,
     drawn: session.drawn_hour,
     untouched: session.untouched_hour,
-    marks_delays: session.is_studying,
+    marks_delays: act.current is :bench,
     lanes_top: @lanes_top,
     cups: session.cups,
     known_until: showtime.known_until,
-    flags: if session.is_in_clockwork { tray.marks } else { showtime.marks },
+    flags: if act.current is :clockwork { tray.marks } else { showtime.marks },
   }
 
   fn press(event: PointerEvent) {
