@@ -30,7 +30,7 @@ pub live current: Act = match session.current.stage {
 }
 
 // The minute of the last eruption that the show is about.
-pub live result_minute = session.current.answer().last() else hour
+pub live result_minute = session.answer.last() else hour
 
 pub fn keep_result_back() { @is_result_kept_back = true }
 

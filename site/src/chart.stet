@@ -20,9 +20,8 @@ const flag_size = 15.0
 const margin = 12.0
 const ruler_height = 22.0
 
-// In Clockwork a cup can be poured at any flag's minute, so the flags fly above the lanes.
-pub fn lanes_top(is_clockwork: Bool) -> F64 {
-  ruler_height + (if is_clockwork { flag_size + 3.0 } else { 0.0 })
+pub fn lanes_top(has_flag_row: Bool) -> F64 {
+  ruler_height + (if has_flag_row { flag_size + 3.0 } else { 0.0 })
 }
 
 // A chart that's narrower than this, as on a phone, has fewer labels.
@@ -38,7 +37,7 @@ pub data Chart {
   real: Hour,
   drawn: Hour,
   untouched: Hour,
-  // In a show, the delays from the untouched hour would read as a verdict on the posted times.
+  // Whether to show how far each eruption moved from the untouched hour.
   marks_delays: Bool,
   lanes_top: F64,
   cups: List<Pour>,

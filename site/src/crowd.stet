@@ -1,6 +1,7 @@
 // The panels for calling the crowd, posting the times and hearing how it went.
 import icons { Icon }
 import ./act
+import ./display
 import ./medals { Prize }
 import ./pours { hour }
 import ./session
@@ -64,7 +65,7 @@ view ScheduleForm() {
   <h2 tabindex="-1" autofocus>"The crowd is waiting"</h2>
   <p>"And some of them have been emptying their drinks down the vents:"</p>
   <ul class="pranks">
-    for pour in session.cups key pour.minute { <li class={pour.cup.name}>{cup_name(pour)}</li> }
+    for pour in display.cups key pour.minute { <li class={pour.cup.name}>{cup_name(pour)}</li> }
   </ul>
   <p>
     "Post " <b>"Old Tardy's next three eruptions after {clock(posting_minute)}"</b>

@@ -3,6 +3,7 @@ import icons { Icon }
 import widgets/dialog
 import widgets/tabs
 import widgets/toasts
+import ./display
 import ./drafting
 import ./notebook { trial_name }
 import ./playback
@@ -156,7 +157,7 @@ view Choice(setting: Str, label: Str, is_chosen: Bool, on.choose) {
 
 view Comparison() {
   <p role="status" class="comparison" class.agreed={session.unmatched_trials.is_empty()}>
-    if first_mismatch(session.real_hour, session.drawn_hour) is some(found) {
+    if first_mismatch(display.real_hour, display.drawn_hour) is some(found) {
       "{words.difference(found)} "
       <button class="link" on.click={playback.seek(found.minute)}>"Show me"</button>
     } else if session.unmatched_trials.first() is some(number) {

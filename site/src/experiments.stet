@@ -2,6 +2,7 @@
 import browser
 import icons { Icon }
 import ./act
+import ./display
 import ./layout
 import ./notebook
 import ./playback
@@ -54,7 +55,7 @@ pub view Experiment() {
         <button class="link end" on.click={session.tear_out_trial()}>"Discard trial"</button>
       }
     </div>
-    if session.cups.is_empty() {
+    if display.cups.is_empty() {
       <p>
         "Pick a minute on the timeline, then pour " <b>"hot"</b> " or " <b>"cold"</b>
         " into a vent. Any other geyser that shifts is fed by that one."
@@ -78,15 +79,15 @@ pub view Cups(label: Str, on.take_back: Pour) {
   var listed = List<Pour>()
 
   task follow_pouring {
-    restart on session.cups
+    restart on display.cups
 
     await next_draw()
-    if session.cups.find_where(pour => not @listed.has(pour)) is some(nth) { show_cup(nth) }
-    @listed = session.cups
+    if display.cups.find_where(pour => not @listed.has(pour)) is some(nth) { show_cup(nth) }
+    @listed = display.cups
   }
 
   <ul class="cups" aria-label={label}>
-    for pour in session.cups key cup_name(pour) {
+    for pour in display.cups key cup_name(pour) {
       <li class={pour.cup.name}>
         {cup_name(pour)}
         <button class="plain" aria-label="Take back {cup_name(pour)}" on.click={on.take_back(pour)}>

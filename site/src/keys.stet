@@ -4,7 +4,7 @@ import ./act
 import ./drafting
 import ./moves { Way }
 import ./playback
-import ./session
+import ./tray
 
 pub type Action = play | rewind | earlier | later | undo | redo
 
@@ -37,6 +37,6 @@ fn step(way: Way) {
   match act.current {
     :bench => if way is :back { drafting.step_back() } else { drafting.step_forward() }
     :waiting | :playing | :lost | :won => return
-    :clockwork => session.step_through_moves(way)
+    :clockwork => tray.step_through_moves(way)
   }
 }

@@ -2,15 +2,15 @@
 import fields
 import extra/data_table
 import ./act
+import ./display
 import ./playback
 import ./readings { Lane, reading }
-import ./session
 import ./showtime
 import ./water { Hour }
 import ./words { amount, clock }
 
 pub view Ledger() {
-  live frame = session.real_hour[playback.minute]
+  live frame = display.real_hour[playback.minute]
 
   <section class="step ledger">
     totals = @frame.totals
@@ -62,7 +62,7 @@ pub view Logbook() {
     @model_columns
   }
 
-  live rows = entries(session.real_hour, session.drawn_hour, showtime.known_until)
+  live rows = entries(display.real_hour, display.drawn_hour, showtime.known_until)
   live table = data_table.table(@rows, entry => "{entry.time} {entry.place}", @columns)
 
   <data_table.DataTable table={@table} label="Readings"/>

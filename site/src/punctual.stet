@@ -16,17 +16,17 @@ pub view Punctual(par: Par) {
       <h2 tabindex="-1" autofocus>"Clockwork"</h2>
       <button class="link end" on.click={session.leave_clockwork()}>"Back to the show"</button>
       <UndoRedo
-        can_undo={session.clockwork_moves.can_step(:back)}
-        can_redo={session.clockwork_moves.can_step(:forward)}
-        on.undo={session.step_through_moves(:back)}
-        on.redo={session.step_through_moves(:forward)}
+        can_undo={tray.can_undo}
+        can_redo={tray.can_redo}
+        on.undo={tray.step_through_moves(:back)}
+        on.redo={tray.step_through_moves(:forward)}
       />
     </div>
     <p>"Pour as few cups as you can to make Old Tardy's first eruptions keep this timetable."</p>
     <Outcomes marks={tray.marks}/>
     <Standing par={par.cups.size}/>
     <Tray par={par.cups.size} left={@played.cups_left(par)}/>
-    if not session.cups.is_empty() {
+    if not tray.cups.is_empty() {
       <Cups label="Cups on the table" on.take_back={tray.take_back(value)}/>
     }
     <button class="ghost small" on.click={tray.offer_answer()}>
@@ -66,7 +66,7 @@ view Tray(par: Int, left: Int) {
   <div class="tray">
     <b class="par">"Par {par}"</b>
     <span class="mugs" aria-hidden="true">
-      for nth in 0..left + session.cups.size {
+      for nth in 0..left + tray.cups.size {
         <span class.poured={nth >= left}><Icon name={icons.coffee}/></span>
       }
     </span>

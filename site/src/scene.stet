@@ -2,7 +2,7 @@
 import browser
 import ./act
 import ./chalkboard
-import ./dealer { rangers_schedule }
+import ./display
 import ./drafting
 import ./landscape
 import ./layout
@@ -11,58 +11,35 @@ import ./pen { Pen, Point, write }
 import ./playback
 import ./plumbing { Site }
 import ./plumes
-import ./pours { hour }
-import ./readings { times }
 import ./section { Section }
 import ./session
-import ./show { judge }
-import ./showtime
-import ./tray
 import ./words
 
-live posted_times: List<Int> = match session.current.stage {
-  :studying => rangers_schedule(session.untouched_hour)
-  :posted(_, _) if act.current is :clockwork => tray.marks.map(row => row.minute)
-  :waiting(_) | :posted(_, _) => showtime.times
-}
+pub live description =
+  "The model geyser. The sign says: {display.sign.map(words.posting).join(", ")}"
 
-live eruptions = if act.current is :bench | :clockwork {
-  times(session.real_hour, :old_tardy)
-} else {
-  showtime.eruptions
-}
-
-// The clock can't pass 11:00, so that's when Clockwork's sign gives up on a time at 11:00.
-live schedule = if act.current is :clockwork and playback.minute == hour {
-  tray.marks
-} else {
-  judge(@posted_times, @eruptions, playback.minute)
-}
-
-pub live description = "The model geyser. The sign says: {@schedule.map(words.posting).join(", ")}"
-
-fn strength(site: Site) -> F64 { plumes.strength_at(session.real_hour, site, playback.now) }
+fn strength(site: Site) -> F64 { plumes.strength_at(display.real_hour, site, playback.now) }
 
 pub fn paint(pen: Pen, headroom: F64) {
   is_phone = headroom > 0.0
   landscape.paint_backdrop(pen, headroom)
   paint_surface(pen, is_phone)
-  if showtime.uncovered > 0.0 { paint_real_chambers(pen, is_phone) }
+  if display.uncovered > 0.0 { paint_real_chambers(pen, is_phone) }
   pen.save()
-  pen.translate(0, showtime.uncovered * layout.height)
+  pen.translate(0, display.uncovered * layout.height)
   paint_cutaway(pen, is_phone)
   pen.restore()
   landscape.paint_table(pen)
 }
 
 fn paint_surface(pen: Pen, is_phone: Bool) {
-  plumes.paint(pen, session.real_hour, session.drawn_hour, playback.now)
-  for cup in session.cups { plumes.paint_cup(pen, cup, playback.now) }
+  plumes.paint(pen, display.real_hour, display.drawn_hour, playback.now)
+  for cup in display.cups { plumes.paint_cup(pen, cup, playback.now) }
   landscape.paint_ground(pen)
   visitors = if act.current is :bench { 3 } else { 18 }
-  onlookers.paint_sign(pen, @schedule, is_phone)
+  onlookers.paint_sign(pen, display.sign, is_phone)
   onlookers.paint(pen, visitors, strength(:old_tardy), playback.now)
-  onlookers.paint_remark(pen, words.remark(@schedule, playback.minute), is_phone)
+  onlookers.paint_remark(pen, words.remark(display.sign, playback.minute), is_phone)
   paint_rumble(pen)
 }
 
@@ -84,7 +61,7 @@ fn paint_rumble(pen: Pen) {
 fn paint_real_chambers(pen: Pen, is_phone: Bool) {
   geyser = session.current.model.geyser
   landscape.paint_bedrock(pen)
-  Section { geyser, frames: session.real_hour, now: playback.now, is_phone }.paint(pen)
+  Section { geyser, frames: display.real_hour, now: playback.now, is_phone }.paint(pen)
 }
 
 fn paint_cutaway(pen: Pen, is_phone: Bool) {
@@ -96,6 +73,6 @@ fn paint_cutaway(pen: Pen, is_phone: Bool) {
     if act.current is :bench { drafting.site } else { none },
     is_phone,
   )
-  Section { geyser: cutaway, frames: session.drawn_hour, now: playback.now, is_phone }.paint(pen)
+  Section { geyser: cutaway, frames: display.drawn_hour, now: playback.now, is_phone }.paint(pen)
   if act.current is :bench { chalkboard.paint_advice(pen, cutaway, is_phone) }
 }

@@ -1,47 +1,22 @@
 // The game in hand, and the trial that's on the table.
 import storage
-import ./act
 import ./dealer { Rank, Serial, deal }
 import ./drafting
 import ./game { Game }
-import ./moves { Moves, Way }
 import ./notebook
-import ./par { Par }
 import ./plumbing { Plumbing }
 import ./pours { Pour }
 import ./show { Pick, Schedule }
-import ./water { run }
+import ./tray
 
 // Undo forgets its steps when another tab saves, or it would erase that tab's work.
 live saved = storage.slot("game", Game(deal(:junior, 1)), on.outside_change: forget_history())
 
 pub live current = @saved.value
-
-pub var clockwork_moves = Moves()
+pub live answer = @current.answer()
 
 var chosen_trial = notebook.untouched
 pub live trial = @current.notebook.trial(@chosen_trial)
-
-pub live cups = if act.current is :clockwork {
-  @current.clockwork.cups
-} else {
-  @current.cups(@chosen_trial)
-}
-
-pub live real_hour = if act.current is :clockwork {
-  run(@current.model.geyser, @cups)
-} else {
-  @current.shown_hour(@chosen_trial)
-}
-
-// Clockwork puts the cutaway away, and solid rock has no eruptions to outline.
-pub live drawn_hour = if act.current is :clockwork {
-  run(Plumbing(), [])
-} else {
-  run(@current.cutaway, @cups)
-}
-
-pub live untouched_hour = run(@current.model.geyser, [])
 
 // The numbers of the trials that the cutaway gets wrong.
 pub live unmatched_trials = @current.notebook.trials
@@ -50,8 +25,11 @@ pub live unmatched_trials = @current.notebook.trials
 
 fn forget_history() {
   drafting.forget_history()
-  @clockwork_moves = Moves()
+  tray.forget_moves()
 }
+
+// The change is made to the newest save, which may be another tab's that this one hasn't heard of.
+pub fn change<R: Owned>(make: pure fn(edit Game) -> R) -> R { @saved.change(make) }
 
 pub fn start(rank: Rank, serial: Serial) {
   @saved.set(Game(deal(rank, serial)))
@@ -98,23 +76,3 @@ pub fn return_to_bench() {
 pub fn enter_clockwork() { @saved.change(it => it.enter_clockwork()) }
 
 pub fn leave_clockwork() { @saved.change(it => it.leave_clockwork()) }
-
-// The move is made on the newest save, which may be another tab's that this one hasn't heard of.
-fn make_move<R: Owned>(move: pure fn(edit Game) -> R) -> R {
-  (before, answer) = @saved.change(it => (copy it, move(edit it)))
-  @clockwork_moves.note(before, @current)
-  answer
-}
-
-pub fn pour_from_tray(par: Par, cup: Pour) -> Bool { make_move(it => it.pour_from_tray(par, cup)) }
-
-pub fn return_to_tray(par: Par, cup: Pour) { make_move(it => it.return_to_tray(par, cup)) }
-
-pub fn show_how(par: Par) { make_move(it => it.show_how(par)) }
-
-pub fn step_through_moves(way: Way) {
-  made = copy @clockwork_moves
-  if made.can_step(way) {
-    @clockwork_moves = @saved.change(it => made.stepped(way, edit it))
-  }
-}

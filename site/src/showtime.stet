@@ -4,7 +4,7 @@ import ./pen { progress }
 import ./playback
 import ./pours { hour }
 import ./session
-import ./show { Pick, Posting, Schedule, posting_minute }
+import ./show { Pick, Posting, Schedule, judge, posting_minute }
 
 pub live picks = session.current.picks
 
@@ -15,8 +15,8 @@ pub live times: List<Int> = match session.current.stage {
 }
 
 pub live schedule = Schedule.of(@times)
-pub live eruptions = session.current.answer()
 
+// How much of the model's hour has been seen. The rest is a secret until the result is given.
 pub live known_until = if act.current is :waiting | :playing {
   max(playback.minute, posting_minute)
 } else {
@@ -29,6 +29,9 @@ pub live marks = if act.current is :waiting {
 } else {
   session.current.verdict(@known_until)
 }
+
+// The sign goes by the clock, even once the result is known.
+pub live sign = judge(@times, session.answer, playback.minute)
 
 pub fn begin() {
   session.call_crowd()
@@ -61,13 +64,7 @@ pub fn end() {
 }
 
 // How far the chalkboard has dropped to uncover the real chambers, from 0 to 1.
-var board_drop = 0.0
-
-pub live uncovered = match act.current {
-  :bench | :waiting | :playing | :lost => 0.0
-  :won => @board_drop
-  :clockwork => 1.0
-}
+pub var board_drop = 0.0
 
 task drop_board {
   restart on act.current.is_win_shown
@@ -78,9 +75,4 @@ task drop_board {
     share = progress(await Window.next_frame(), start, start + 1500.0)
     @board_drop = share * share
   }
-}
-
-// Every page test checks this after each event.
-tested claim if session.current.stage is :waiting(_) {
-  playback.now <= 15.0 and @known_until == 15 and @uncovered == 0.0
 }

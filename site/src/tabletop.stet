@@ -3,6 +3,7 @@ import browser
 import widgets/toasts
 import ./act
 import ./chalkboard
+import ./display
 import ./drafting
 import ./experiments { VentPlates }
 import ./layout
@@ -11,7 +12,6 @@ import ./playback
 import ./plumbing { Chamber, Site }
 import ./scene
 import ./session
-import ./showtime
 import ./touch { Press }
 
 // A press that began on a site. Letting go there digs it, and elsewhere cuts a channel.
@@ -68,9 +68,9 @@ fn paint_pointer(pen: Pen) {
 pub view Tabletop() {
   task repaint {
     restart on scene.description,
-      showtime.uncovered,
+      display.uncovered,
       session.current,
-      session.cups,
+      display.cups,
       drafting.site,
       playback.now,
       @pull,

@@ -3,18 +3,17 @@ import browser
 import icons { Icon }
 import ./act
 import ./chart { Chart }
+import ./display
 import ./pen { fitted }
 import ./playback
 import ./pours { hour }
 import ./readings { Lane, first_difference }
-import ./session
 import ./showtime
 import ./tick { Tick }
 import ./touch { Press }
-import ./tray
 import ./words { clock }
 
-live lanes_top = chart.lanes_top(act.current is :clockwork)
+live lanes_top = chart.lanes_top(display.has_flag_row)
 
 pub view Timeline() {
   <div class="timeline">
@@ -85,7 +84,7 @@ view LaneName(lane: Lane) {
     <span class="name">{lane.label}</span>
     // A tick would give away whether the forecast is right.
     if showtime.known_until == hour and act.current.has_cutaway {
-      <Tick is_matched={first_difference(session.real_hour, session.drawn_hour, lane) is none}/>
+      <Tick is_matched={first_difference(display.real_hour, display.drawn_hour, lane) is none}/>
     }
   </li>
 }
@@ -97,14 +96,14 @@ view Plot() {
   var pressed_at = 0
 
   live shown = Chart {
-    real: session.real_hour,
-    drawn: session.drawn_hour,
-    untouched: session.untouched_hour,
-    marks_delays: act.current is :bench,
+    real: display.real_hour,
+    drawn: display.drawn_hour,
+    untouched: display.untouched_hour,
+    marks_delays: display.has_delays,
     lanes_top: @lanes_top,
-    cups: session.cups,
+    cups: display.cups,
     known_until: showtime.known_until,
-    flags: if act.current is :clockwork { tray.marks } else { showtime.marks },
+    flags: display.flags,
   }
 
   fn press(event: PointerEvent) {

@@ -1,13 +1,18 @@
-// The state of Clockwork: its par, its marks, and the moves that are made with the tray's cups.
+// The state of Clockwork: its cups, par and marks, and this tab's moves, for Undo and Redo.
 import widgets/dialog
 import widgets/toasts
 import ./act
 import ./clockwork { Medal }
+import ./game { Game }
+import ./moves { Moves, Way }
 import ./par { Par }
 import ./playback
 import ./pours { Pour, hour }
+import ./readings { times }
 import ./session
+import ./show { judge }
 import ./timetable
+import ./water { run }
 
 live geyser = session.current.model.geyser
 
@@ -15,7 +20,22 @@ live geyser = session.current.model.geyser
 // each cup.
 pub live par = Par(@geyser)
 
-pub live marks = timetable.marks(@geyser, session.cups)
+pub live cups = session.current.clockwork.cups
+pub live real_hour = run(@geyser, @cups)
+pub live marks = timetable.marks(@geyser, @cups)
+
+// The sign marks each time as the clock passes it. The clock can't pass 11:00, so that's when it
+// gives up on a time at 11:00.
+pub live sign = if playback.minute == hour {
+  @marks
+} else {
+  judge(@marks.map(row => row.minute), times(@real_hour, :old_tardy), playback.minute)
+}
+
+var moves = Moves()
+
+pub live can_undo = @moves.can_step(:back)
+pub live can_redo = @moves.can_step(:forward)
 
 // A tab can open in Clockwork, or be taken in and out by another, so no button sets the clock.
 task set_clock_for_visits {
@@ -33,9 +53,23 @@ task set_clock_for_visits {
   }
 }
 
+fn make_move<R: Owned>(move: pure fn(edit Game) -> R) -> R {
+  (before, answer) = session.change(it => (copy it, move(edit it)))
+  @moves.note(before, session.current)
+  answer
+}
+
+pub fn step_through_moves(way: Way) {
+  made = copy @moves
+  if made.can_step(way) { @moves = session.change(it => made.stepped(way, edit it)) }
+}
+
+pub fn forget_moves() { @moves = Moves() }
+
 pub fn pour(cup: Pour) {
+  known_par = @par
   before = session.current.clockwork.medal
-  if not session.pour_from_tray(@par, cup) {
+  if not make_move(it => it.pour_from_tray(known_par, cup)) {
     toasts.show("The tray has no cups left. Take one back to pour another.", kind: :warning)
   }
 
@@ -43,8 +77,9 @@ pub fn pour(cup: Pour) {
 }
 
 pub fn take_back(cup: Pour) {
+  known_par = @par
   before = session.current.clockwork.medal
-  session.return_to_tray(@par, cup)
+  make_move(it => it.return_to_tray(known_par, cup))
   announce_medal(before)
 }
 
@@ -68,6 +103,6 @@ pub action offer_answer() {
     accept: "Show me",
     is_destructive: true,
   ) {
-    session.show_how(asked_about)
+    make_move(it => it.show_how(asked_about))
   }
 }
