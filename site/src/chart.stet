@@ -1,7 +1,8 @@
 // Paints the timeline, in CSS pixels. The model's readings are solid, and the cutaway's are
 // outlines.
 import browser
-import ./lettering { Area, Caption, Mark, Request, line_height }
+import ./area { Area }
+import ./lettering { Caption, Mark, Request, line_height }
 import ./pen {
   Pen, Point, box, chalk, cup_color, faint_chalk, line, outline, shape, slate, teardrop, water_blue,
   width_of, write, yellow_chalk,
@@ -230,9 +231,7 @@ pub fn paint(pen: Pen, width: F64, height: F64, chart: Chart, now: F64) {
 
   x = x_of(now, width)
   line(pen, [Point(x, ruler_height), Point(x, height)], "#ffffff99", 1.0)
-  for nth, area in planned.flags {
-    paint_flag(pen, Point(area.left, area.top), chart.flags[nth].outcome)
-  }
+  for nth, area in planned.flags { paint_flag(pen, area.corner(), chart.flags[nth].outcome) }
 
   for it in planned.captions { paint_caption(pen, it, secret_from) }
 }
@@ -241,10 +240,9 @@ pub fn paint(pen: Pen, width: F64, height: F64, chart: Chart, now: F64) {
 fn paint_caption(pen: Pen, it: Caption, secret_from: F64) {
   area = it.area
   edge = secret_from.clamp(area.left, area.right())
-  box(pen, Point(area.left, area.top), edge - area.left, area.height, slate)
+  box(pen, area.corner(), edge - area.left, area.height, slate)
   box(pen, Point(edge, area.top), area.right() - edge, area.height, secret_color)
-  middle = Point(area.left + area.width / 2.0, area.top + area.height / 2.0)
-  write(pen, it.text, middle, it.size, it.color)
+  write(pen, it.text, area.center(), it.size, it.color)
 }
 
 fn paint_ruler(pen: Pen, width: F64, height: F64) {
@@ -324,7 +322,7 @@ table bar_color(lane: Lane) -> Str {
 
 fn paint_real(pen: Pen, strip: Strip, burst: Burst) {
   bar = strip.bar(burst)
-  box(pen, Point(bar.left, bar.top), bar.width, bar.height, bar_color(strip.lane), radius: 1.5)
+  box(pen, bar.corner(), bar.width, bar.height, bar_color(strip.lane), radius: 1.5)
 }
 
 // A line from where the eruption would have been, had nothing been poured.

@@ -1,4 +1,5 @@
 // Where things are in the picture of the tabletop, which is scaled to fit its canvas.
+import ./area { Area }
 import ./pen { Point, mix, progress }
 import ./plumbing { Capacity, Plumbing, Site }
 
@@ -47,15 +48,9 @@ pub fn mouth(vent: Site) -> Point {
 pub const gutter_y = 455.0
 
 // The space that a chamber takes up.
-pub data Cavity { left: F64, top: F64, width: F64, height: F64 }
-
-pub fn Cavity.right(self) -> F64 { @left + @width }
-pub fn Cavity.bottom(self) -> F64 { @top + @height }
-pub fn Cavity.center(self) -> Point { Point(@left + @width / 2.0, @top + @height / 2.0) }
-
-pub fn cavity(site: Site, capacity: Capacity = 4) -> Cavity {
+pub fn cavity(site: Site, capacity: Capacity = 4) -> Area {
   across = 48.0 + 5.0 * F64(capacity)
-  Cavity {
+  Area {
     left: center_x(site) - across / 2.0,
     top: 204.0 + 28.0 * F64(Int(site)),
     width: across,
@@ -64,7 +59,7 @@ pub fn cavity(site: Site, capacity: Capacity = 4) -> Cavity {
 }
 
 // The same for a site that may not have been dug.
-pub fn cavity_in(geyser: Plumbing, site: Site) -> Cavity {
+pub fn cavity_in(geyser: Plumbing, site: Site) -> Area {
   chamber = geyser.at(site) else return cavity(site)
   cavity(site, capacity: chamber.capacity)
 }

@@ -1,24 +1,7 @@
 // Finds a clear place for each piece of a lane's lettering.
+import ./area { Area }
 
 pub const line_height = 12.0
-
-pub data Area { left: F64, top: F64, width: F64, height: F64 }
-
-pub fn Area.right(self) -> F64 { @left + @width }
-pub fn Area.bottom(self) -> F64 { @top + @height }
-
-pub fn Area.grown(self, margin: F64) -> Area {
-  (width, height) = (@width + 2.0 * margin, @height + 2.0 * margin)
-  Area { left: @left - margin, top: @top - margin, width, height }
-}
-
-// The square pixels that two areas share. Those that only touch share none, however they're
-// rounded.
-pub fn Area.overlap(self, other: Area) -> F64 {
-  across = min(@right(), other.right()) - max(@left, other.left)
-  down = min(@bottom(), other.bottom()) - max(@top, other.top)
-  if across > 0.01 and down > 0.01 { across * down } else { 0.0 }
-}
 
 // What it costs to cover a pixel of each thing. A bar or an outline can spare some, since its foot
 // is below all lettering.

@@ -1,6 +1,7 @@
 // Paints the inside of a geyser, with its water as it is at one moment.
 import browser
-import ./layout { Cavity, cavity, gutter_y }
+import ./area { Area }
+import ./layout { cavity, gutter_y }
 import ./pen {
   Pen, Point, box, chalk, disc, line, mix, outline, progress, scatter, teardrop, water_blue, write,
 }
@@ -59,7 +60,7 @@ pub fn paint_pipe(pen: Pen, route: [Point], flow: Int, now: F64, bore: F64 = 5.0
   }
 }
 
-pub fn follow_walls(pen: Pen, space: Cavity) {
+pub fn follow_walls(pen: Pen, space: Area) {
   pen.begin_path()
   pen.round_rect(space.left, space.top, space.width, space.height, [9.0, 9.0, 20.0, 20.0])
 }
@@ -89,13 +90,13 @@ fn Section.paint_chamber(self, pen: Pen, site: Site, chamber: Chamber) {
   paint_spring(pen, Point(space.left - 14.0, space.center().y + 3.0), chamber.spring)
 }
 
-fn Section.paint_water(self, pen: Pen, site: Site, space: Cavity, capacity: Int) {
+fn Section.paint_water(self, pen: Pen, site: Site, space: Area, capacity: Int) {
   pool = @frame().pool(site)
   heat = if pool.boiled > 0 { 1.0 } else { progress(F64(pool.degrees), F64(cold), F64(boiling)) }
   color = "rgb({mix(36.0, 236.0, heat)} {mix(136.0, 92.0, heat)} {mix(204.0, 60.0, heat * heat)})"
   unit = space.height / F64(capacity)
   depth = unit * @level(site)
-  box(pen, Point(space.left, space.top), space.width, space.height, hollow)
+  box(pen, space.corner(), space.width, space.height, hollow)
   box(pen, Point(space.left, space.bottom() - depth), space.width, depth, color)
   for mark in 1..capacity {
     box(pen, Point(space.left, space.top + unit * F64(mark)), space.width, 1.0, "#ffffff1c")
