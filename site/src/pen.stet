@@ -14,6 +14,7 @@ pub const slate = "#22333b"
 pub const chalk = "#f4efe2"
 pub const faint_chalk = "#9fb2b4"
 pub const yellow_chalk = "#ffd95e"
+pub const delay_color = "#ffa9c0"
 pub const water_blue = "#5cc8ec"
 
 pub table cup_color(cup: Cup) -> Str {

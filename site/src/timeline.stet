@@ -3,7 +3,9 @@ import browser
 import icons { Icon }
 import ./act
 import ./chart { Chart }
+import ./chart_paint
 import ./display
+import ./lanes
 import ./pen { fitted }
 import ./playback
 import ./pours { hour }
@@ -13,7 +15,7 @@ import ./tick { Tick }
 import ./touch { Press }
 import ./words { clock }
 
-live lanes_top = chart.lanes_top(display.has_flag_row)
+live lanes_top = lanes.lanes_top(display.has_flag_row)
 
 pub view Timeline() {
   <div class="timeline">
@@ -80,7 +82,7 @@ view Slider() {
 }
 
 view LaneName(lane: Lane) {
-  <li style.height="{chart.lane_height(lane)}px">
+  <li style.height="{lanes.lane_height(lane)}px">
     <span class="name">{lane.label}</span>
     // A tick would give away whether the forecast is right.
     if showtime.known_until == hour and act.current.has_cutaway {
@@ -89,7 +91,7 @@ view LaneName(lane: Lane) {
   </li>
 }
 
-fn minute_under(event: PointerEvent) -> Int { chart.minute_at(event.x, event.width) }
+fn minute_under(event: PointerEvent) -> Int { lanes.minute_at(event.x, event.width) }
 
 view Plot() {
   var held: Press? = none
@@ -131,7 +133,7 @@ view Plot() {
       canvas = document.element("canvas#timeline")
       (width, height) = (F64(canvas.client_width), F64(canvas.client_height))
       if fitted(canvas, width) is some(pen) {
-        chart.paint(pen, width, height, @shown, playback.now)
+        chart_paint.paint(pen, width, height, @shown, playback.now)
       }
 
       await Window.wait_for(["resize"])

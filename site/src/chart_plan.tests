@@ -1,8 +1,9 @@
 // Where the timeline's lettering goes. timeline.tests reads back what's painted.
 import random
 import ./dealer { Rank, Serial, deal }
+import ./lanes { lanes_top }
 import ./plumbing { Chamber, Flame, Plumbing }
-import ./pours { Cup }
+import ./pours { Cup, Pour, hour }
 import ./show { Pick, mischief }
 import ./water { run }
 
