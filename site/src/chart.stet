@@ -10,7 +10,7 @@ pub data Chart {
   drawn: Hour,
   untouched: Hour,
   // Whether to show how far each eruption moved from the untouched hour.
-  marks_delays: Bool,
+  has_delays: Bool,
   lanes_top: F64,
   cups: List<Pour>,
   // In a show, the model's readings after this minute are still a secret.
@@ -22,3 +22,7 @@ pub data Chart {
 pub fn Chart.known_bursts(self, lane: Lane) -> List<Burst> {
   bursts(@real, @untouched, lane).filter(it => it.minute <= @known_until)
 }
+
+pub fn Chart.drawn_bursts(self, lane: Lane) -> List<Burst> { bursts(@drawn, @untouched, lane) }
+
+pub fn Chart.cups_in(self, lane: Lane) -> List<Pour> { @cups.filter(it => it.vent == lane.vent) }

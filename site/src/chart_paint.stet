@@ -2,14 +2,14 @@
 import browser
 import ./chart { Chart }
 import ./chart_plan { Plan, plan }
-import ./lanes { Strip, flag_size, roomy_width, ruler_height, x_of }
+import ./lanes { Strip, cup_radius, cup_tip, flag_size, roomy_width, ruler_height, x_of }
 import ./lettering { Caption }
 import ./pen {
   Pen, Point, box, cup_color, delay_color, faint_chalk, line, outline, shape, slate, teardrop,
   water_blue, width_of, write, yellow_chalk,
 }
 import ./pours { hour }
-import ./readings { Burst, Lane, bursts }
+import ./readings { Burst, Lane }
 import ./show { Outcome, Posting }
 import ./words { clock }
 
@@ -64,12 +64,12 @@ fn paint_ruler(pen: Pen, width: F64, height: F64) {
 fn paint_lane(pen: Pen, strip: Strip, chart: Chart) {
   for burst in chart.known_bursts(strip.lane) {
     paint_real(pen, strip, burst)
-    if chart.marks_delays and strip.lane.vent is not none { paint_delay(pen, strip, burst) }
+    if chart.has_delays and strip.lane.vent is not none { paint_delay(pen, strip, burst) }
   }
 
-  for burst in bursts(chart.drawn, chart.untouched, strip.lane) { paint_drawn(pen, strip, burst) }
-  for pour in chart.cups {
-    if pour.vent == strip.lane.vent { teardrop(pen, strip.cup(pour), 5.0, cup_color(pour.cup)) }
+  for burst in chart.drawn_bursts(strip.lane) { paint_drawn(pen, strip, burst) }
+  for pour in chart.cups_in(strip.lane) {
+    teardrop(pen, strip.cup(pour), cup_radius, cup_color(pour.cup), height: cup_tip)
   }
 }
 
@@ -78,7 +78,10 @@ table flag_color(outcome: Outcome) -> Str {
   else                 => "#ff9d85"
 }
 
-// A pole stops short of any lettering in its way, and goes on below it.
+const pole_width = 2.0
+
+// A pole stops short of any lettering in its way, and goes on below it. The margins allow for its
+// width and its round ends.
 fn paint_poles(pen: Pen, planned: Plan, flags: [Posting]) {
   last = planned.strips[Int(Lane.old_tardy)]
   for flag in flags {
@@ -88,11 +91,14 @@ fn paint_poles(pen: Pen, planned: Plan, flags: [Posting]) {
       planned.captions.map(it => it.area).filter(it => it.left - 1.5 < x < it.right() + 1.5)
     for area in in_the_way.sorted_by(it => it.top) {
       above = area.top - 3.0
-      if top < above { line(pen, [Point(x, top), Point(x, above)], color, 2.0) }
+      if top < above {
+        line(pen, [Point(x, top), Point(x, above)], color, pole_width)
+      }
+
       top = area.bottom() + 2.0
     }
 
-    line(pen, [Point(x, top), Point(x, last.floor())], color, 2.0)
+    line(pen, [Point(x, top), Point(x, last.floor())], color, pole_width)
   }
 }
 
@@ -139,8 +145,8 @@ fn paint_delay(pen: Pen, strip: Strip, burst: Burst) {
 }
 
 fn paint_drawn(pen: Pen, strip: Strip, burst: Burst) {
-  ring = strip.bar(burst).grown(strip.gap())
+  ring = strip.outline(burst)
   pen.begin_path()
   pen.round_rect(ring.left, ring.top, ring.width, ring.height, 3)
-  outline(pen, yellow_chalk, strip.gap() * 0.75)
+  outline(pen, yellow_chalk, strip.outline_thickness())
 }

@@ -2,10 +2,13 @@
 import random
 import ./dealer { Rank, Serial, deal }
 import ./lanes { lanes_top }
+import ./pen { delay_color }
 import ./plumbing { Chamber, Flame, Plumbing }
 import ./pours { Cup, Pour, hour }
+import ./readings { bursts, times }
 import ./show { Pick, mischief }
 import ./water { run }
+import ./words { clock }
 
 // The canvas on the narrowest phone, on a usual one, at its narrowest beside the lanes' names, and
 // on two wide screens.
@@ -28,7 +31,7 @@ fn at_bench(geyser: Plumbing, cutaway: Plumbing, cups: [Pour]) -> Chart {
     real: run(geyser, cups),
     drawn: run(cutaway, cups),
     untouched: run(geyser, []),
-    marks_delays: true,
+    has_delays: true,
     lanes_top: lanes_top(false),
     cups,
     known_until: hour,
@@ -38,7 +41,7 @@ fn at_bench(geyser: Plumbing, cutaway: Plumbing, cups: [Pour]) -> Chart {
 
 fn in_show(bench: Chart, known_until: Int, posted: [Int]) -> Chart {
   flags = posted.sorted().map(minute => Posting { minute, outcome: :awaited })
-  Chart { ..bench, marks_delays: false, known_until, flags }
+  Chart { ..bench, has_delays: false, known_until, flags }
 }
 
 // Each thing that the lane has to say, in the words that would do, and the minute that it's about.
@@ -51,7 +54,7 @@ fn things_to_say(strip: Strip, chart: Chart) -> List<(List<Text>, Int)> {
     start = strip.x(burst.minute) + (if strip.width < 480.0 { 5.0 } else { 8.0 })
     end = real.get(nth + 1).map(next => strip.bar(next).left - 14.0) else strip.width
     fits = start + measure(words.short_delay(delay), 10.0) <= end
-    if chart.marks_delays and delay != 0 and fits {
+    if chart.has_delays and delay != 0 and fits {
       things.push(([words.delay(delay), words.short_delay(delay)], burst.minute))
     }
   }
@@ -84,8 +87,7 @@ fn check(chart: Chart, width: F64, height: F64) -> (Int, Int) {
     }
 
     bars = chart.known_bursts(strip.lane).map(it => strip.bar(it))
-    outlines =
-      bursts(chart.drawn, chart.untouched, strip.lane).map(it => strip.bar(it).grown(strip.gap()))
+    outlines = bursts(chart.drawn, chart.untouched, strip.lane).map(it => strip.outline(it))
     feet = (bars + outlines).map(it => Area { ..it, top: strip.floor() - 5.0, height: 5.0 })
     cups = chart.cups.filter(it => it.vent == strip.lane.vent).map(it => {
       Area { left: strip.x(it.minute) - 5.0, top: strip.top, width: 10.0, height: 15.0 }

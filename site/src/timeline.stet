@@ -101,7 +101,7 @@ view Plot() {
     real: display.real_hour,
     drawn: display.drawn_hour,
     untouched: display.untouched_hour,
-    marks_delays: display.has_delays,
+    has_delays: display.has_delays,
     lanes_top: @lanes_top,
     cups: display.cups,
     known_until: showtime.known_until,
