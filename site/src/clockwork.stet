@@ -1,8 +1,8 @@
 // The last act: the cups that the player pours to keep the timetable, and the medal that they earn.
 import json { Json }
-import ./notebook { is_at }
 import ./par { Par }
-import ./pours { Pour, cup_at }
+import ./plumbing { Site }
+import ./pours { Pour, cup_at, is_at, put_cup, remove_cup }
 import ./timetable { is_kept }
 
 // From the worst to the best.
@@ -56,9 +56,15 @@ pub spec fn has_room(played: Clockwork, par: Par, pour: Pour) -> Bool {
     or any other in played.cups { is_at(other, pour.minute, pour.vent) }
 }
 
-pub spec fn is_taken_back(before: Clockwork, after: Clockwork, par: Par, pour: Pour) -> Bool {
+pub spec fn is_taken_back(
+  before: Clockwork,
+  after: Clockwork,
+  par: Par,
+  minute: Int,
+  vent: Site,
+) -> Bool {
   is_judged(before, after, par)
-    and after.cups == before.cups.filter(other => not is_at(other, pour.minute, pour.vent))
+    and after.cups == before.cups.filter(other => not is_at(other, minute, vent))
 }
 
 pub fn Clockwork.cups_left(self, par: Par) -> Int { par.cups.size + spare_cups - @cups.size }
@@ -70,17 +76,15 @@ pub fn Clockwork.pour(edit self, par: Par, pour: Pour) -> Bool {
 
   if @cups_left(par) <= 0 and cup_at(@cups, pour.minute, pour.vent) is none { return false }
 
-  @cups.retain(other => other.minute != pour.minute or other.vent != pour.vent)
-  @cups.push(pour)
-  @cups.sort_by(it => (it.minute, Int(it.vent)))
+  put_cup(edit @cups, pour)
   @award(par)
   true
 }
 
-pub fn Clockwork.take_back(edit self, par: Par, pour: Pour) {
-  claim is_taken_back(old self, self, par, pour)
+pub fn Clockwork.take_back(edit self, par: Par, minute: Int, vent: Site) {
+  claim is_taken_back(old self, self, par, minute, vent)
 
-  @cups.retain(other => other.minute != pour.minute or other.vent != pour.vent)
+  remove_cup(edit @cups, minute, vent)
   @award(par)
 }
 

@@ -38,7 +38,7 @@ test "the tray and the medal follow a plain telling of the rules" (moves: List<M
         if others.size < 4 { table = others + [cup] }
       }
       :take_back(nth) => if table.get(nth) is some(cup) {
-        played.take_back(par, cup)
+        played.take_back(par, cup.minute, cup.vent)
         _ = table.remove(nth)
       }
       :show_how => {

@@ -61,7 +61,7 @@ pub view Experiment() {
         " into a vent. Any other geyser that shifts is fed by that one."
       </p>
     } else {
-      <Cups label="Cups in this trial" on.take_back={session.take_back(value)}/>
+      <Cups label="Cups in this trial" on.take_back={session.take_back(value.minute, value.vent)}/>
       <p class="muted">"Pink lines show how far each eruption moved."</p>
     }
   </section>

@@ -3,11 +3,11 @@
 import json { Json }
 import ./clockwork { Clockwork, has_room, is_poured, is_taken_back, worth }
 import ./dealer { Model }
-import ./notebook { Notebook, Trial, is_at, untouched }
+import ./notebook { Notebook, Trial, untouched }
 import ./par { Par }
 import ./plumbing { Chamber, Plumbing, Site }
 import ./pockets { mending_helps, nearer_layout, sites_to_mend, wanted_at }
-import ./pours { Pour, hour }
+import ./pours { Pour, hour, is_at }
 import ./readings { look_alike }
 import ./show {
   Pick, Picks, Posting, Schedule, are_next, has_one_answer, is_fair, judge, mischief, next_three,
@@ -135,17 +135,17 @@ pub fn Game.pour(edit self, trial: Int, pour: Pour) -> Int {
   if @stage is :studying { @notebook.pour(trial, pour) } else { trial }
 }
 
-pub fn Game.take_back(edit self, trial: Int, pour: Pour) {
+pub fn Game.take_back(edit self, trial: Int, minute: Int, vent: Site) {
   claim changes_one_trial(old self, self, trial)
   claim @notebook.trials.size == old @notebook.trials.size
   claim if @stage is :studying {
     every other: Pour {
       @cups(trial).has(other)
-        == ((old self).cups(trial).has(other) and not is_at(other, pour.minute, pour.vent))
+        == ((old self).cups(trial).has(other) and not is_at(other, minute, vent))
     }
   }
 
-  if @stage is :studying { @notebook.take_back(trial, pour.minute, pour.vent) }
+  if @stage is :studying { @notebook.take_back(trial, minute, vent) }
 }
 
 pub fn Game.tear_out(edit self, trial: Int) {
@@ -379,14 +379,14 @@ pub fn Game.pour_from_tray(edit self, par: Par, pour: Pour) -> Bool {
   @can_play_for(par) and @clockwork.pour(par, pour)
 }
 
-pub fn Game.return_to_tray(edit self, par: Par, pour: Pour) {
+pub fn Game.return_to_tray(edit self, par: Par, minute: Int, vent: Site) {
   claim if (old self).can_play_for(par) {
-    is_taken_back(old @clockwork, @clockwork, par, pour)
+    is_taken_back(old @clockwork, @clockwork, par, minute, vent)
   } else {
     self == old self
   }
 
-  if @can_play_for(par) { @clockwork.take_back(par, pour) }
+  if @can_play_for(par) { @clockwork.take_back(par, minute, vent) }
 }
 
 pub fn Game.show_how(edit self, par: Par) {

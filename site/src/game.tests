@@ -52,7 +52,7 @@ test "nothing can be poured, redrawn or torn out in front of the crowd" {
   before = copy game
   _ = game.pour(1, Pour { ..splash, minute: 9 })
   expect game.begin_trial() is none
-  game.take_back(1, splash)
+  game.take_back(1, splash.minute, splash.vent)
   game.tear_out(1)
   game.redraw(Plumbing())
   game.call_crowd()
@@ -94,7 +94,7 @@ test "the times are held to the model, even if the cutaway forecasts others" {
 fn try_clockwork(edit game: Game, par: Par) {
   game.enter_clockwork()
   _ = game.pour_from_tray(par, splash)
-  game.return_to_tray(par, Pour { ..splash, minute: 9 })
+  game.return_to_tray(par, 9, splash.vent)
   game.show_how(par)
 }
 

@@ -18,7 +18,7 @@ type Turn = here(Deed) | undo | redo | elsewhere(Deed)
 fn carry_out(edit game: Game, par: Par, deed: Deed) {
   match deed {
     :pour(nth) => _ = game.pour_from_tray(par, handy_cups[nth])
-    :take_back(nth) => game.return_to_tray(par, handy_cups[nth])
+    :take_back(nth) => game.return_to_tray(par, handy_cups[nth].minute, handy_cups[nth].vent)
     :show_how => game.show_how(par)
   }
 }

@@ -1,7 +1,7 @@
 // The player's experiments. A trial is just its cups, since the same cups give the same hour.
 import json { Json }
 import ./plumbing { Plumbing, Site }
-import ./pours { Pour, cup_at }
+import ./pours { Pour, cup_at, is_at, put_cup, remove_cup }
 import ./readings { look_alike }
 import ./water { run }
 
@@ -60,10 +60,6 @@ pub fn Notebook.begin(edit self, pours: List<Pour>) -> Int {
   number
 }
 
-pub spec fn is_at(pour: Pour, minute: Int, vent: Site) -> Bool {
-  pour.minute == minute and pour.vent == vent
-}
-
 // Adds a cup, in place of any other at that vent and minute, and returns the number of the trial
 // that it went into. Pouring into the untouched hour begins a new one.
 pub fn Notebook.pour(edit self, number: Int, pour: Pour) -> Int {
@@ -83,9 +79,7 @@ pub fn Notebook.pour(edit self, number: Int, pour: Pour) -> Int {
   page = @page_of(number)
   if page == 0 { return @begin([pour]) }
 
-  @take_back(number, pour.minute, pour.vent)
-  @trials[page].pours.push(pour)
-  @trials[page].pours.sort_by(it => (it.minute, Int(it.vent)))
+  put_cup(edit @trials[page].pours, pour)
   number
 }
 
@@ -100,7 +94,7 @@ pub fn Notebook.take_back(edit self, number: Int, minute: Int, vent: Site) {
   claim every page, trial in old @trials { page == from or @trials[page] == trial }
 
   page = @page_of(number)
-  @trials[page].pours.retain(pour => pour.minute != minute or pour.vent != vent)
+  remove_cup(edit @trials[page].pours, minute, vent)
 }
 
 pub fn Notebook.tear_out(edit self, number: Int) {

@@ -28,5 +28,21 @@ pub fn cup_at(pours: [Pour], minute: Int, vent: Site) -> Cup? {
   pours.first_where(pour => pour.minute == minute and pour.vent == vent)?.cup
 }
 
+pub spec fn is_at(pour: Pour, minute: Int, vent: Site) -> Bool {
+  pour.minute == minute and pour.vent == vent
+}
+
+// Adds a cup, in place of any other at its vent and minute. The cups are kept in order of time, and
+// from the top of the hill down within a minute.
+pub fn put_cup(edit pours: List<Pour>, pour: Pour) {
+  remove_cup(edit pours, pour.minute, pour.vent)
+  pours.push(pour)
+  pours.sort_by(it => (it.minute, Int(it.vent)))
+}
+
+pub fn remove_cup(edit pours: List<Pour>, minute: Int, vent: Site) {
+  pours.retain(pour => pour.minute != minute or pour.vent != vent)
+}
+
 pub Cup is Json
 pub Pour is Json

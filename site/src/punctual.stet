@@ -27,7 +27,7 @@ pub view Punctual(par: Par) {
     <Standing par={par.cups.size}/>
     <Tray par={par.cups.size} left={@played.cups_left(par)}/>
     if not tray.cups.is_empty() {
-      <Cups label="Cups on the table" on.take_back={tray.take_back(value)}/>
+      <Cups label="Cups on the table" on.take_back={tray.take_back(value.minute, value.vent)}/>
     }
     <button class="ghost small" on.click={tray.offer_answer()}>
       <Icon name={icons.lightbulb}/>"Show me how"

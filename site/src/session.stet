@@ -4,7 +4,7 @@ import ./dealer { Rank, Serial, deal }
 import ./drafting
 import ./game { Game }
 import ./notebook
-import ./plumbing { Plumbing }
+import ./plumbing { Plumbing, Site }
 import ./pours { Pour }
 import ./show { Pick, Schedule }
 import ./tray
@@ -48,9 +48,9 @@ pub fn pour(cup: Pour) {
   @chosen_trial = @saved.change(it => it.pour(number, cup))
 }
 
-pub fn take_back(cup: Pour) {
+pub fn take_back(minute: Int, vent: Site) {
   number = @trial.number
-  @saved.change(it => it.take_back(number, cup))
+  @saved.change(it => it.take_back(number, minute, vent))
 }
 
 pub fn tear_out_trial() {

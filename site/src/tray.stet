@@ -7,6 +7,7 @@ import ./game { Game }
 import ./moves { Moves, Way }
 import ./par { Par }
 import ./playback
+import ./plumbing { Site }
 import ./pours { Pour, hour }
 import ./readings { times }
 import ./session
@@ -76,10 +77,10 @@ pub fn pour(cup: Pour) {
   announce_medal(before)
 }
 
-pub fn take_back(cup: Pour) {
+pub fn take_back(minute: Int, vent: Site) {
   known_par = @par
   before = session.current.clockwork.medal
-  make_move(it => it.return_to_tray(known_par, cup))
+  make_move(it => it.return_to_tray(known_par, minute, vent))
   announce_medal(before)
 }
 
