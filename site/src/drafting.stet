@@ -1,13 +1,18 @@
-// Changes to the cutaway, and the site that's being worked on.
+// Changes to the cutaway, their Undo history, and the site that's being worked on.
 import extra/undo
 import ./plumbing { Chamber, Plumbing, Site }
 import ./session
 
+// A walk through "Spills into". The arrow keys choose each outlet that they pass, so each choice
+// starts over from the cutaway and the history that the walk began with. It has `reached` the
+// cutaway of its latest choice.
+data Walk { start: Plumbing, history: undo.History<Plumbing>, reached: Plumbing }
+
 var chosen_site = Site.pipsqueak
 var history = undo.History<Plumbing>.new()
+var walk: Walk? = none
 
-// Each try in the list of outlets takes the last one's place, in the history too.
-var history_before_rerouting = undo.History<Plumbing>.new()
+live cutaway = session.current.cutaway
 
 pub live sites = session.current.model.rank.sites()
 pub live site = if @sites.has(@chosen_site) { @chosen_site } else { Site.pipsqueak }
@@ -16,69 +21,77 @@ pub live can_redo = @history.can_redo()
 
 pub fn choose(place: Site) { @chosen_site = place }
 
-fn redraw(cutaway: Plumbing) { redraw_from(copy session.current.cutaway, cutaway) }
-
-fn redraw_from(before: Plumbing, cutaway: Plumbing) {
-  session.redraw(cutaway)
-  if session.current.cutaway != before { @history.record(before) }
+// Each change that has been made is one step for Undo, or none if the cutaway is as it was before.
+fn record_step(before: Plumbing) {
+  if @cutaway != before { @history.record(before) }
 }
 
-pub fn dig(place: Site, chamber: Chamber) {
-  var cutaway = copy session.current.cutaway
-  cutaway.dig_through(place, chamber)
-  redraw(cutaway)
+fn redraw(before: Plumbing, after: Plumbing) {
+  session.redraw(after)
+  record_step(before)
 }
 
-pub fn fill_in(place: Site) { redraw(session.current.cutaway.without(place)) }
-
-// Takes the hint, and returns the site that it put right.
-pub fn drill() -> Site? {
-  place = try session.current.site_to_drill()
-  @history.record(session.current.cutaway)
-  session.drill()
-  choose(place)
-  place
+fn dug(take plumbing: Plumbing, place: Site, chamber: Chamber) -> Plumbing {
+  plumbing.dig_through(place, chamber)
+  plumbing
 }
 
-pub fn forget_history() {
-  @history.clear()
-  @history_before_rerouting.clear()
+// A channel out of solid rock gets a plain chamber to start from.
+fn connected(plumbing: Plumbing, from: Site, outlet: Site?) -> Plumbing {
+  chamber = plumbing.at(from) else Chamber {}
+  dug(plumbing, from, Chamber { ..chamber, outlet })
 }
 
-pub fn step_back() {
-  var cutaway = copy session.current.cutaway
-  if @history.undo(edit cutaway) { session.redraw(cutaway) }
-}
+pub fn dig(place: Site, chamber: Chamber) { redraw(@cutaway, dug(@cutaway, place, chamber)) }
 
-pub fn step_forward() {
-  var cutaway = copy session.current.cutaway
-  if @history.redo(edit cutaway) { session.redraw(cutaway) }
-}
+pub fn fill_in(place: Site) { redraw(@cutaway, @cutaway.without(place)) }
 
 // Leads a chamber's channel to another site or to the drain. Returns false if that's uphill.
 pub fn connect(from: Site, outlet: Site?) -> Bool {
   if outlet is some(target) and not from.is_above(target) { return false }
-  chamber = session.current.cutaway.at(from) else Chamber {}
-  dig(from, Chamber { ..chamber, outlet })
+  redraw(@cutaway, connected(@cutaway, from, outlet))
   true
 }
 
-// The cutaway before and after a channel was led to one outlet after another.
-pub type Rerouting { before: Plumbing, after: Plumbing }
-
-// Leads a channel in place of the `last` try, unless the cutaway has changed since then.
-pub fn reroute(from: Site, outlet: Site?, last: Rerouting?) -> Rerouting {
-  var before = copy session.current.cutaway
-  if last is some(done) and done.after == before {
-    before = done.before
-    @history = @history_before_rerouting
-  } else {
-    @history_before_rerouting = @history
+// Leads a channel in place of the walk's latest choice, or begins a new walk if anything else has
+// changed the cutaway since then.
+pub fn walk_to(from: Site, outlet: Site?) {
+  var start = copy @cutaway
+  if @walk is some(under_way) and under_way.reached == start {
+    start = under_way.start
+    @history = under_way.history
   }
 
-  chamber = before.at(from) else Chamber {}
-  var after = copy before
-  after.dig_through(from, Chamber { ..chamber, outlet })
-  redraw_from(before, after)
-  Rerouting { before, after }
+  reached = connected(start, from, outlet)
+  @walk = Walk { start, history: @history, reached }
+  redraw(start, reached)
+}
+
+pub fn end_walk() { @walk = none }
+
+// Takes the hint, and returns the site that it put right.
+pub fn drill() -> Site? {
+  place = try session.current.site_to_drill()
+  before = copy @cutaway
+
+  // If the hint went into a newer save than this tab's, Undo would erase another tab's work.
+  was_up_to_date = session.drill()
+  if was_up_to_date { record_step(before) }
+  choose(place)
+  place
+}
+
+pub fn step_back() {
+  var earlier = copy @cutaway
+  if @history.undo(edit earlier) { session.redraw(earlier) }
+}
+
+pub fn step_forward() {
+  var later = copy @cutaway
+  if @history.redo(edit later) { session.redraw(later) }
+}
+
+pub fn forget_history() {
+  @history.clear()
+  if edit @walk is some(under_way) { under_way.history.clear() }
 }

@@ -124,16 +124,15 @@ view Settings(site: Site, chamber: Chamber) {
   </div>
 }
 
-// The arrow keys choose each outlet that they pass, so only the last one counts.
+// A walk through the list ends when the focus leaves it, and never carries over to a new list.
 view Outlets(site: Site, outlet: Site?) {
-  var last: drafting.Rerouting? = none
-
   <label for="outlet">"Spills into"</label>
   <select
     id="outlet"
     value={outlet?.name else "drain"}
-    on.change={@last = drafting.reroute(site, Site.from_name(value), @last)}
-    on.blur={@last = none}
+    on.change={drafting.walk_to(site, Site.from_name(value))}
+    on.blur={drafting.end_walk()}
+    on.mount={drafting.end_walk()}
   >
     <option value="drain">"The drain"</option>
     for target in drafting.sites if site.is_above(target) {

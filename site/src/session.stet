@@ -61,7 +61,15 @@ pub fn tear_out_trial() {
 
 pub fn redraw(cutaway: Plumbing) { @saved.change(it => it.redraw(cutaway)) }
 
-pub fn drill() { @saved.change(it => it.drill()) }
+// Returns whether the newest save was the one that this tab had.
+pub fn drill() -> Bool {
+  known = copy @current
+  @saved.change(it => {
+    was_known = it == known
+    it.drill()
+    was_known
+  })
+}
 
 pub fn call_crowd() { @saved.change(it => it.call_crowd()) }
 
