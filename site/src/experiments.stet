@@ -52,7 +52,7 @@ pub view Experiment() {
     <div class="row">
       <h2>"Experiment"</h2>
       if session.trial.number != notebook.untouched {
-        <button class="link end" on.click={session.tear_out_trial()}>"Discard trial"</button>
+        <button class="link end" on.click={session.discard_trial()}>"Discard trial"</button>
       }
     </div>
     if display.cups.is_empty() {

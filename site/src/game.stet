@@ -10,8 +10,8 @@ import ./pockets { mending_helps, nearer_layout, sites_to_mend, wanted_at }
 import ./pours { Pour, hour, is_at }
 import ./readings { look_alike }
 import ./show {
-  Pick, Picks, Posting, Schedule, are_next, has_one_answer, is_fair, judge, mischief, next_three,
-  no_picks, posting_minute,
+  Pick, Picks, Posting, Schedule, are_next, has_one_answer, has_right_mark, judge, mischief,
+  next_three, no_picks, posting_minute,
 }
 import ./timetable { is_kept }
 import ./water { Frame, Hour, run }
@@ -32,7 +32,7 @@ pub type Game {
   crowds: Size = 0,
 }
   // A crowd is only ever there for a cutaway that matches every trial.
-  claim @stage is :studying or is_proven(@model.geyser, @cutaway, @notebook)
+  claim @stage is :studying or is_ready_for_crowd(@model.geyser, @cutaway, @notebook)
   claim every method { is_fair_play(old self, self) }
 
 // What no move may do, including one that's added later.
@@ -86,7 +86,8 @@ spec fn is_hint(before: Game, after: Game) -> Bool {
   }
 }
 
-fn is_proven(geyser: Plumbing, cutaway: Plumbing, book: Notebook) -> Bool {
+// Some trial has a cup, and the cutaway matches the model in every trial.
+fn is_ready_for_crowd(geyser: Plumbing, cutaway: Plumbing, book: Notebook) -> Bool {
   claim result
     == ((any trial in book.trials { trial.pours.size > 0 }) and every trial in book.trials {
       look_alike(run(geyser, trial.pours), run(cutaway, trial.pours))
@@ -148,11 +149,11 @@ pub fn Game.take_back(edit self, trial: Int, minute: Int, vent: Site) {
   if @stage is :studying { @notebook.take_back(trial, minute, vent) }
 }
 
-pub fn Game.tear_out(edit self, trial: Int) {
+pub fn Game.discard_trial(edit self, trial: Int) {
   claim changes_one_trial(old self, self, trial)
   claim if @stage is :studying { @notebook.trial(trial).number == untouched }
 
-  if @stage is :studying { @notebook.tear_out(trial) }
+  if @stage is :studying { @notebook.discard(trial) }
 }
 
 pub fn Game.redraw(edit self, cutaway: Plumbing) {
@@ -228,13 +229,13 @@ fn corrected(take cutaway: Plumbing, site: Site, layout: Plumbing) -> Plumbing {
 }
 
 pub fn Game.can_call_crowd(self) -> Bool {
-  @stage is :studying and is_proven(@model.geyser, @cutaway, @notebook)
+  @stage is :studying and is_ready_for_crowd(@model.geyser, @cutaway, @notebook)
 }
 
 // Each crowd pours its own cups, so a show can't be rehearsed by sending the last one away.
 pub fn Game.call_crowd(edit self) {
   claim @cutaway == old @cutaway and @notebook == old @notebook and @hints == old @hints
-  claim if old @stage is :studying and is_proven(@model.geyser, @cutaway, @notebook) {
+  claim if old @stage is :studying and is_ready_for_crowd(@model.geyser, @cutaway, @notebook) {
     @stage is :waiting(pours)
       and (pours.is_empty() or next_three(@model.geyser, pours).size == 3)
       and every pour in pours { pour.minute <= 15 }
@@ -313,7 +314,7 @@ pub fn Game.answer(self) -> List<Int> {
 pub fn Game.verdict(self, now: Int) -> List<Posting> {
   claim match @stage {
     :posted(_, times) => result.size == 3 and every nth, row in result {
-      row.minute == times[nth] and is_fair(row, @answer().get(nth), now)
+      row.minute == times[nth] and has_right_mark(row, @answer().get(nth), now)
     }
     else => result.is_empty()
   }

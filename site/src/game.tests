@@ -12,7 +12,12 @@ fn forecast(game: Game) -> Schedule {
 test "the crowd comes only once a trial has been poured, and the cutaway matches" {
   var game = solved(:junior, 1)
   expect game.can_call_crowd()
-  if each(true, false) { game.tear_out(1) } else { game.redraw(game.cutaway.without(:old_tardy)) }
+  if each(true, false) {
+    game.discard_trial(1)
+  } else {
+    game.redraw(game.cutaway.without(:old_tardy))
+  }
+
   game.call_crowd()
   expect game.stage is :studying
 }
@@ -46,14 +51,14 @@ test "a crowd can be sent away for nothing, but the next one pours other cups" {
   expect game.stage is :waiting(_) and game.stage != first and game.stars() == 3
 }
 
-test "nothing can be poured, redrawn or torn out in front of the crowd" {
+test "nothing can be poured, redrawn or discarded in front of the crowd" {
   var game = solved(:junior, 1)
   game.call_crowd()
   before = copy game
   _ = game.pour(1, Pour { ..splash, minute: 9 })
   expect game.begin_trial() is none
   game.take_back(1, splash.minute, splash.vent)
-  game.tear_out(1)
+  game.discard_trial(1)
   game.redraw(Plumbing())
   game.call_crowd()
   expect game == before

@@ -29,7 +29,7 @@ pub type Notebook { pub readonly trials: List<Trial> }
 
 pub fn Notebook.new() -> Notebook { Notebook { trials: [Trial { number: untouched }] } }
 
-// The trial with this number, or the untouched one if it has been torn out.
+// The trial with this number, or the untouched one if it has been discarded.
 pub fn Notebook.trial(self, number: Int) -> Trial {
   claim @trials.has(result)
   claim result.number
@@ -97,7 +97,7 @@ pub fn Notebook.take_back(edit self, number: Int, minute: Int, vent: Site) {
   remove_cup(edit @trials[page].pours, minute, vent)
 }
 
-pub fn Notebook.tear_out(edit self, number: Int) {
+pub fn Notebook.discard(edit self, number: Int) {
   claim every trial: Trial {
     @trials.has(trial)
       == (old @trials.has(trial) and (trial.number != number or number == untouched))

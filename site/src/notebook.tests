@@ -20,19 +20,19 @@ test "cups are kept in order of time, and a vent takes one a minute" {
   expect book.trial(number).pours == [earlier, beside]
 }
 
-test "any trial but the untouched one can be torn out, and the rest keep their numbers" {
+test "any trial but the untouched one can be discarded, and the rest keep their numbers" {
   var book = Notebook()
   expect (book.begin([splash]), book.begin([])) == (1, 2)
-  book.tear_out(1)
-  book.tear_out(1)
-  book.tear_out(untouched)
+  book.discard(1)
+  book.discard(1)
+  book.discard(untouched)
   expect book.trials.map(trial => trial_name(trial.number)) == ["Untouched", "Trial 2"]
   expect not book.has_pours()
 }
 
 // With so few trials and minutes, steps often meet.
 type Few = Int where 0 <= it <= 2
-type Step = begin | pour(Few, Few, Few, Cup) | take_back(Few, Few, Few) | tear_out(Few)
+type Step = begin | pour(Few, Few, Few, Cup) | take_back(Few, Few, Few) | discard(Few)
 
 test "each trial has just the cups that were last poured into it" (steps: List<Step>) {
   var book = Notebook(), plain = Map<Int, Map<(Int, Site), Cup>>()
@@ -55,8 +55,8 @@ test "each trial has just the cups that were last poured into it" (steps: List<S
         book.take_back(number, minute, vent)
         if edit plain.get(number) is some(cups) { _ = cups.swap_remove((minute, vent)) }
       }
-      :tear_out(number) => {
-        book.tear_out(number)
+      :discard(number) => {
+        book.discard(number)
         if number != untouched { _ = plain.swap_remove(number) }
       }
     }

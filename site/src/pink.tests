@@ -99,7 +99,7 @@ fn has_label_after(tab: BrowserTab, minute: Int) -> Bool {
   has_color(tab, timeline_x(tab, minute), 8, 19, floor_of(tab, :old_tardy) - 13.0, is_pink)
 }
 
-test "an eruption that's 2 early by the untouched hour is marked so only back at the bench" {
+test "an eruption that's 2 early by the untouched hour is labeled so only back at the bench" {
   tab = open_show()
   wait(10s)
   expect pink_lines(tab) == [[], [], []] and not has_label_after(tab, 10)

@@ -98,8 +98,8 @@ fn Section.paint_water(self, pen: Pen, site: Site, space: Area, capacity: Int) {
   depth = unit * @level(site)
   box(pen, space.corner(), space.width, space.height, hollow)
   box(pen, Point(space.left, space.bottom() - depth), space.width, depth, color)
-  for mark in 1..capacity {
-    box(pen, Point(space.left, space.top + unit * F64(mark)), space.width, 1.0, "#ffffff1c")
+  for level in 1..capacity {
+    box(pen, Point(space.left, space.top + unit * F64(level)), space.width, 1.0, "#ffffff1c")
   }
 
   for nth in 0..(pool.degrees - cold) / 8 {

@@ -53,9 +53,9 @@ pub fn take_back(minute: Int, vent: Site) {
   @saved.change(it => it.take_back(number, minute, vent))
 }
 
-pub fn tear_out_trial() {
+pub fn discard_trial() {
   number = @trial.number
-  @saved.change(it => it.tear_out(number))
+  @saved.change(it => it.discard_trial(number))
   @chosen_trial = notebook.untouched
 }
 

@@ -92,7 +92,7 @@ pub type Outcome = awaited | overdue | on_time | early(minutes: Int) | late(minu
 pub data Posting { minute: Int, outcome: Outcome }
 
 // Whether a posted time has the right mark, if its eruption is at the minute `comes`.
-pub spec fn is_fair(row: Posting, comes: Int?, now: Int) -> Bool {
+pub spec fn has_right_mark(row: Posting, comes: Int?, now: Int) -> Bool {
   has_come = comes is some(minute) and minute <= now
   match row.outcome {
     :awaited => not has_come and now <= row.minute
@@ -109,7 +109,7 @@ pub fn judge(posted: [Int], eruptions: [Int], now: Int) -> List<Posting> {
   claim result.size == posted.size
   claim every nth, row in result { row.minute == posted[nth] }
   claim if is_in_order(eruptions) {
-    every nth, row in result { is_fair(row, eruptions.get(nth), now) }
+    every nth, row in result { has_right_mark(row, eruptions.get(nth), now) }
   }
 
   seen = eruptions.filter(minute => minute <= now)

@@ -3,7 +3,7 @@ import ./dealer { waits }
 import ./plumbing { Plumbing }
 import ./pours { Pour, hour }
 import ./readings { times }
-import ./show { Posting, is_fair, is_in_order, judge }
+import ./show { Posting, has_right_mark, is_in_order, judge }
 import ./water { Frame, run }
 
 // The first untouched eruption, and then one after each shortest wait.
@@ -71,7 +71,7 @@ pub fn marks(geyser: Plumbing, pours: [Pour]) -> List<Posting> {
   claim every nth, row in result {
     row.minute == timetable(geyser)[nth]
       and row.outcome is not :awaited
-      and is_fair(row, times(run(geyser, pours), :old_tardy).get(nth), 61)
+      and has_right_mark(row, times(run(geyser, pours), :old_tardy).get(nth), 61)
   }
 
   judge(timetable(geyser), times(run(geyser, pours), :old_tardy), hour + 1)
