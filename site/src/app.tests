@@ -1,11 +1,31 @@
 import json
-import test_tabs { BrowserTab, css, role }
+import test_tabs { BrowserTab, css, open_tab, role, wait }
+import ./pixels { bars }
 import ./player {
-  choose_tab, dig, open_clockwork, open_game, open_saved, open_show, saved_game, time_shown,
+  choose_tab, dig, draw_true_cutaway, matched_lanes, open_clockwork, open_game, open_saved,
+  open_show, point_at_minute, post, saved_game, time_shown,
 }
 import ./samples { solved }
 
 with test_tabs
+
+test "README.md's first game wins three stars" {
+  tab = open_tab("/")
+  tab.set_frame_rate(5)
+  expect bars(tab, :pipsqueak)[0] == 8
+  point_at_minute(tab, 5)
+  tab.pointer_down()
+  tab.pointer_up()
+  tab.click("Pour cold water into Pipsqueak")
+  expect bars(tab, :pipsqueak)[0] == 10
+
+  draw_true_cutaway(tab)
+  expect matched_lanes(tab).size == 5
+  tab.click("Call the crowd")
+  post(tab, ["10:20", "10:32", "10:42"])
+  wait(12s)
+  expect tab.is_visible("Right on time!") and tab.is_visible(role(:img, "3 of 3 stars"))
+}
 
 test "the keys move the clock and undo the cutaway, but not from behind the guide" {
   tab = open_game()
